@@ -1,9 +1,33 @@
 // Plants that the tests of several modules use.
 import json
-import ./plant { Description }
+import ./plant { Converter, Description, Destination, Name, Source, TieLine }
 
 pub const conference_json: Str = embed "../plants/conference.json"
 
 pub fn conference() -> Description {
   json.try_decode<Description>(conference_json) else panic("the sample plant can't be read")
+}
+
+// Builds a plant with the frames a to d from lines like those that LIST sends.
+pub fn sketch(lines: [Str]) -> Description {
+  var plant = Description {
+    frames: ["a", "b", "c", "d"],
+    formats: ["sdi", "hdmi", "vga"],
+    sources: [],
+    destinations: [],
+  }
+
+  for line in lines {
+    words = line.words().list()
+    (frame, name, accepts) = (words[1], words[2], words[3].split(',').map(format => Name(format)))
+    match words[0] {
+      "SOURCE" => plant.sources.push(Source { name, frame, format: accepts[0] })
+      "DESTINATION" => plant.destinations.push(Destination { name, frame, accepts })
+      "TIE" => plant.tie_lines.push(TieLine { name, from: frame, to: words[4], accepts })
+      "CONVERTER" => plant.converters.push(Converter { name, frame, accepts, produces: words[4] })
+      else => panic("that isn't a kind of device")
+    }
+  }
+
+  plant
 }

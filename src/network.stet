@@ -1,0 +1,75 @@
+// The plant as a numbered graph, for the planner to search.
+import ./plant { Link, Plant }
+
+// A spot is a node of the graph: one format at one frame. A picture that has reached a spot can be
+// given to any number of that frame's outputs.
+pub type Spot = Size
+pub type TrunkId = Size
+pub type LegId = Size
+
+// A trunk is a bundle of links that can stand in for each other. Planning by trunks saves trying
+// each of its links in turn.
+pub data Trunk { links: List<Text>, converts: Bool, format_count: Size }
+
+// A leg is an edge of the graph: one format through one trunk. It takes one of the trunk's links.
+pub data Leg { trunk: TrunkId, from: Spot, to: Spot }
+
+pub type Network {
+  frames: Set<Text>,
+  formats: Set<Text>,
+  trunk_ids: Map<Text, TrunkId> = Map(),  // by link
+  pub readonly trunks: List<Trunk> = [],
+  pub readonly legs: List<Leg> = [],
+  pub readonly legs_from: List<List<LegId>>,  // by spot
+}
+
+pub fn Network.new(plant: Plant) -> Network {
+  var alike = Map<Link, List<Text>>()
+  for name, link in plant.links {
+    alike.get_or_insert(Link { ..link, accepts: link.accepts.sorted() }, []).push(name)
+  }
+
+  var network = Network {
+    frames: Set.of(plant.frames),
+    formats: Set.of(plant.formats),
+    legs_from: List.filled(plant.frames.size * plant.formats.size, List<LegId>()),
+  }
+
+  for link, names in alike { network.add_trunk(link, names) }
+
+  network
+}
+
+fn Network.add_trunk(edit self, link: Link, names: [Text]) {
+  trunk = @trunks.size
+  converts = link.kind is :converter(_)
+  @trunks.push(Trunk { links: names, converts, format_count: link.accepts.size })
+  for name in names { @trunk_ids[name] = trunk }
+
+  for format in link.accepts {
+    from = @spot(link.frame, format)
+    to = match link.kind {
+      :tie_line(far_frame) => @spot(far_frame, format)
+      :converter(new_format) => @spot(link.frame, new_format)
+    }
+
+    @legs_from[from].push(@legs.size)
+    @legs.push(Leg { trunk, from, to })
+  }
+}
+
+pub fn Network.spot(self, frame: Str, format: Str) -> Spot {
+  row = @frames.position(frame) else panic("a Plant lists each frame that it uses")
+  column = @formats.position(format) else panic("a Plant lists each format that it uses")
+  row * @formats.size + column
+}
+
+pub fn Network.frame_number(self, spot: Spot) -> Size { spot / @formats.size }
+pub fn Network.frame_at(self, spot: Spot) -> Str { @frames.key_at(@frame_number(spot)) }
+pub fn Network.format_at(self, spot: Spot) -> Str { @formats.key_at(spot % @formats.size) }
+
+// The leg that a picture takes from this spot into this output, or none if that isn't a link.
+pub fn Network.leg_into(self, from: Spot, output: Str) -> LegId? {
+  trunk = try @trunk_ids.get(output)
+  @legs_from[from].first_where(leg => @legs[leg].trunk == trunk)
+}

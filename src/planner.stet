@@ -1,0 +1,116 @@
+// Chooses the legs over which each source reaches its screens, within the links that are free.
+import graph
+import ./network { LegId, Network, Spot, TrunkId }
+
+// What a leg costs. Each of these is meant only to break ties in those above it.
+const overbooking_cost = 1_000_000_000
+const link_cost = 1_000_000
+const switching_cost = 10_000  // The link isn't carrying this source yet.
+const second_line_cost = 200   // The source is at the far frame already, in another format.
+const conversion_cost = 100
+const cost_per_format = 1  // A versatile link is better kept for a picture that needs it.
+
+// What is asked of one source.
+pub data Demand {
+  starts: List<Spot>,               // where its picture is already
+  goals: List<List<Spot>>,          // for each screen, the spots that would do
+  recent_legs: Set<LegId> = Set(),  // legs that are free for this plan, but carried it until now
+}
+
+// How one Demand is met. Each leg leads on from a start or from an earlier leg, and `ends` has the
+// spot that was reached for each goal.
+pub data Tree { legs: List<LegId> = [], ends: List<Spot> = [] }
+
+pub type NoPlan = unreachable(demand: Size, goal: Size) | overbooked(TrunkId)
+
+// Returns a Tree for each demand. `room` has the number of free links in each trunk.
+pub fn plan(network: Network, room: [Size], demands: [Demand]) -> List<Tree> {
+  var planner = Planner {
+    network,
+    room,
+    demands,
+    trees: List.filled(demands.size, Tree {}),
+    loads: List.filled(room.size, 0),
+    search: graph.Search(network.legs_from.size),
+  }
+
+  for demand in 0..demands.size { planner.grow_tree(demand) }
+
+  if planner.overbooked_trunk() is some(trunk) { fail NoPlan.overbooked(trunk) }
+  planner.trees
+}
+
+type Planner {
+  network: read Network,
+  room: [Size],
+  demands: [Demand],
+  trees: List<Tree>,
+  loads: List<Int>,  // how many of each trunk's links the trees take
+  search: graph.Search,
+}
+
+fn Planner.overbooked_trunk(self) -> TrunkId? {
+  for trunk, load in @loads {
+    if load > @room[trunk] { return trunk }
+  }
+
+  none
+}
+
+// ## One source
+
+// Gives a demand a new tree, by adding the cheapest branch to each of its goals in turn.
+fn Planner.grow_tree(edit self, demand: Size) {
+  var reached = Set.of(@demands[demand].starts)
+  for goal in 0..@demands[demand].goals.size {
+    (legs, end) = @cheapest_branch(demand, goal, reached) else fail NoPlan.unreachable(demand, goal)
+    for leg in legs {
+      reached.add(@network.legs[leg].to)
+      @loads[@network.legs[leg].trunk] += 1
+    }
+
+    @trees[demand].legs.extend(legs)
+    @trees[demand].ends.push(end)
+  }
+}
+
+fn Planner.cheapest_branch(
+  edit self,
+  demand: Size,
+  goal: Size,
+  reached: Set<Spot>,
+) -> (List<LegId>, Spot)? {
+  reached_frames = Set.of(reached.map(spot => @network.frame_number(spot)))
+  @search.start(reached.map(spot => graph.Step { to: spot, cost: 0 }))
+  while @search.next() is some((spot, _)) {
+    if @demands[demand].goals[goal].has(spot) {
+      path = @search.paths.path(spot) else panic("the search has reached this spot")
+      return (path.edges.map(leg => LegId(leg)), spot)
+    }
+
+    for leg in @network.legs_from[spot] {
+      cost = @cost(demand, leg, reached_frames) else continue
+      _ = @search.relax(graph.Step { to: @network.legs[leg].to, cost: u32(cost), edge: u32(leg) })
+    }
+  }
+
+  none
+}
+
+// Returns none if the demand can't take this leg at all.
+fn Planner.cost(self, demand: Size, leg_id: LegId, reached_frames: Set<Size>) -> Int? {
+  leg = @network.legs[leg_id]
+  if @room[leg.trunk] == 0 { return none }
+
+  trunk = @network.trunks[leg.trunk]
+  var cost = link_cost + trunk.format_count * cost_per_format
+  if @loads[leg.trunk] >= @room[leg.trunk] { cost += overbooking_cost }
+  if not @demands[demand].recent_legs.has(leg_id) { cost += switching_cost }
+  if trunk.converts {
+    cost += conversion_cost
+  } else if reached_frames.has(@network.frame_number(leg.to)) {
+    cost += second_line_cost
+  }
+
+  cost
+}

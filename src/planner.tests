@@ -1,0 +1,60 @@
+import ./plant { Plant }
+import ./samples
+
+// Plans on an idle plant, for one source that's at the spots in `starts`, written as "a sdi".
+// Returns the first link of each trunk that it takes.
+fn links_taken(links: [Str], starts: [Str], goals: [Str]) -> Text {
+  network = Network(Plant(samples.sketch(links)))
+  demand = Demand {
+    starts: starts.flat_map(start => spots(network, start)),
+    goals: goals.map(goal => spots(network, goal)),
+  }
+
+  trees = plan(network, network.trunks.map(trunk => Size(trunk.links.size)), [demand])
+  trees[0].legs.map(leg => network.trunks[network.legs[leg].trunk].links[0]).join(" ")
+}
+
+fn spots(network: Network, frame_and_formats: Str) -> List<Spot> {
+  words = frame_and_formats.words().list()
+  words[1..].map(format => network.spot(words[0], format))
+}
+
+test "links that can stand in for each other form one trunk" {
+  links = ["TIE a one sdi,hdmi b", "TIE a narrow sdi b", "TIE a two hdmi,sdi b", "TIE b back sdi a"]
+  network = Network(Plant(samples.sketch(links)))
+  expect network.trunks.map(trunk => trunk.links.join(" ")) == ["one two", "narrow", "back"]
+}
+
+test "a path takes the fewest links, and a second screen branches off it" {
+  links = ["TIE a ab sdi b", "TIE b bc sdi c", "TIE a ac sdi c", "TIE c cd sdi d"]
+  expect links_taken(links, ["a sdi"], ["a sdi"]) == ""
+  expect links_taken(links, ["a sdi"], ["c sdi", "d sdi", "c sdi"]) == "ac cd"
+}
+
+test "a tie line runs one way, and carries only its own formats" {
+  links = ["TIE a ab sdi b"]
+  expect links_taken(links, ["b sdi"], ["b sdi", "a sdi"]) fails NoPlan.unreachable(0, 1)
+  expect links_taken(links, ["a hdmi"], ["b hdmi"]) fails NoPlan.unreachable(0, 0)
+}
+
+test "converters go wherever they're needed, even one after another" {
+  links = [
+    "CONVERTER a up vga hdmi",
+    "CONVERTER a in hdmi sdi",
+    "TIE a ab sdi b",
+    "CONVERTER b out sdi hdmi",
+  ]
+  expect links_taken(links, ["a vga"], ["b hdmi"]) == "up in ab out"
+  expect links_taken(links, ["a sdi"], ["b hdmi sdi"]) == "ab"
+}
+
+test "among equal paths, it avoids a second line to a frame, a conversion and a versatile line" {
+  near = ["TIE a ab hdmi b", "CONVERTER b near sdi hdmi"]
+  expect links_taken(near, ["a hdmi", "b sdi"], ["b hdmi"]) == "near"
+
+  detour = ["CONVERTER a in hdmi sdi", "TIE a ac sdi c", "TIE a ab hdmi b", "TIE b bc hdmi c"]
+  expect links_taken(detour, ["a hdmi"], ["c sdi hdmi"]) == "ab bc"
+
+  expect links_taken(["TIE a wide sdi,hdmi b", "TIE a plain sdi b"], ["a sdi"], ["b sdi"])
+    == "plain"
+}
