@@ -81,6 +81,8 @@ fn Planner.cheapest_branch(
   reached: Set<Spot>,
 ) -> (List<LegId>, Spot)? {
   reached_frames = Set.of(reached.map(spot => @network.frame_number(spot)))
+
+  // allow(slow-guard): starting the search visits each of these spots anyway.
   @search.start(reached.map(spot => graph.Step { to: spot, cost: 0 }))
   while @search.next() is some((spot, _)) {
     if @demands[demand].goals[goal].has(spot) {

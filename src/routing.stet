@@ -1,0 +1,148 @@
+// Proposes routes for a group of changes. It tells the planner what's free, and turns the plan into
+// particular links. The switcher checks what it proposes.
+import ./matrix { Crosspoint, Matrix, Route }
+import ./network { LegId, Network, Spot }
+import ./planner { Demand, Tree }
+import ./plant { Plant }
+
+// The source that each destination is to show, or none to make it dark.
+pub type Group = Map<Text, Text?>
+
+pub type Refusal =
+  | unknown_destination(Text)
+  | unknown_source(Text)
+  | no_path(destination: Text)  // not even if every link were free
+  | busy(destination: Text)     // each path has a link that an unnamed screen needs
+  // the members can't all fit, and these are links they compete for
+  | overbooked(links: List<Text>)
+
+// Returns the route to each destination that has a picture once the group is made.
+pub fn propose(plant: Plant, network: Network, matrix: Matrix, group: Group) -> Map<Text, Route> {
+  for destination, wanted in group {
+    if not plant.destinations.has(destination) { fail Refusal.unknown_destination(destination) }
+    if wanted is some(source) and not plant.sources.has(source) {
+      fail Refusal.unknown_source(source)
+    }
+  }
+
+  // A screen that has its source already is moved only if the group doesn't fit otherwise.
+  changing = group.filter(
+    (destination, wanted) => wanted is none or matrix.crosspoints.get(destination)?.source != wanted
+  )
+  reroute(plant, network, matrix, changing) catch refusal {
+    if changing.size == group.size { fail refusal }
+    reroute(plant, network, matrix, group)
+  }
+}
+
+// One source that a group asks for.
+type Feed {
+  source: Text,
+  destinations: List<Text> = [],
+  arrivals: Map<Spot, Route>,              // how its picture gets to each spot that it has reached
+  recent_links: Map<LegId, Text> = Map(),  // the links that carried it only for the group's screens
+}
+
+fn reroute(plant: Plant, network: Network, matrix: Matrix, group: Group) -> Map<Text, Route> {
+  var routes = matrix.routes.filter((destination, _) => not group.has(destination))
+  var taken = Set<Text>()
+  for _, route in routes {
+    for step in route { taken.add(step.output) }
+  }
+
+  var feeds = feeds_for(plant, network, group)
+  for _, route in matrix.routes {
+    if edit feeds.get(route[0].source) is some(feed) { feed.survey(network, route, taken) }
+  }
+
+  trees = plan_trees(plant, network, feeds, taken)
+
+  // Links that can go on as they are get set aside first, so that no other source is given them.
+  for at, tree in trees {
+    for leg in tree.legs {
+      if feeds.value_at(at).recent_links.get(leg) is some(link) { taken.add(link) }
+    }
+  }
+
+  for at, tree in trees {
+    edit feed = feeds.value_at(at)
+    for leg in tree.legs {
+      link = feed.recent_links.get(leg) else take_free_link(network, leg, edit taken)
+      route = feed.route_into(network, network.legs[leg].from, link)
+      feed.arrivals[network.legs[leg].to] = route
+    }
+
+    for goal, destination in feed.destinations {
+      routes[destination] = feed.route_into(network, tree.ends[goal], destination)
+    }
+  }
+
+  routes
+}
+
+fn feeds_for(plant: Plant, network: Network, group: Group) -> Map<Text, Feed> {
+  var feeds = Map<Text, Feed>()
+  for destination, wanted in group {
+    source = plant.sources[wanted else continue]
+    origin = network.spot(source.frame, source.format)
+    feed = Feed { source: source.name, arrivals: Map.of_pairs([(origin, Route())]) }
+    feeds.get_or_insert(source.name, feed).destinations.push(destination)
+  }
+
+  feeds
+}
+
+// Notes what one of this source's present routes offers. `taken` has the outputs that stay in use.
+fn Feed.survey(edit self, network: Network, route: Route, taken: Set<Text>) {
+  for at, step in route {
+    leg = network.leg_into(network.spot(step.frame, step.format), step.output) else continue
+    if taken.has(step.output) {
+      _ = @arrivals.get_or_insert_by(network.legs[leg].to, () => copy route[..at + 1])
+    } else {
+      @recent_links[leg] = step.output
+    }
+  }
+}
+
+// The route that brings the picture to a spot, and from there into an output.
+fn Feed.route_into(self, network: Network, spot: Spot, output: Str) -> Route {
+  arrival = @arrivals[spot]
+  input = arrival.last()?.output else @source
+  (frame, format) = (network.frame_at(spot), network.format_at(spot))
+  arrival + [Crosspoint { frame, output, input, source: @source, format }]
+}
+
+fn plan_trees(
+  plant: Plant,
+  network: Network,
+  feeds: Map<Text, Feed>,
+  taken: Set<Text>,
+) -> List<Tree> {
+  room = network.trunks.map(trunk => Size(trunk.links.count(link => not taken.has(link))))
+  demands = feeds.map((_, feed) => Demand {
+    starts: feed.arrivals.keys(),
+    goals: feed.destinations.map(name => {
+      destination = plant.destinations[name]
+      destination.accepts.map(format => network.spot(destination.frame, format))
+    }),
+    recent_legs: Set.of(feed.recent_links.keys()),
+  })
+
+  planner.plan(network, room, demands) catch failure {
+    fail match failure {
+      :unreachable(at, goal) => {
+        destination = feeds.value_at(at).destinations[goal]
+        is_cabled = network.connects(demands[at].starts, demands[at].goals[goal])
+        if is_cabled { Refusal.busy(destination) } else { Refusal.no_path(destination) }
+      }
+      :overbooked(trunk) => Refusal.overbooked(network.trunks[trunk].links)
+    }
+  }
+}
+
+fn take_free_link(network: Network, leg: LegId, edit taken: Set<Text>) -> Text {
+  links = network.trunks[network.legs[leg].trunk].links
+  link = links.first_where(link => not taken.has(link)) else panic("a plan overbooks no trunk")
+  taken.add(link)
+  link
+}

@@ -1,0 +1,109 @@
+// The linked frames. This is the one place where their connections change, and it doesn't trust the
+// search for routes: it takes only the routes of the screens that were named, and checks them.
+import ./matrix { Changes, Crosspoint, Matrix, Route, joins }
+import ./network { Network }
+import ./plant { Plant }
+import ./routing { Group }
+
+pub type Switcher {
+  pub readonly plant: Frozen<Plant>,
+  pub readonly matrix: Frozen<Matrix>,
+  network: Frozen<Network>,
+}
+  // Every picture travels over real cables, in formats that they and its screen accept.
+  claim every _, route in @matrix.routes { fits(@plant, route) }
+
+pub fn Switcher.new(take plant: Plant) -> Switcher {
+  network = Frozen.of(Network(plant))
+  Switcher { plant: Frozen.of(plant), matrix: Frozen.of(Matrix()), network }
+}
+
+pub fn Switcher.switch(edit self, group: Group) -> Changes {
+  // **All or nothing.**
+  claim if fails { identical(self, old self) }
+  claim if succeeds { fulfills(@matrix, group) }
+
+  // **No interruptions.**
+  claim leaves_others_alone(old @matrix, @matrix, group)
+
+  claim if succeeds { result == @matrix.changes_since(old @matrix) }
+
+  proposal = routing.propose(@plant, @network, @matrix, group)
+  after = adopt(@plant, @matrix, group, proposal)
+  changes = after.changes_since(@matrix)
+  @matrix = Frozen.of(after)
+  changes
+}
+
+// Each screen that was named is joined to the source that was asked for, or else has no route.
+spec fn fulfills(matrix: Matrix, group: Group) -> Bool {
+  every destination, wanted in group {
+    if wanted is some(source) {
+      matrix.routes.get(destination) is some(route) and joins(route, source, destination)
+    } else {
+      not matrix.routes.has(destination)
+    }
+  }
+}
+
+// Any other screen has the route that it had, and no crosspoint on the way to it has changed.
+spec fn leaves_others_alone(before: Matrix, after: Matrix, group: Group) -> Bool {
+  keeps_routes = every screen: Text {
+    group.has(screen) or after.routes.get(screen) == before.routes.get(screen)
+  }
+
+  keeps_crosspoints = every screen, route in before.routes {
+    group.has(screen) or every step in route {
+      after.crosspoints.get(step.output) == before.crosspoints.get(step.output)
+    }
+  }
+
+  keeps_routes and keeps_crosspoints
+}
+
+fn adopt(plant: Plant, before: Matrix, group: Group, proposal: Map<Text, Route>) -> Matrix {
+  proved require every _, route in before.routes { fits(plant, route) }
+  claim every _, route in result.routes { fits(plant, route) }
+  claim fulfills(result, group)
+  claim leaves_others_alone(before, result, group)
+
+  var routes = before.routes.filter((destination, _) => not group.has(destination))
+  for destination, wanted in group {
+    source = wanted else continue
+    route = proposal.get(destination) else panic("no route was proposed for a screen")
+    if not (joins(route, source, destination) and fits(plant, route)) {
+      panic("a proposed route doesn't work")
+    }
+
+    routes[destination] = route
+  }
+
+  Matrix.of(routes) else panic("a proposed route takes a link that's in use")
+}
+
+// Whether the plant's equipment can pass a picture along this route.
+fn fits(plant: Plant, route: [Crosspoint]) -> Bool {
+  route.size > 0
+    and leaves_source(plant, route[0])
+    and suits_destination(plant, route[route.size - 1])
+    and every at in 1..route.size { crosses_link(plant, route[at - 1], route[at]) }
+}
+
+fn leaves_source(plant: Plant, first: Crosspoint) -> Bool {
+  source = plant.sources.get(first.input) else return false
+  first.frame == source.frame and first.format == source.format
+}
+
+fn suits_destination(plant: Plant, last: Crosspoint) -> Bool {
+  destination = plant.destinations.get(last.output) else return false
+  last.frame == destination.frame and destination.accepts.any(format => format == last.format)
+}
+
+fn crosses_link(plant: Plant, near: Crosspoint, far: Crosspoint) -> Bool {
+  link = plant.links.get(near.output) else return false
+  is_accepted = near.frame == link.frame and link.accepts.any(format => format == near.format)
+  is_accepted and match link.kind {
+    :tie_line(to) => far.frame == to and far.format == near.format
+    :converter(produces) => far.frame == near.frame and far.format == produces
+  }
+}

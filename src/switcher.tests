@@ -1,0 +1,95 @@
+import ./routing { Refusal }
+import ./samples
+
+fn conference() -> Switcher { Switcher(Plant(samples.conference())) }
+fn sketch(devices: [Str]) -> Switcher { Switcher(Plant(samples.sketch(devices))) }
+
+// Makes a group such as "left=cam right=-", and returns the names of the outputs that changed.
+fn Switcher.ask(edit self, members: Str) -> ignorable Text {
+  var group = Group()
+  for member in members.words() {
+    (destination, source) = member.cut('=')
+    group[destination] = if source == "-" { none } else { source }
+  }
+
+  changes = @switch(group)
+  (changes.connected + changes.disconnected).map(it => it.output).sorted().join(" ")
+}
+
+fn Switcher.path(self, destination: Str) -> Text {
+  @matrix.routes[destination].map(step => step.input).join(" ")
+}
+
+test "a route crosses frames and converters" {
+  var switcher = conference()
+  switcher.ask("lobby-tv=lectern")
+  expect switcher.path("lobby-tv") == "lectern hall-to-sdi hall-core-1 core-annex-1 annex-to-hdmi"
+}
+
+test "screens share the lines that carry their source, until the last one lets go" {
+  var switcher = conference()
+  expect switcher.ask("overflow-left=stage-cam") == "core-annex-1 hall-core-1 overflow-left"
+  expect switcher.ask("overflow-right=stage-cam recorder=stage-cam") == "overflow-right recorder"
+  expect switcher.ask("overflow-left=-") == "overflow-left"
+  expect switcher.ask("overflow-right=-") == "core-annex-1 overflow-right"
+  expect switcher.ask("recorder=-") == "hall-core-1 recorder"
+  expect switcher.ask("recorder=-") == ""
+}
+
+test "a group is refused whole, with the reason" {
+  var switcher = conference()
+  switcher.ask("overflow-left=stage-cam overflow-right=crowd-cam")
+  before = switcher.matrix.crosspoints
+  expect switcher.ask("projector=lectern recorder=lectern") fails Refusal.busy("recorder")
+  expect switcher.ask("overflow-left=- recorder=old-laptop") fails Refusal.no_path("recorder")
+  expect switcher.ask("projector=lectern attic=-") fails Refusal.unknown_destination("attic")
+  expect switcher.ask("projector=recorder") fails Refusal.unknown_source("recorder")
+  expect switcher.ask("overflow-left=lectern recorder=stage-cam") fails Refusal.overbooked([
+    "hall-core-1", "hall-core-2",
+  ])
+  expect switcher.matrix.crosspoints == before
+}
+
+test "a group can use the lines that it frees, and a swap leaves the lines as they are" {
+  var switcher = conference()
+  switcher.ask("overflow-left=stage-cam overflow-right=crowd-cam")
+  expect switcher.ask("overflow-left=crowd-cam overflow-right=stage-cam")
+    == "overflow-left overflow-right"
+  expect switcher.ask("recorder=lectern overflow-left=-")
+    == "core-annex-2 hall-core-2 hall-to-sdi overflow-left recorder"
+}
+
+test "a screen moves to other lines only if it's named, and the group needs that" {
+  var switcher = sketch([
+    "SOURCE a cam sdi",
+    "SOURCE a laptop hdmi",
+    "DESTINATION b left sdi",
+    "DESTINATION b right hdmi",
+    "TIE a direct sdi,hdmi b",
+    "TIE a ac sdi c",
+    "TIE c cb sdi b",
+  ])
+  switcher.ask("left=cam")
+  expect switcher.ask("right=laptop") fails Refusal.busy("right")
+
+  switcher.ask("right=laptop left=cam")
+  expect switcher.path("left") == "cam ac cb"
+  expect switcher.ask("right=- left=cam") == "direct right"
+}
+
+test "the check of a route notices a wrong frame, format or device at any step" {
+  var switcher = conference()
+  switcher.ask("lobby-tv=lectern")
+  var route = copy switcher.matrix.routes["lobby-tv"]
+  expect fits(switcher.plant, route)
+
+  at = each(0..5)
+  match each(0..4) {
+    0 => route[at].frame = if route[at].frame == "core" { "hall" } else { "core" }
+    1 => route[at].format = "vga"
+    2 => route[at].output = "core-hall-1"
+    else => _ = route.remove(at)
+  }
+
+  expect not fits(switcher.plant, route)
+}
