@@ -7,6 +7,7 @@ import settings
 import tasks
 import server/listener
 import ./plant { Description, Plant }
+import ./state { Shared }
 import ./talk
 
 data Options is cli.Cli {
@@ -20,13 +21,15 @@ fn main() {
   description = settings.json_file<Description>(file.path())
   plant = Plant(description) catch mistake { fail settings.invalid("--plant", "{mistake}") }
 
-  has_listened = listener.serve(
-    address.host,
-    address.port,
-    talk.options,
-    port => Console.line("listening on {address.line_with_port(port)}"),
-    connection => talk.handle_connection(edit connection, plant),
-    talk.send_goodbye,
-  )
-  if not has_listened { tasks.quit(1) }
+  with Shared = state.new(plant) {
+    has_listened = listener.serve(
+      address.host,
+      address.port,
+      talk.options,
+      port => Console.line("listening on {address.line_with_port(port)}"),
+      connection => talk.handle_connection(edit connection),
+      talk.send_goodbye,
+    )
+    if not has_listened { tasks.quit(1) }
+  }
 }

@@ -1,17 +1,74 @@
 // The text that panels send and receive. README.md describes it.
-import ./plant { Plant }
+import ./matrix { Changes, Crosspoint }
+import ./plant { Name, Plant }
+import ./routing { Group, Refusal }
 
-pub type Command = list
+pub type Command = switch(Group) | status | path(destination: Text) | list
 
-pub type BadLine = unknown_command | bad_arguments
+pub type BadLine = unknown_command | bad_arguments | named_twice(destination: Text)
 
 pub fn parse(line: [u8]) -> Command {
-  words = (line.utf8() else fail BadLine.unknown_command).words().list()
+  text = line.utf8_lossy()
+  words = text.words().list()
   match words {
+    ["TAKE", _, ..] => :switch(parse_group(words[1..]))
+    ["STATUS"] => :status
+    ["PATH", destination] => :path(parse_name(destination))
     ["LIST"] => :list
-    ["LIST", ..] => fail BadLine.bad_arguments
+    ["TAKE" | "STATUS" | "PATH" | "LIST", ..] => fail BadLine.bad_arguments
     else => fail BadLine.unknown_command
   }
+}
+
+fn parse_group(members: [Str]) -> Group {
+  var group = Group()
+  for member in members {
+    (left, right) = member.cut('=')
+    destination = parse_name(left)
+    source = right else fail BadLine.bad_arguments
+    if group.has(destination) { fail BadLine.named_twice(destination) }
+    group[destination] = if source == "-" { none } else { parse_name(source) }
+  }
+
+  group
+}
+
+fn parse_name(word: Str) -> Text { Name.of(word) else fail BadLine.bad_arguments }
+
+// ## Replies
+
+pub fn complaint_line(bad_line: BadLine) -> Text {
+  match bad_line {
+    :unknown_command => "ERR unknown-command\n"
+    :bad_arguments => "ERR bad-arguments\n"
+    :named_twice(destination) => "ERR named-twice {destination}\n"
+  }
+}
+
+pub fn refusal_line(refusal: Refusal) -> Text {
+  match refusal {
+    :unknown_destination(name) => "ERR unknown-destination {name}\n"
+    :unknown_source(name) => "ERR unknown-source {name}\n"
+    :no_path(destination) => "ERR no-path {destination}\n"
+    :busy(destination) => "ERR busy {destination}\n"
+    :overbooked(links) => "ERR overbooked {links.join(" ")}\n"
+  }
+}
+
+pub fn connection_lines(crosspoints: [Crosspoint]) -> Text {
+  var lines = ""
+  for Crosspoint { frame, output, input, source, format } in crosspoints {
+    lines.add("CONNECTED {frame} {output} {input} {source} {format}\n")
+  }
+
+  lines
+}
+
+pub fn change_lines(changes: Changes) -> Text {
+  var lines = connection_lines(changes.connected)
+  for freed in changes.disconnected { lines.add("DISCONNECTED {freed.frame} {freed.output}\n") }
+
+  lines
 }
 
 pub fn plant_lines(plant: Plant) -> Text {

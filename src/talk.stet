@@ -1,10 +1,15 @@
 // Handles one panel's connection: it reads each line, runs it, and sends the reply.
 import net
+import shared_state
 import server/listener
-import ./plant { Plant }
+import ./plant
 import ./protocol { Command }
+import ./routing { Refusal }
+import ./state { Shared }
+import ./switcher { Switcher }
 
-const max_line_size = 256
+// One group can name every destination of the largest plant.
+const max_line_size = plant.max_devices * (2 * plant.max_name_size + 2)
 
 pub const options: listener.Options = listener.Options {
   idle_timeout: forever,  // A panel may be untouched for days. TCP keepalive drops a dead one.
@@ -13,28 +18,49 @@ pub const options: listener.Options = listener.Options {
   files_per_connection: 0,
 }
 
-pub fn handle_connection(edit connection: listener.Connection, plant: Plant) {
+pub fn handle_connection(edit connection: listener.Connection) {
   loop {
     connection.mark_idle()  // A shutdown doesn't wait for a connection that is between requests.
     line = connection.read_line(max_line_size)
     command = protocol.parse(line) catch bad_line {
-      match bad_line {
-        // The client may be speaking another protocol, so its later lines mustn't run as commands.
-        :unknown_command => return connection.send("ERR unknown-command\n")
-        :bad_arguments => connection.send("ERR bad-arguments\n")
-      }
+      connection.send(protocol.complaint_line(bad_line))
 
+      // The client may be speaking another protocol, so its later lines mustn't run as commands.
+      if bad_line is :unknown_command { return }
       continue
     }
 
-    connection.send(run(command, plant))
+    reply = run(command) catch refusal { protocol.refusal_line(refusal) }
+    connection.send(reply)
   }
 }
 
-fn run(command: Command, plant: Plant) -> Text {
+fn run(command: Command) -> Text {
   match command {
-    :list => "{protocol.plant_lines(plant)}OK\n"
+    :switch(group) => {
+      (changes, revision) = shared_state.change(Shared, (state, _) => state.switch(group))
+      "{protocol.change_lines(changes)}OK {revision}\n"
+    }
+    :status => answer(status_lines)
+    :path(destination) => answer(switcher => path_lines(switcher, destination))
+    :list => answer(switcher => protocol.plant_lines(switcher.plant))
   }
+}
+
+fn answer(lines: pure fn(Switcher) -> Text fails Refusal uses nothing) -> Text {
+  shared_state.read(Shared, state => "{lines(state.switcher)}OK {state.revision}\n")
+}
+
+fn status_lines(switcher: Switcher) -> Text {
+  protocol.connection_lines(switcher.matrix.crosspoints.values())
+}
+
+fn path_lines(switcher: Switcher, destination: Str) -> Text {
+  if not switcher.plant.destinations.has(destination) {
+    fail Refusal.unknown_destination(destination)
+  }
+
+  protocol.connection_lines(switcher.matrix.routes.get(destination) else return "")
 }
 
 // The listener calls this whenever a connection ends, unless handle_connection returned normally.

@@ -1,0 +1,20 @@
+test "a group's members may be set apart by any spaces" {
+  :switch(group) = parse(" TAKE  left=cam\tright=- ") else panic("that's a TAKE")
+  expect group.size == 2 and group["left"] == "cam" and group["right"] is none
+}
+
+expect parse(each("", "take a=b", "GET / HTTP/1.1")) fails BadLine.unknown_command
+
+expect parse(
+  each("TAKE", "TAKE a", "TAKE a=", "TAKE =b", "TAKE a=b=c", "TAKE -=b", "TAKE a=é")
+) fails BadLine.bad_arguments
+
+expect parse(each("PATH", "PATH a b", "STATUS a")) fails BadLine.bad_arguments
+expect parse("TAKE a=b a=b") fails BadLine.named_twice("a")
+
+test "whatever follows TAKE, a complaint is one printable line" (rest: List<u8>) {
+  _ = parse(concat(["TAKE ", rest])) catch bad_line {
+    complaint = complaint_line(bad_line)
+    expect complaint.trim_suffix("\n").bytes.all(byte => byte is ' '..='~')
+  }
+}
