@@ -1,5 +1,4 @@
 // The plant as a numbered graph, for the planner to search.
-import graph
 import ./plant { Link, Plant }
 
 // A spot is a node of the graph: one format at one frame. A picture that has reached a spot can be
@@ -73,10 +72,4 @@ pub fn Network.format_at(self, spot: Spot) -> Str { @formats.key_at(spot % @form
 pub fn Network.leg_into(self, from: Spot, output: Str) -> LegId? {
   trunk = try @trunk_ids.get(output)
   @legs_from[from].first_where(leg => @legs[leg].trunk == trunk)
-}
-
-// Whether a picture could get from one of these spots to one of those, if every link were free.
-pub fn Network.connects(self, starts: [Spot], ends: [Spot]) -> Bool {
-  reached = graph.reachable(starts, spot => @legs_from[spot].map(leg => @legs[leg].to))
-  ends.any(end => reached.has(end))
 }

@@ -1,4 +1,6 @@
 // Chooses the legs over which each source reaches its screens, within the links that are free.
+part untangling
+
 import graph
 import ./network { LegId, Network, Spot, TrunkId }
 
@@ -21,10 +23,15 @@ pub data Demand {
 // spot that was reached for each goal.
 pub data Tree { legs: List<LegId> = [], ends: List<Spot> = [] }
 
-pub type NoPlan = unreachable(demand: Size, goal: Size) | overbooked(TrunkId)
+pub type NoPlan = unreachable | overbooked(TrunkId) | gave_up
 
 // Returns a Tree for each demand. `room` has the number of free links in each trunk.
-pub fn plan(network: Network, room: [Size], demands: [Demand]) -> List<Tree> {
+pub fn plan(
+  network: Network,
+  room: [Size],
+  demands: [Demand],
+  work_limit: Int = max_work,
+) -> List<Tree> {
   var planner = Planner {
     network,
     room,
@@ -36,7 +43,8 @@ pub fn plan(network: Network, room: [Size], demands: [Demand]) -> List<Tree> {
 
   for demand in 0..demands.size { planner.grow_tree(demand) }
 
-  if planner.overbooked_trunk() is some(trunk) { fail NoPlan.overbooked(trunk) }
+  planner.work_left = work_limit  // The first pass doesn't count, so size alone is never too much.
+  if planner.untangle() is some(dead_end) { fail NoPlan.overbooked(dead_end.trunk) }
   planner.trees
 }
 
@@ -45,16 +53,19 @@ type Planner {
   room: [Size],
   demands: [Demand],
   trees: List<Tree>,
-  loads: List<Int>,  // how many of each trunk's links the trees take
+  loads: List<Int>,    // how many of each trunk's links the trees take
+  shortfall: Int = 0,  // by how many links the loads exceed the room, over all trunks
+  banned: Set<Booking> = Set(),
+  pinned: Set<Booking> = Set(),  // bookings that any plan needs, given the bans
+  work_left: Int = 0,
   search: graph.Search,
 }
 
-fn Planner.overbooked_trunk(self) -> TrunkId? {
-  for trunk, load in @loads {
-    if load > @room[trunk] { return trunk }
-  }
-
-  none
+fn Planner.add_load(edit self, leg: LegId, change: Int) {
+  trunk = @network.legs[leg].trunk
+  @shortfall -= max(@loads[trunk] - @room[trunk], 0)
+  @loads[trunk] += change
+  @shortfall += max(@loads[trunk] - @room[trunk], 0)
 }
 
 // ## One source
@@ -63,10 +74,10 @@ fn Planner.overbooked_trunk(self) -> TrunkId? {
 fn Planner.grow_tree(edit self, demand: Size) {
   var reached = Set.of(@demands[demand].starts)
   for goal in 0..@demands[demand].goals.size {
-    (legs, end) = @cheapest_branch(demand, goal, reached) else fail NoPlan.unreachable(demand, goal)
+    (legs, end) = @cheapest_branch(demand, goal, reached) else fail NoPlan.unreachable
     for leg in legs {
       reached.add(@network.legs[leg].to)
-      @loads[@network.legs[leg].trunk] += 1
+      @add_load(leg, 1)
     }
 
     @trees[demand].legs.extend(legs)
@@ -80,6 +91,7 @@ fn Planner.cheapest_branch(
   goal: Size,
   reached: Set<Spot>,
 ) -> (List<LegId>, Spot)? {
+  @work_left -= work_per_search + reached.size
   reached_frames = Set.of(reached.map(spot => @network.frame_number(spot)))
 
   // allow(slow-guard): starting the search visits each of these spots anyway.
@@ -90,6 +102,7 @@ fn Planner.cheapest_branch(
       return (path.edges.map(leg => LegId(leg)), spot)
     }
 
+    @work_left -= @network.legs_from[spot].size
     for leg in @network.legs_from[spot] {
       cost = @cost(demand, leg, reached_frames) else continue
       _ = @search.relax(graph.Step { to: @network.legs[leg].to, cost: u32(cost), edge: u32(leg) })
@@ -102,7 +115,7 @@ fn Planner.cheapest_branch(
 // Returns none if the demand can't take this leg at all.
 fn Planner.cost(self, demand: Size, leg_id: LegId, reached_frames: Set<Size>) -> Int? {
   leg = @network.legs[leg_id]
-  if @room[leg.trunk] == 0 { return none }
+  if @room[leg.trunk] == 0 or @banned.has(Booking { demand, leg: leg_id }) { return none }
 
   trunk = @network.trunks[leg.trunk]
   var cost = link_cost + trunk.format_count * cost_per_format

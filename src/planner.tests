@@ -33,8 +33,8 @@ test "a path takes the fewest links, and a second screen branches off it" {
 
 test "a tie line runs one way, and carries only its own formats" {
   links = ["TIE a ab sdi b"]
-  expect links_taken(links, ["b sdi"], ["b sdi", "a sdi"]) fails NoPlan.unreachable(0, 1)
-  expect links_taken(links, ["a hdmi"], ["b hdmi"]) fails NoPlan.unreachable(0, 0)
+  expect links_taken(links, ["b sdi"], ["b sdi", "a sdi"]) fails NoPlan.unreachable
+  expect links_taken(links, ["a hdmi"], ["b hdmi"]) fails NoPlan.unreachable
 }
 
 test "converters go wherever they're needed, even one after another" {
@@ -57,4 +57,15 @@ test "among equal paths, it avoids a second line to a frame, a conversion and a 
 
   expect links_taken(["TIE a wide sdi,hdmi b", "TIE a plain sdi b"], ["a sdi"], ["b sdi"])
     == "plain"
+}
+
+test "a source gives up its best path for one that has no other, unless the work runs out" {
+  links = ["TIE a direct sdi,hdmi b", "TIE a ac sdi c", "TIE c cb sdi b"]
+  network = Network(Plant(samples.sketch(links)))
+  demands = ["sdi", "hdmi"].map(format => {
+    Demand { starts: [network.spot("a", format)], goals: [[network.spot("b", format)]] }
+  })
+
+  expect plan(network, [1, 1, 1], demands).map(tree => tree.legs.size) == [2, 1]
+  expect plan(network, [1, 1, 1], demands, work_limit: 1) fails NoPlan.gave_up
 }

@@ -52,6 +52,7 @@ pub fn refusal_line(refusal: Refusal) -> Text {
     :no_path(destination) => "ERR no-path {destination}\n"
     :busy(destination) => "ERR busy {destination}\n"
     :overbooked(links) => "ERR overbooked {links.join(" ")}\n"
+    :too_complex => "ERR too-complex\n"
   }
 }
 

@@ -11,10 +11,10 @@ pub type Group = Map<Text, Text?>
 pub type Refusal =
   | unknown_destination(Text)
   | unknown_source(Text)
-  | no_path(destination: Text)  // not even if every link were free
-  | busy(destination: Text)     // each path has a link that an unnamed screen needs
-  // the members can't all fit, and these are links they compete for
-  | overbooked(links: List<Text>)
+  | no_path(destination: Text)     // not even if every link were free
+  | busy(destination: Text)        // unnamed screens hold links that it needs
+  | overbooked(links: List<Text>)  // the members can't all fit, and they compete for these links
+  | too_complex                    // the search gave up, so a way may or may not exist
 
 // Returns the route to each destination that has a picture once the group is made.
 pub fn propose(plant: Plant, network: Network, matrix: Matrix, group: Group) -> Map<Text, Route> {
@@ -38,6 +38,7 @@ pub fn propose(plant: Plant, network: Network, matrix: Matrix, group: Group) -> 
 // One source that a group asks for.
 type Feed {
   source: Text,
+  origin: Spot,
   destinations: List<Text> = [],
   arrivals: Map<Spot, Route>,              // how its picture gets to each spot that it has reached
   recent_links: Map<LegId, Text> = Map(),  // the links that carried it only for the group's screens
@@ -85,7 +86,7 @@ fn feeds_for(plant: Plant, network: Network, group: Group) -> Map<Text, Feed> {
   for destination, wanted in group {
     source = plant.sources[wanted else continue]
     origin = network.spot(source.frame, source.format)
-    feed = Feed { source: source.name, arrivals: Map.of_pairs([(origin, Route())]) }
+    feed = Feed { source: source.name, origin, arrivals: Map.of_pairs([(origin, Route())]) }
     feeds.get_or_insert(source.name, feed).destinations.push(destination)
   }
 
@@ -129,15 +130,45 @@ fn plan_trees(
   })
 
   planner.plan(network, room, demands) catch failure {
+    check_each_member(network, feeds, room, demands)
     fail match failure {
-      :unreachable(at, goal) => {
-        destination = feeds.value_at(at).destinations[goal]
-        is_cabled = network.connects(demands[at].starts, demands[at].goals[goal])
-        if is_cabled { Refusal.busy(destination) } else { Refusal.no_path(destination) }
-      }
       :overbooked(trunk) => Refusal.overbooked(network.trunks[trunk].links)
+      :gave_up => Refusal.too_complex
+      :unreachable => panic("a screen that can't be reached fails alone too")
     }
   }
+}
+
+// Refuses a member that wouldn't fit even alone. One that could never work comes first.
+fn check_each_member(network: Network, feeds: Map<Text, Feed>, room: [Size], demands: [Demand]) {
+  idle_room = network.trunks.map(trunk => Size(trunk.links.size))
+  work_limit = planner.max_work / (2 * demands.sum(demand => demand.goals.size))
+
+  var first_busy: Text? = none
+  for at, demand in demands {
+    feed = feeds.value_at(at)
+    var alone = Demand { starts: demand.starts, goals: [] }
+    for goal, destination in feed.destinations {
+      alone.goals = [demand.goals[goal]]
+      if has_plan(network, room, alone, work_limit) { continue }
+      if not has_plan(network, idle_room, Demand { ..alone, starts: [feed.origin] }, work_limit) {
+        fail Refusal.no_path(destination)
+      }
+
+      if first_busy is none { first_busy = destination }
+    }
+  }
+
+  if first_busy is some(destination) { fail Refusal.busy(destination) }
+}
+
+fn has_plan(network: Network, room: [Size], demand: Demand, work_limit: Int) -> Bool {
+  _ = planner.plan(network, room, [demand], work_limit) catch failure {
+    if failure is :gave_up { fail Refusal.too_complex }
+    return false
+  }
+
+  true
 }
 
 fn take_free_link(network: Network, leg: LegId, edit taken: Set<Text>) -> Text {

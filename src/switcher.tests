@@ -77,6 +77,18 @@ test "a screen moves to other lines only if it's named, and the group needs that
   expect switcher.ask("right=- left=cam") == "direct right"
 }
 
+test "a path that would need one line twice is no path" {
+  var switcher = sketch([
+    "SOURCE a cam sdi",
+    "DESTINATION b screen vga",
+    "TIE a ab sdi,vga b",
+    "TIE b ba hdmi a",
+    "CONVERTER b first sdi hdmi",
+    "CONVERTER a second hdmi vga",
+  ])
+  expect switcher.ask("screen=cam") fails Refusal.no_path("screen")
+}
+
 test "the check of a route notices a wrong frame, format or device at any step" {
   var switcher = conference()
   switcher.ask("lobby-tv=lectern")

@@ -1,0 +1,115 @@
+// Moves sources off overbooked trunks until the whole plan fits.
+//
+// If a trunk has room for n links and n + 1 bookings want it, any plan that works does without one
+// of them. So each is banned in turn, its source is given a new tree, and the search goes on from
+// there. That misses no plan, and never disturbs a source that isn't in anyone's way.
+part of planner
+
+// Fitting many sources at once can take exponential time, and other panels wait meanwhile. Work is
+// counted in legs looked at, and not in time, so that a request always gets the same answer.
+pub const max_work = 30_000_000
+const work_per_search = 20
+const work_per_conflict = 2_000  // This also limits how deep the search recurses.
+
+// One source's use of one leg.
+data Booking { demand: Size, leg: LegId }
+
+// No plan exists while the `causes` stay banned or pinned as they are.
+data DeadEnd { causes: Set<Booking>, trunk: TrunkId }
+
+// Returns none once no trunk is overbooked. At a dead end, it leaves the trees as it found them.
+fn Planner.untangle(edit self) -> DeadEnd? {
+  trunk = try @overbooked_trunk()
+  @work_left -= work_per_conflict
+
+  pinned_here = @pinned.filter(booking => @network.legs[booking.leg].trunk == trunk)
+  movable = @movable_bookings(trunk)
+  var dead_end = DeadEnd { causes: pinned_here, trunk }, tried = Set<Booking>()
+  for booking in movable[..@room[trunk] + 1 - pinned_here.size] {
+    deeper = try @untangle_without(booking)
+    if not deeper.causes.has(booking) {
+      // The trouble lies elsewhere, so moving the other bookings wouldn't help either.
+      if not deeper.causes.has_any(tried) { dead_end.causes.clear() }
+      dead_end = DeadEnd { ..deeper, causes: dead_end.causes.union(deeper.causes) }
+      break
+    }
+
+    // Any plan has to keep this booking, so the later tries needn't move it again.
+    dead_end.causes.add_all(deeper.causes)
+    @pinned.add(booking)
+    tried.add(booking)
+  }
+
+  @pinned.remove_all(tried)
+  dead_end.causes.remove_all(tried)
+  dead_end
+}
+
+fn Planner.untangle_without(edit self, booking: Booking) -> DeadEnd? {
+  previous = copy @trees[booking.demand]
+  dead_end = if @ban(booking) {
+    try @untangle()
+  } else {
+    causes = @banned.filter(ban => ban.demand == booking.demand)
+    DeadEnd { causes, trunk: @network.legs[booking.leg].trunk }
+  }
+
+  @lift_ban(booking, previous)
+  dead_end
+}
+
+fn Planner.overbooked_trunk(self) -> TrunkId? {
+  for trunk, load in @loads {
+    if load > @room[trunk] { return trunk }
+  }
+
+  none
+}
+
+// The trunk's bookings that aren't pinned, starting with those whose move would help most.
+fn Planner.movable_bookings(edit self, trunk: TrunkId) -> List<Booking> {
+  var bookings = List<Booking>()
+  for demand, tree in @trees {
+    for leg in tree.legs {
+      booking = Booking { demand, leg }
+      if @network.legs[leg].trunk == trunk and not @pinned.has(booking) { bookings.push(booking) }
+    }
+  }
+
+  var ranked = List<(Booking, (Int, Int))>()
+  for booking in bookings { ranked.push((booking, @price_of_moving(booking))) }
+  ranked.sorted_by(((_, price)) => price).map(((booking, _)) => booking)
+}
+
+// How many links the plan would be short of after this move, and how many the move would add.
+fn Planner.price_of_moving(edit self, booking: Booking) -> (Int, Int) {
+  previous = copy @trees[booking.demand]
+  price = if @ban(booking) {
+    (@shortfall, @trees[booking.demand].legs.size - previous.legs.size)
+  } else {
+    (-1, 0)  // One that can't move goes first, since pinning it narrows the rest of the search.
+  }
+
+  @lift_ban(booking, previous)
+  price
+}
+
+// Gives the booking's source a tree without it, and returns false if there's none.
+fn Planner.ban(edit self, booking: Booking) -> Bool {
+  if @work_left <= 0 { fail NoPlan.gave_up }
+
+  @banned.add(booking)
+  @replace_tree(booking.demand, Tree {})
+  @grow_tree(booking.demand) catch _ { return false }
+  true
+}
+
+fn Planner.lift_ban(edit self, booking: Booking, take previous: Tree) {
+  @banned.swap_remove(booking)
+  @replace_tree(booking.demand, previous)
+}
+
+fn Planner.replace_tree(edit self, demand: Size, take tree: Tree) {
+  for leg in tree.legs { @add_load(leg, 1) }
+  for leg in replace(edit @trees[demand], tree).legs { @add_load(leg, -1) }
+}
