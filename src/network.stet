@@ -64,6 +64,7 @@ pub fn Network.spot(self, frame: Str, format: Str) -> Spot {
   row * @formats.size + column
 }
 
+pub fn Network.frame_count(self) -> Size { @frames.size }
 pub fn Network.frame_number(self, spot: Spot) -> Size { spot / @formats.size }
 pub fn Network.frame_at(self, spot: Spot) -> Str { @frames.key_at(@frame_number(spot)) }
 pub fn Network.format_at(self, spot: Spot) -> Str { @formats.key_at(spot % @formats.size) }

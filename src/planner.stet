@@ -1,5 +1,5 @@
 // Chooses the legs over which each source reaches its screens, within the links that are free.
-part untangling
+part bottlenecks, untangling
 
 import graph
 import ./network { LegId, Network, Spot, TrunkId }
@@ -15,7 +15,7 @@ const cost_per_format = 1  // A versatile link is better kept for a picture that
 // What is asked of one source.
 pub data Demand {
   starts: List<Spot>,               // where its picture is already
-  goals: List<List<Spot>>,          // for each screen, the spots that would do
+  goals: List<List<Spot>>,          // for each screen, the spots at its frame that would do
   recent_legs: Set<LegId> = Set(),  // legs that are free for this plan, but carried it until now
 }
 
@@ -23,7 +23,7 @@ pub data Demand {
 // spot that was reached for each goal.
 pub data Tree { legs: List<LegId> = [], ends: List<Spot> = [] }
 
-pub type NoPlan = unreachable | overbooked(TrunkId) | gave_up
+pub type NoPlan = unreachable | overbooked(List<TrunkId>) | gave_up
 
 // Returns a Tree for each demand. `room` has the number of free links in each trunk.
 pub fn plan(
@@ -43,8 +43,12 @@ pub fn plan(
 
   for demand in 0..demands.size { planner.grow_tree(demand) }
 
+  if planner.shortfall > 0 and bottleneck(network, room, demands) is some(trunks) {
+    fail NoPlan.overbooked(trunks)
+  }
+
   planner.work_left = work_limit  // The first pass doesn't count, so size alone is never too much.
-  if planner.untangle() is some(dead_end) { fail NoPlan.overbooked(dead_end.trunk) }
+  if planner.untangle() is some(dead_end) { fail NoPlan.overbooked([dead_end.trunk]) }
   planner.trees
 }
 

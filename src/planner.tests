@@ -69,3 +69,31 @@ test "a source gives up its best path for one that has no other, unless the work
   expect plan(network, [1, 1, 1], demands).map(tree => tree.legs.size) == [2, 1]
   expect plan(network, [1, 1, 1], demands, work_limit: 1) fails NoPlan.gave_up
 }
+
+test "too many sources for the lines into or out of a frame are refused without a search" {
+  var links = List<Text>()
+  for from in "a b c d".words() {
+    for to in "a b c d".words() {
+      if from != to { links.push("TIE {from} {from}{to} sdi {to}") }
+    }
+  }
+
+  network = Network(Plant(samples.sketch(links.map(link => link[..]))))
+  (a, others) = (network.spot("a", "sdi"), ["b", "c", "d"].map(frame => network.spot(frame, "sdi")))
+  is_inward = each(true, false)
+  demands = List.filled_by(13, n => {
+    (start, end) = if is_inward { (others[n % 3], a) } else { (a, others[n % 3]) }
+    Demand { starts: [start], goals: [[end]] }
+  })
+
+  room = List.filled(12, Size(4))
+  expect plan(network, room, demands[..12]).size == 12
+  _ = plan(network, room, demands, work_limit: 0) catch failure {
+    :overbooked(trunks) = failure else panic("counting should have settled it")
+    names = trunks.map(trunk => network.trunks[trunk].links[0]).join(" ")
+    expect names == if is_inward { "ba ca da" } else { "ab ac ad" }
+    return
+  }
+
+  panic("13 sources don't fit in 12 lines")
+}

@@ -132,7 +132,7 @@ fn plan_trees(
   planner.plan(network, room, demands) catch failure {
     check_each_member(network, feeds, room, demands)
     fail match failure {
-      :overbooked(trunk) => Refusal.overbooked(network.trunks[trunk].links)
+      :overbooked(trunks) => Refusal.overbooked(trunks.flat_map(it => network.trunks[it].links))
       :gave_up => Refusal.too_complex
       :unreachable => panic("a screen that can't be reached fails alone too")
     }
@@ -151,9 +151,9 @@ fn check_each_member(network: Network, feeds: Map<Text, Feed>, room: [Size], dem
     for goal, destination in feed.destinations {
       alone.goals = [demand.goals[goal]]
       if has_plan(network, room, alone, work_limit) { continue }
-      if not has_plan(network, idle_room, Demand { ..alone, starts: [feed.origin] }, work_limit) {
-        fail Refusal.no_path(destination)
-      }
+
+      afresh = Demand { starts: [feed.origin], goals: [demand.goals[goal]] }
+      if not has_plan(network, idle_room, afresh, work_limit) { fail Refusal.no_path(destination) }
 
       if first_busy is none { first_busy = destination }
     }
