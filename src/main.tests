@@ -1,15 +1,18 @@
 // These tests run the real main on a simulated network and clock.
+import json
 import tasks
 import server/scenarios { checkpoint, close, run_command, send_sigterm, wait, write_bytes }
 import ./samples
 
 with scenarios
 
-fn with_server(scenario: fn()) {
+fn with_server(scenario: fn()) { with_plant(samples.conference_json, scenario) }
+
+fn with_plant(plant: Str, scenario: fn()) {
   scenarios.run(
     main,
     settings: ["--listen", "127.0.0.1:8090", "--plant", "plant.json"],
-    files: [("plant.json", samples.conference_json)],
+    files: [("plant.json", plant)],
     scenario,
   )
 }
@@ -86,6 +89,111 @@ test "when three panels want the last two tie lines at once, two of them get one
   })
 }
 
+test "a watching panel gets the present connections, and then each change as it happens" {
+  with_server(() => {
+    first = send("desk", "TAKE projector=lectern\n")
+    expect send("watcher", "WATCH\n") == first
+
+    _ = send("desk", "TAKE projector=- recorder=signage\nTAKE recorder=signage\nTAKE recorder=x\n")
+    expect receive("watcher") == """
+      * CONNECTED core recorder signage signage sdi
+      * DISCONNECTED hall projector
+      * REVISION 2\n
+      """
+    expect send("watcher", "TAKE recorder=-\n") == """
+      * DISCONNECTED core recorder
+      * REVISION 3
+      DISCONNECTED core recorder
+      OK 3\n
+      """
+    expect receive("desk") == ""
+  })
+}
+
+// Follows all that a watching panel received, and returns the STATUS that it implies, sorted.
+fn implied_status(received: Str) -> List<Text> {
+  var connections = Map<Text, Text>(), revision: Int? = none
+  for line in received.lines() {
+    match (revision, line.words().list()) {
+      (none, ["CONNECTED", _, output, ..]) => connections[output] = line
+      (none, ["OK", number]) => revision = number.to_int()
+      (_, ["*", "CONNECTED", _, output, ..]) => {
+        expect connections.put(output, line[2..]) != line[2..]
+      }
+      (_, ["*", "DISCONNECTED", _, output]) => {
+        expect connections.swap_remove(output) is not none
+      }
+      (some(last), ["*", "REVISION", number]) => {
+        revision = number.to_int()
+        expect revision == last + 1
+      }
+      (_, ["OK", number]) => { expect number.to_int() == revision }
+      else => {}
+    }
+  }
+
+  (connections.values() + ["OK {revision else panic("WATCH wasn't answered")}"]).sorted()
+}
+
+// Sends a script's lines one at a time, and returns all that arrived after its WATCH.
+fn play(panel: Str, script: Str) -> Text {
+  var received = ""
+  for line in script.lines() {
+    if line == "WATCH" { received.clear() }
+    received.add(send(panel, "{line}\n"))
+  }
+
+  received
+}
+
+test "panels that switch and watch at once each hear of every change, once and in order" {
+  with_server(() => {
+    scripts = [
+      "WATCH\nTAKE lobby-tv=lectern recorder=stage-cam\nTAKE lobby-tv=old-laptop",
+      "TAKE overflow-left=crowd-cam\nWATCH\nTAKE recorder=- overflow-left=signage",
+      "TAKE recorder=lectern\nTAKE projector=signage overflow-right=stage-cam\nWATCH",
+    ]
+    received = simulate(only: [], () => tasks.map_index(3, at => play("panel-{at}", scripts[at])))
+
+    status = send("late", "STATUS\n")
+    for at, script in scripts {
+      expect implied_status(received[at] + receive("panel-{at}")).join("\n")
+        == status.lines().sorted().join("\n")
+    }
+  })
+}
+
+test "a panel that stops reading holds nobody up, and then catches up" {
+  with_server(() => {
+    expect send("stalled", "WATCH\n") == "OK 0\n"
+    for _ in 0..10 {
+      _ = send("desk", "TAKE lobby-tv=-\nTAKE lobby-tv=lectern\n".repeat(30))
+    }
+
+    status = send("desk", "STATUS\n")
+    expect status.ends_with("OK 599\n")
+    expect implied_status("OK 0\n" + receive("stalled")).join("\n")
+      == status.lines().sorted().join("\n")
+  })
+}
+
+test "a panel that falls too far behind is told so, and is never left with a gap" {
+  devices = List.filled_by(500, n => "DESTINATION a d{n} sdi") + ["SOURCE a cam sdi"]
+  with_plant(json.encode(samples.sketch(devices.map(device => device[..]))), () => {
+    expect send("stalled", "WATCH\n") == "OK 0\n"
+    for round in 1..=120 {
+      source = if round % 2 == 1 { "cam" } else { "-" }
+      members = List.filled_by(500, n => "d{n}={source}").join(" ")
+      expect send("desk", "TAKE {members}\n").ends_with("OK {round}\n")
+    }
+
+    rest = write_bytes("stalled", "", 1s)
+    text = rest.bytes().utf8_lossy()
+    whole_reports = text.count("* REVISION")
+    expect text.ends_with("* REVISION {whole_reports}\nBYE fell-behind\n") and rest.is_closed()
+  })
+}
+
 test "a group that's cut off by a lost connection isn't made" {
   with_server(() => {
     expect send("a", "TAKE projector=lectern") == ""
@@ -94,9 +202,9 @@ test "a group that's cut off by a lost connection isn't made" {
   })
 }
 
-test "bad arguments leave a connection open, but a line that isn't a command closes it" {
+test "bad arguments and blank lines leave a connection open, but a line that isn't a command closes it" {
   with_server(() => {
-    reply = write_bytes("a", "LIST all\nHELLO\nLIST\n", 1s)
+    reply = write_bytes("a", "LIST all\n \nHELLO\nLIST\n", 1s)
     expect reply.bytes() == "ERR bad-arguments\nERR unknown-command\n"
     expect reply.is_closed()
   })
@@ -115,7 +223,7 @@ test "a panel may be silent for days, but not in the middle of a line" {
 
 test "a shutdown doesn't wait for an idle panel" {
   with_server(() => {
-    _ = send("a", "LIST\n")
+    _ = send("a", each("LIST\n", "WATCH\n"))
     since = checkpoint()
     send_sigterm()
     expect since.exit_codes() == [0]

@@ -65,7 +65,8 @@ pub proof fn a_link_carries_one_source(matrix: Matrix, first: Text, second: Text
 
 pub data Changes { connected: List<Crosspoint>, disconnected: List<Crosspoint> }
 
-pub fn Changes.is_empty(self) -> Bool { @connected.is_empty() and @disconnected.is_empty() }
+pub fn Changes.size(self) -> Int { @connected.size + @disconnected.size }
+pub fn Changes.is_empty(self) -> Bool { @size() == 0 }
 
 // An output counts as connected anew if its picture changes, even if its input doesn't.
 pub fn Matrix.changes_since(self, before: Matrix) -> Changes {

@@ -3,7 +3,7 @@ import ./matrix { Changes, Crosspoint }
 import ./plant { Name, Plant }
 import ./routing { Group, Refusal }
 
-pub type Command = switch(Group) | status | path(destination: Text) | list
+pub type Command = switch(Group) | status | watch | path(destination: Text) | list
 
 pub type BadLine = unknown_command | bad_arguments | named_twice(destination: Text)
 
@@ -13,9 +13,10 @@ pub fn parse(line: [u8]) -> Command {
   match words {
     ["TAKE", _, ..] => :switch(parse_group(words[1..]))
     ["STATUS"] => :status
+    ["WATCH"] => :watch
     ["PATH", destination] => :path(parse_name(destination))
     ["LIST"] => :list
-    ["TAKE" | "STATUS" | "PATH" | "LIST", ..] => fail BadLine.bad_arguments
+    ["TAKE" | "STATUS" | "WATCH" | "PATH" | "LIST", ..] => fail BadLine.bad_arguments
     else => fail BadLine.unknown_command
   }
 }
@@ -70,6 +71,12 @@ pub fn change_lines(changes: Changes) -> Text {
   for freed in changes.disconnected { lines.add("DISCONNECTED {freed.frame} {freed.output}\n") }
 
   lines
+}
+
+// A star marks each line of a report, so that a panel can tell it from a reply.
+pub fn report_lines(changes: Changes, revision: Int) -> Text {
+  lines = "{change_lines(changes)}REVISION {revision}"
+  lines.lines().map(line => "* {line}\n").join("")
 }
 
 pub fn plant_lines(plant: Plant) -> Text {

@@ -1,11 +1,11 @@
-// Handles one panel's connection: it reads each line, runs it, and sends the reply.
+// Handles one panel's connection: it runs each line, and sends the replies and reports.
 import net
 import shared_state
-import server/listener
+import server/listener { Connection }
 import ./plant
 import ./protocol { Command }
 import ./routing { Refusal }
-import ./state { Shared }
+import ./state { Shared, revision_added }
 import ./switcher { Switcher }
 
 // One group can name every destination of the largest plant.
@@ -16,12 +16,27 @@ pub const options: listener.Options = listener.Options {
   request_read_timeout: 30s,
   shutdown_timeout: 4s,
   files_per_connection: 0,
+  memory_per_connection: 2 << 20,  // The longest line, with the longest reply and report.
 }
 
-pub fn handle_connection(edit connection: listener.Connection) {
+// The lines that come before a reply's OK, and the revision that they describe.
+data Reply { lines: Text, revision: Int }
+
+// `reported` is the latest revision that a watching panel has been told of.
+type Panel { reported: Int? = none }
+
+data FellBehind {}
+
+pub fn handle_connection(edit connection: Connection) {
+  var panel = Panel {}
+  panel.serve(edit connection) catch FellBehind(_) { connection.send("BYE fell-behind\n") }
+}
+
+fn Panel.serve(edit self, edit connection: Connection) {
   loop {
-    connection.mark_idle()  // A shutdown doesn't wait for a connection that is between requests.
-    line = connection.read_line(max_line_size)
+    line = @next_line(edit connection)
+    if line.trim().is_empty() { continue }
+
     command = protocol.parse(line) catch bad_line {
       connection.send(protocol.complaint_line(bad_line))
 
@@ -30,25 +45,62 @@ pub fn handle_connection(edit connection: listener.Connection) {
       continue
     }
 
-    reply = run(command) catch refusal { protocol.refusal_line(refusal) }
-    connection.send(reply)
+    reply = run(command) catch refusal {
+      connection.send(protocol.refusal_line(refusal))
+      continue
+    }
+
+    // A reply takes its place among the reports, so that a panel never hears older news after it.
+    @report_through(edit connection, reply.revision)
+    connection.send("{reply.lines}OK {reply.revision}\n")
+    if command is :watch { @reported = reply.revision }
   }
 }
 
-fn run(command: Command) -> Text {
+// Waits for a line, and sends a watching panel its reports meanwhile.
+fn Panel.next_line(edit self, edit connection: Connection) -> List<u8> {
+  loop {
+    @report_through(edit connection, latest_revision())
+    connection.mark_idle()  // A shutdown doesn't wait for a connection that is between requests.
+    reported = @reported else return connection.read_line(max_line_size)
+    return connection.read_line_or(
+      max_line_size,
+      revision_added,
+      () => latest_revision() > reported,
+    ) else continue
+  }
+}
+
+fn Panel.report_through(edit self, edit connection: Connection, last: Int) {
+  reported = @reported else return
+  for revision in reported + 1..=last {
+    changes = shared_state.read(Shared, state => state.changes_at(revision)) else fail FellBehind {}
+    connection.send(protocol.report_lines(changes, revision))
+    @reported = revision
+  }
+}
+
+fn latest_revision() -> Int { shared_state.read(Shared, state => state.revision) }
+
+// ## Commands
+
+fn run(command: Command) -> Reply {
   match command {
     :switch(group) => {
-      (changes, revision) = shared_state.change(Shared, (state, _) => state.switch(group))
-      "{protocol.change_lines(changes)}OK {revision}\n"
+      (changes, revision) = shared_state.change(Shared, (state, tx) => state.switch(edit tx, group))
+      Reply { lines: protocol.change_lines(changes), revision }
     }
-    :status => answer(status_lines)
+    :status | :watch => answer(status_lines)
     :path(destination) => answer(switcher => path_lines(switcher, destination))
     :list => answer(switcher => protocol.plant_lines(switcher.plant))
   }
 }
 
-fn answer(lines: pure fn(Switcher) -> Text fails Refusal uses nothing) -> Text {
-  shared_state.read(Shared, state => "{lines(state.switcher)}OK {state.revision}\n")
+fn answer(describe: pure fn(Switcher) -> Text fails Refusal uses nothing) -> Reply {
+  shared_state.read(Shared, state => Reply {
+    lines: describe(state.switcher),
+    revision: state.revision,
+  })
 }
 
 fn status_lines(switcher: Switcher) -> Text {
