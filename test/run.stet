@@ -1,24 +1,108 @@
-// Tries the built server, for what a simulation can't show: real sockets, speed and memory.
+// Tries the built server on the largest plant, with the longest line and many panels at once.
 // It runs in an empty folder, with the program's path in PROGRAM and a free port in PORT.
 import exec
 import io
+import json
 import net
 import settings
+import tasks
+import /src/plant { Description, Destination, Name, Source, TieLine }
 
-const conference: [u8] = embed "../plants/conference.json"
+const frame_count = 64
+const screen_count = 4_096 - 2 * frame_count
+const max_line_size = 270_336
+
+fn name(kind: Str, number: Int) -> Name { "{kind}{number.zero_pad(32 - kind.size)}" }
+
+// A ring of frames, each with a camera, a share of the screens and one tie line to the next.
+fn ring() -> Description {
+  frames = List.filled_by(frame_count, n => name("frame", n))
+  formats = List.filled_by(16, n => name("format", n))
+  sources = List.filled_by(frame_count, n => {
+    Source { name: name("cam", n), frame: frames[n], format: formats[n % 16] }
+  })
+
+  destinations = List.filled_by(screen_count, n => {
+    Destination { name: name("screen", n), frame: frames[n % frame_count], accepts: formats }
+  })
+
+  tie_lines = List.filled_by(frame_count, n => {
+    to = frames[(n + 1) % frame_count]
+    TieLine { name: name("tie", n), from: frames[n], to, accepts: formats }
+  })
+
+  Description { frames, formats, sources, destinations, tie_lines }
+}
+
+fn take_everywhere(camera_for: fn(Int) -> Int) -> Text {
+  members = List.filled_by(screen_count, n => "{name("screen", n)}={name("cam", camera_for(n))}")
+  "TAKE {members.join(" ")}"
+}
+
+// Reads until what has arrived ends with `ending`, and returns how many lines that was.
+fn read_through(panel: net.Conn, ending: Str) -> Int {
+  var received = List<u8>()
+  while not received.ends_with(ending) {
+    received.extend(tasks.limit_waits(60s, () => panel.next()) else {
+      Log.line("expected {ending}, after {received.last_items(200).utf8_lossy()}")
+      panic("a reply is missing or wrong")
+    })
+  }
+
+  received.count(byte => byte == '\n')
+}
+
+fn check(panel: net.Conn, request: Str, line_count: Int, last_line: Str) {
+  panel.add("{request}\n".bytes)
+  if read_through(panel, "{last_line}\n") != line_count { panic("a reply has the wrong length") }
+}
+
+fn try_largest_requests(port: net.Port) {
+  panel = net.connect("127.0.0.1", port)
+  outputs_in_use = screen_count + frame_count - 1
+  check(panel, "LIST", frame_count + 4_096 + 1, "OK 0")
+  check(panel, take_everywhere(_ => 0).pad_end(max_line_size), outputs_in_use + 1, "OK 1")
+  check(panel, "STATUS", outputs_in_use + 1, "OK 1")
+  check(panel, "PATH {name("screen", 63)}", frame_count + 1, "OK 1")
+  check(panel, "TAKE {name("screen", 9)}={name("cam", 1)}", 1, "ERR busy {name("screen", 9)}")
+  check(panel, take_everywhere(n => 1 + n / 64 % 2), 1, "ERR overbooked {name("tie", 63)}")
+
+  // Each frame shows the camera of the one before it, which takes every tie line. Nothing changes
+  // for the second frame's screens and the line to them.
+  changed = screen_count + frame_count - (screen_count / frame_count + 1)
+  check(panel, take_everywhere(n => (n + 63) % frame_count), changed + 1, "OK 2")
+  check(panel, "WATCH", screen_count + frame_count + 1, "OK 2")
+  check(panel, "STATUS".pad_end(max_line_size + 1), 1, "BYE too-long")
+}
+
+fn try_many_panels(port: net.Port) {
+  panels = List.filled_by(100, _ => net.connect("127.0.0.1", port))
+  for panel in panels {
+    check(panel, "WATCH", screen_count + frame_count + 1, "OK 2")
+  }
+
+  for n, panel in panels { panel.add("TAKE {name("screen", n)}=-\n".bytes) }
+
+  // Each hears 100 reports and its own reply, all of two lines.
+  for panel in panels {
+    var line_count = 0
+    while line_count < 202 { line_count += read_through(panel, "\n") }
+    if line_count != 202 { panic("a panel heard too much") }
+    check(panel, "PATH {name("screen", 0)}", 1, "OK 102")
+  }
+}
 
 fn main() {
   program = Env.get("PROGRAM") else panic("PROGRAM isn't set")
   port = settings.port("PORT") else panic("PORT isn't set")
-  io.save("plant.json", conference)
+  io.save("plant.json", json.encode(ring()))
   command = exec.any_program(program, ["--listen", "127.0.0.1:{port}", "--plant", "plant.json"])
   :started(server) = exec.start(command, exec.Start { output: :pipe, error: :inherit })
     else panic("the server didn't start")
   if Exec.stream(server, :output)?.next() is none { panic("the server didn't start") }
 
-  panel = net.connect("127.0.0.1", port)
-  panel.add("LIST\n".bytes)
-  if not (panel.next() else []).starts_with("FRAME hall\n") { panic("wrong reply") }
+  try_largest_requests(port)
+  try_many_panels(port)
 
   if exec.stop(server, :term, 10s) is not :exited(0) { panic("the server didn't stop cleanly") }
 }
