@@ -6,11 +6,12 @@
 // describe the picture that passes through.
 pub data Crosspoint { frame: Text, output: Text, input: Text, source: Text, format: Text }
 
-// The crosspoints that a picture passes, from its source to a destination.
-pub type Route = List<Crosspoint>
+// The crosspoints that a picture passes, from its source to a destination. Routes share the ones
+// that they have in common, since thousands of screens may hang off one long path.
+pub type Route = List<Frozen<Crosspoint>>
 
 // Whether a route is an unbroken chain from this source to this destination.
-pub fn joins(route: [Crosspoint], source: Str, destination: Str) -> Bool {
+pub fn joins(route: Route, source: Str, destination: Str) -> Bool {
   route.size > 0
     and route[0].input == source
     and route[route.size - 1].output == destination
@@ -24,11 +25,13 @@ pub type Matrix {
 }
   // Every route is switched through from end to end.
   claim every _, route in @routes {
-    every step in route { @crosspoints.get(step.output) == step }
+    every step in route { @crosspoints.get(step.output) == step.value }
   }
   // An output that no route needs is free.
   claim every output, crosspoint in @crosspoints {
-    crosspoint.output == output and any _, route in @routes { route.has(crosspoint) }
+    crosspoint.output == output and any _, route in @routes {
+      any step in route { step.value == crosspoint }
+    }
   }
 
 pub fn Matrix.new() -> Matrix { Matrix {} }
@@ -41,9 +44,9 @@ pub fn Matrix.of(take routes: Map<Text, Route>) -> Matrix? {
   for _, route in routes {
     for step in route {
       if crosspoints.get(step.output) is some(existing) {
-        if existing != step { return none }
+        if existing != step.value { return none }
       } else {
-        crosspoints[step.output] = step
+        crosspoints[step.output] = step.value
       }
     }
   }

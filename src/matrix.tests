@@ -1,13 +1,13 @@
 // Builds a route from the names along it, as in "cam line screen".
 fn route(names: Str) -> Route {
   stops = names.words().list()
-  List.filled_by(stops.size - 1, at => Crosspoint {
+  List.filled_by(stops.size - 1, at => Frozen.of(Crosspoint {
     frame: "frame",
     output: stops[at + 1],
     input: stops[at],
     source: stops[0],
     format: "sdi",
-  })
+  }))
 }
 
 fn matrix_of(routes: [Str]) -> Matrix? {
@@ -30,7 +30,7 @@ test "the changes are the outputs with a new input or picture, and those that we
   before = matrix_of(["cam one a", "cam two b", "cam c"]) else panic("they don't clash")
   after = matrix_of(["laptop one a", "cam c", "cam d"]) else panic("they don't clash")
   changes = after.changes_since(before)
-  expect changes.connected == route("laptop one a") + route("cam d")
-  expect changes.disconnected == route("cam two b")
+  expect changes.connected == (route("laptop one a") + route("cam d")).map(step => step.value)
+  expect changes.disconnected == route("cam two b").map(step => step.value)
   expect after.changes_since(after).is_empty()
 }

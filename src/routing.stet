@@ -110,7 +110,7 @@ fn Feed.route_into(self, network: Network, spot: Spot, output: Str) -> Route {
   arrival = @arrivals[spot]
   input = arrival.last()?.output else @source
   (frame, format) = (network.frame_at(spot), network.format_at(spot))
-  arrival + [Crosspoint { frame, output, input, source: @source, format }]
+  arrival + [Frozen.of(Crosspoint { frame, output, input, source: @source, format })]
 }
 
 fn plan_trees(

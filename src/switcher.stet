@@ -82,7 +82,7 @@ fn adopt(plant: Plant, before: Matrix, group: Group, proposal: Map<Text, Route>)
 }
 
 // Whether the plant's equipment can pass a picture along this route.
-fn fits(plant: Plant, route: [Crosspoint]) -> Bool {
+fn fits(plant: Plant, route: Route) -> Bool {
   route.size > 0
     and leaves_source(plant, route[0])
     and suits_destination(plant, route[route.size - 1])

@@ -97,9 +97,11 @@ test "the check of a route notices a wrong frame, format or device at any step" 
 
   at = each(0..5)
   match each(0..4) {
-    0 => route[at].frame = if route[at].frame == "core" { "hall" } else { "core" }
-    1 => route[at].format = "vga"
-    2 => route[at].output = "core-hall-1"
+    0 => route[at].edit_value(step => {
+      step.frame = if step.frame == "core" { "hall" } else { "core" }
+    })
+    1 => route[at].edit_value(step => { step.format = "vga" })
+    2 => route[at].edit_value(step => { step.output = "core-hall-1" })
     else => _ = route.remove(at)
   }
 

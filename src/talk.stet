@@ -112,7 +112,8 @@ fn path_lines(switcher: Switcher, destination: Str) -> Text {
     fail Refusal.unknown_destination(destination)
   }
 
-  protocol.connection_lines(switcher.matrix.routes.get(destination) else return "")
+  route = switcher.matrix.routes.get(destination) else return ""
+  protocol.connection_lines(route.map(step => step.value))
 }
 
 // The listener calls this whenever a connection ends, unless handle_connection returned normally.
