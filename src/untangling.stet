@@ -26,6 +26,7 @@ fn Planner.untangle(edit self) -> DeadEnd? {
   movable = @movable_bookings(trunk)
   var dead_end = DeadEnd { causes: pinned_here, trunk }, tried = Set<Booking>()
   for booking in movable[..@room[trunk] + 1 - pinned_here.size] {
+    // allow(may-not-terminate): each level spends work, and `ban` fails once that has run out.
     deeper = try @untangle_without(booking)
     if not deeper.causes.has(booking) {
       // The trouble lies elsewhere, so moving the other bookings wouldn't help either.
