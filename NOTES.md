@@ -12,3 +12,14 @@
 4. After an OK, each screen that I named shows the source that I asked for, over cables that exist, in a format that it accepts.
 5. I'm never told that there's no path, or no room, when there is.
 6. Every changed connection is reported, once and in order, so a panel that follows the reports knows what the frames are doing.
+
+## Other rules that a user would notice
+- A group may use the lines and converters that its own screens give up, so two screens can swap sources on a full plant.
+- The order of a group's members may affect which lines they get. It doesn't affect whether they fit, unless the answer is `too-complex`.
+- Named screens that already show their sources stay as they are, if a way is found to fit the rest of the group around them. If not, any of them may be moved. So naming a screen is how to let it make room.
+- Each screen gets the path that adds the fewest lines and converters, unless another member needs it. The group's total isn't always the least possible.
+- Among equally short paths, the server prefers links that carried the source already, then no second line to one frame, then no conversion, and then links that accept fewer formats.
+- A connection is reported when its picture changes, even if it's joined to the same input as before.
+- A TAKE that changes nothing gets OK, with no report and no new revision.
+- If several members can't be made, a `no-path` is reported before a `busy`.
+- A blank line is ignored, and a line that never gets its ending isn't run.
