@@ -69,8 +69,18 @@ pub type Plant {
   pub readonly destinations: Map<Text, Destination> = Map(),
   pub readonly links: Map<Text, Link> = Map(),
 }
+  // A crosspoint names its input and its output, so a name has to mean one device.
+  claim every name, _ in @links { not @sources.has(name) and not @destinations.has(name) }
+  claim every name, _ in @destinations { not @sources.has(name) }
 
 pub fn Plant.new(description: Description) -> Plant {
+  // **The plant is what the file says.** No device is lost, altered or made up.
+  claim if succeeds {
+    holds_sources(result.sources, description.sources)
+      and holds_destinations(result.destinations, description.destinations)
+      and holds_links(result.links, description.tie_lines, description.converters)
+  }
+
   Description { frames, formats, sources, destinations, tie_lines, converters } = description
   device_count = sources.size + destinations.size + tie_lines.size + converters.size
   if frames.size > max_frames or formats.size > max_formats or device_count > max_devices {
@@ -81,30 +91,68 @@ pub fn Plant.new(description: Description) -> Plant {
   check_distinct(formats)
 
   var plant = Plant { frames, formats }
-  for source in sources {
+  for at, source in sources {
+    invariant holds_sources(plant.sources, sources[..at])
+
     plant.check_new_device(source.name, source.frame, [source.format])
     plant.sources[source.name] = source
   }
 
-  for destination in destinations {
+  for at, destination in destinations {
+    invariant holds_destinations(plant.destinations, destinations[..at])
+
     plant.check_new_device(destination.name, destination.frame, destination.accepts)
     plant.destinations[destination.name] = destination
   }
 
-  for TieLine { name, from, to, accepts } in tie_lines {
+  for at, TieLine { name, from, to, accepts } in tie_lines {
+    invariant holds_links(plant.links, tie_lines[..at], [])
+
     plant.check_new_device(name, from, accepts)
     if not frames.has(to) { fail Mistake.unknown_frame(name, to) }
     if from == to { fail Mistake.loops_back(name) }
     plant.links[name] = Link { frame: from, accepts, kind: :tie_line(to) }
   }
 
-  for Converter { name, frame, accepts, produces } in converters {
+  for at, Converter { name, frame, accepts, produces } in converters {
+    invariant holds_links(plant.links, tie_lines, converters[..at])
+
     plant.check_new_device(name, frame, accepts)
     if not formats.has(produces) { fail Mistake.unknown_format(name, produces) }
     plant.links[name] = Link { frame, accepts, kind: :converter(produces) }
   }
 
   plant
+}
+
+spec fn holds_sources(by_name: Map<Text, Source>, sources: [Source]) -> Bool {
+  has_all = every source in sources { by_name.get(source.name) == source }
+  has_all and every name, _ in by_name {
+    any source in sources { source.name == name }
+  }
+}
+
+spec fn holds_destinations(by_name: Map<Text, Destination>, screens: [Destination]) -> Bool {
+  has_all = every screen in screens { by_name.get(screen.name) == screen }
+  has_all and every name, _ in by_name {
+    any screen in screens { screen.name == name }
+  }
+}
+
+spec fn holds_links(by_name: Map<Text, Link>, lines: [TieLine], converters: [Converter]) -> Bool {
+  has_lines = every it in lines {
+    by_name.get(it.name) == Link { frame: it.from, accepts: it.accepts, kind: :tie_line(it.to) }
+  }
+
+  has_converters = every it in converters {
+    by_name.get(it.name)
+      == Link { frame: it.frame, accepts: it.accepts, kind: :converter(it.produces) }
+  }
+
+  has_lines and has_converters and every name, _ in by_name {
+    (any line in lines { line.name == name })
+      or any converter in converters { converter.name == name }
+  }
 }
 
 fn Plant.check_new_device(self, name: Name, frame: Name, formats: [Name]) {

@@ -39,3 +39,15 @@ test "a plant has at most 4,096 devices" {
   expect plant_after(it => it.sources.extend(extra[1..])).sources.size == 4_083
   expect plant_after(it => it.sources.extend(extra)) fails :too_large
 }
+
+// Adds names until there are this many.
+fn pad(edit names: List<Name>, size: Int) {
+  while names.size < size { names.push("spare-{names.size}") }
+}
+
+test "a plant has at most 64 frames and 16 formats" {
+  expect plant_after(it => pad(edit it.frames, 64)).frames.size == 64
+  expect plant_after(it => pad(edit it.frames, 65)) fails :too_large
+  expect plant_after(it => pad(edit it.formats, 16)).formats.size == 16
+  expect plant_after(it => pad(edit it.formats, 17)) fails :too_large
+}
