@@ -2,7 +2,7 @@
 // search would only learn that by trying each way to share the lines out.
 part of planner
 
-// A set of frames, with a bit for each. A plant has at most 64.
+// A set of frames, with a bit for each.
 type Zone = u64
 
 // Returns the trunks into a zone that has too few. It tries the ways into and out of each frame and
@@ -48,7 +48,11 @@ fn Crossing.new(network: Network, from: [Spot], to: [Spot]) -> Crossing {
 
 fn Crossing.enters(self, zone: Zone) -> Bool { (@from & zone) == 0 and (@to & zone) != 0 }
 
-fn zone_of(frames: [Size]) -> Zone {
+fn zone_of(frames: [FrameNumber]) -> Zone {
+  // Every frame that a plant may have gets a bit of its own.
+  claim never panics
+  claim every frame: FrameNumber { ((result >> frame) & 1 == 1) == frames.has(frame) }
+
   var zone: Zone = 0
   for frame in frames { zone |= u64(1) << frame }
   zone

@@ -1,9 +1,10 @@
 // The plant as a numbered graph, for the planner to search.
-import ./plant { Link, Plant }
+import ./plant { Link, Plant, max_frames }
 
 // A spot is a node of the graph: one format at one frame. A picture that has reached a spot can be
 // given to any number of that frame's outputs.
 pub type Spot = Size
+pub type FrameNumber = Size where it < max_frames
 pub type TrunkId = Size
 pub type LegId = Size
 
@@ -22,6 +23,7 @@ pub type Network {
   pub readonly legs: List<Leg> = [],
   pub readonly legs_from: List<List<LegId>>,  // by spot
 }
+  claim @frames.size <= max_frames
 
 pub fn Network.new(plant: Plant) -> Network {
   var alike = Map<Link, List<Text>>()
@@ -65,7 +67,7 @@ pub fn Network.spot(self, frame: Str, format: Str) -> Spot {
 }
 
 pub fn Network.frame_count(self) -> Size { @frames.size }
-pub fn Network.frame_number(self, spot: Spot) -> Size { spot / @formats.size }
+pub fn Network.frame_number(self, spot: Spot) -> FrameNumber { spot / @formats.size }
 pub fn Network.frame_at(self, spot: Spot) -> Str { @frames.key_at(@frame_number(spot)) }
 pub fn Network.format_at(self, spot: Spot) -> Str { @formats.key_at(spot % @formats.size) }
 

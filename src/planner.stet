@@ -2,7 +2,7 @@
 part bottlenecks, untangling
 
 import graph
-import ./network { LegId, Network, Spot, TrunkId }
+import ./network { FrameNumber, LegId, Network, Spot, TrunkId }
 
 // What a leg costs. Each of these is meant only to break ties in those above it.
 const overbooking_cost = 1_000_000_000
@@ -117,7 +117,7 @@ fn Planner.cheapest_branch(
 }
 
 // Returns none if the demand can't take this leg at all.
-fn Planner.cost(self, demand: Size, leg_id: LegId, reached_frames: Set<Size>) -> Int? {
+fn Planner.cost(self, demand: Size, leg_id: LegId, reached_frames: Set<FrameNumber>) -> Int? {
   leg = @network.legs[leg_id]
   if @room[leg.trunk] == 0 or @banned.has(Booking { demand, leg: leg_id }) { return none }
 

@@ -1,4 +1,4 @@
-import ./plant { Plant }
+import ./plant { Name, Plant }
 import ./samples
 
 // Plans on an idle plant, for one source that's at the spots in `starts`, written as "a sdi".
@@ -96,4 +96,22 @@ test "too many sources for the lines into or out of a frame are refused without 
   }
 
   panic("13 sources don't fit in 12 lines")
+}
+
+test "counting tells apart the first and last frames of the largest plant" {
+  last = "f{plant.max_frames - 1}"
+  var description = samples.sketch([
+    "TIE f0 out sdi {last}",
+    "TIE {last} back-1 sdi f0",
+    "TIE {last} back-2 sdi f0",
+  ])
+  description.frames = List.filled_by(plant.max_frames, n => Name("f{n}"))
+  network = Network(Plant(description))
+  (near, far) = (network.spot("f0", "sdi"), network.spot(last, "sdi"))
+  outward = Demand { starts: [near], goals: [[far]] }
+  back = Demand { starts: [far], goals: [[near]] }
+
+  expect bottleneck(network, [1, 2], [outward, back, back]) is none
+  expect bottleneck(network, [1, 2], [outward, outward, back]) == [0]
+  expect bottleneck(network, [1, 2], [outward, back, back, back]) == [1]
 }

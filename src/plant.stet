@@ -3,8 +3,8 @@ import json { Json }
 
 pub const max_name_size = 32
 pub const max_devices = 4_096
-const max_frames = 64
-const max_formats = 16
+pub const max_frames = 64
+pub const max_formats = 16
 
 // A name can't contain the protocol's separators, or be the "-" that stands for no source.
 pub type Name = Text
@@ -69,6 +69,7 @@ pub type Plant {
   pub readonly destinations: Map<Text, Destination> = Map(),
   pub readonly links: Map<Text, Link> = Map(),
 }
+  claim @frames.size <= max_frames and @formats.size <= max_formats
   // A crosspoint names its input and its output, so a name has to mean one device.
   claim every name, _ in @links { not @sources.has(name) and not @destinations.has(name) }
   claim every name, _ in @destinations { not @sources.has(name) }
