@@ -18,6 +18,10 @@ pub type Refusal =
 
 // Returns the route to each destination that has a picture once the group is made.
 pub fn propose(plant: Plant, network: Network, matrix: Matrix, group: Group) -> Map<Text, Route> {
+  claim if succeeds {
+    every destination, _ in group { plant.destinations.has(destination) }
+  }
+
   for destination, wanted in group {
     if not plant.destinations.has(destination) { fail Refusal.unknown_destination(destination) }
     if wanted is some(source) and not plant.sources.has(source) {

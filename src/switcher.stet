@@ -1,7 +1,10 @@
 // The linked frames. This is the one place where their connections change, and it doesn't trust the
 // search for routes: it takes only the routes of the screens that were named, and checks them.
+part proofs/switcher
+
 import ./matrix { Changes, Crosspoint, Matrix, Route, joins }
 import ./network { Network }
+import ./pictures { Picture, is_described, picture_on, shows }
 import ./plant { Plant }
 import ./routing { Group }
 
@@ -11,7 +14,7 @@ pub type Switcher {
   network: Frozen<Network>,
 }
   // Every picture travels over real cables, in formats that they and its screen accept.
-  claim every _, route in @matrix.routes { fits(@plant, route) }
+  claim all_work(@plant, @matrix)
 
 pub fn Switcher.new(take plant: Plant) -> Switcher {
   network = Frozen.of(Network(plant))
@@ -23,16 +26,61 @@ pub fn Switcher.switch(edit self, group: Group) -> Changes {
   claim if fails { identical(self, old self) }
   claim if succeeds { fulfills(@matrix, group) }
 
+  // **The right pictures,** going by the cables and not by the check of a route.
+  claim if succeeds { delivers(old @plant, @matrix, group) }
+
   // **No interruptions.**
   claim leaves_others_alone(old @matrix, @matrix, group)
+  claim identical(@plant, old @plant)
 
   claim if succeeds { result == @matrix.changes_since(old @matrix) }
 
   proposal = routing.propose(@plant, @network, @matrix, group)
   after = adopt(@plant, @matrix, group, proposal)
+  proof group_is_delivered(@plant, after, group)
   changes = after.changes_since(@matrix)
   @matrix = Frozen.of(after)
   changes
+}
+
+// **The routes are true.** At any time, a screen shows the source of its route, or is dark if it
+// has none, and each connection carries the picture that panels are told of.
+pub proof fn routes_are_true(switcher: Switcher) {
+  spec plant = switcher.plant.value
+  spec matrix = switcher.matrix.value
+  claim every screen, route in matrix.routes {
+    shows(plant, matrix.crosspoints, screen, route[0].source)
+  } by {
+    screen_shows_source(plant, matrix, screen)
+  }
+
+  claim every screen, _ in plant.destinations {
+    matrix.crosspoints.has(screen) == matrix.routes.has(screen)
+  } by {
+    screen_without_route_is_dark(plant, matrix, screen)
+  }
+
+  claim every _, point in matrix.crosspoints { is_described(plant, matrix.crosspoints, point) }
+
+  connections_are_described(plant, matrix)
+}
+
+spec fn delivers(plant: Plant, matrix: Matrix, group: Group) -> Bool {
+  every screen, wanted in group {
+    if wanted is some(source) {
+      shows(plant, matrix.crosspoints, screen, source)
+    } else {
+      not matrix.crosspoints.has(screen)
+    }
+  }
+}
+
+spec fn all_work(plant: Plant, matrix: Matrix) -> Bool {
+  every screen, route in matrix.routes { works(plant, route, screen) }
+}
+
+spec fn works(plant: Plant, route: Route, screen: Text) -> Bool {
+  fits(plant, route) and joins(route, route[0].source, screen)
 }
 
 // Each screen that was named is joined to the source that was asked for, or else has no route.
@@ -62,8 +110,8 @@ spec fn leaves_others_alone(before: Matrix, after: Matrix, group: Group) -> Bool
 }
 
 fn adopt(plant: Plant, before: Matrix, group: Group, proposal: Map<Text, Route>) -> Matrix {
-  proved require every _, route in before.routes { fits(plant, route) }
-  claim every _, route in result.routes { fits(plant, route) }
+  proved require all_work(plant, before)
+  claim all_work(plant, result)
   claim fulfills(result, group)
   claim leaves_others_alone(before, result, group)
 

@@ -1,3 +1,5 @@
+import sim
+import tasks
 import ./routing { Refusal }
 import ./samples
 
@@ -106,4 +108,35 @@ test "the check of a route notices a wrong frame, format or device at any step" 
   }
 
   expect not fits(switcher.plant, route)
+}
+
+test "the check of a route notices a screen that doesn't accept the picture" {
+  var switcher = conference()
+  switcher.ask("projector=lectern")
+  var route = copy switcher.matrix.routes["projector"]
+  route[0].edit_value(step => { step.output = "stage-monitor" })
+  expect not fits(switcher.plant, route)
+}
+
+// Offers the switcher the routes that a group would get on an idle plant.
+fn Switcher.accepts_routes_of(self, members: Str, group: Group) -> Bool {
+  var idle = conference()
+  idle.ask(members)
+  _ = tasks.isolated(() => adopt(@plant, @matrix, group, idle.matrix.routes)) catch _ {
+    return false
+  }
+
+  true
+}
+
+test "a proposal is rejected if it lacks a route, has the wrong source or takes a line in use" {
+  sim.allow_panics(3)
+  var switcher = conference(), group = Group()
+  group["recorder"] = "stage-cam"
+  expect switcher.accepts_routes_of("recorder=stage-cam", group)
+  expect not switcher.accepts_routes_of("projector=stage-cam", group)
+  expect not switcher.accepts_routes_of("recorder=crowd-cam", group)
+
+  switcher.ask("overflow-left=lectern")
+  expect not switcher.accepts_routes_of("recorder=stage-cam", group)
 }
