@@ -90,8 +90,29 @@ pub fn Matrix.changes_since(self, before: Matrix) -> Changes {
     before.crosspoints.get(was.output) == was and not @crosspoints.has(was.output)
   }
 
+  // No output is listed twice.
+  claim has_distinct_outputs(result.connected + result.disconnected)
+
+  // A panel that knew the connections before, and applies these changes, knows them now.
+  claim every output: Text {
+    result.applied_to(output, before.crosspoints.get(output)) == @crosspoints.get(output)
+  }
+
   Changes {
     connected: @crosspoints.filter((output, now) => before.crosspoints.get(output) != now).values(),
     disconnected: before.crosspoints.filter((output, _) => not @crosspoints.has(output)).values(),
   }
+}
+
+spec fn has_distinct_outputs(crosspoints: [Crosspoint]) -> Bool {
+  every later in 0..crosspoints.size {
+    every earlier in 0..later { crosspoints[earlier].output != crosspoints[later].output }
+  }
+}
+
+// What a panel takes an output to be doing after it hears of these changes.
+pub spec fn Changes.applied_to(self, output: Text, before: Crosspoint?) -> Crosspoint? {
+  if @disconnected.any(it => it.output == output) { return none }
+  at = @connected.find_where(it => it.output == output) else return before
+  @connected[at]
 }
