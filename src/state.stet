@@ -14,41 +14,71 @@ pub const revision_added = tasks.Notify.new()
 
 pub shared port Shared = SharedState<State>
 
-// Each watching panel keeps its own place in `history`, so a slow one costs the others nothing.
+// What one group changed, and the revision after that.
+pub data Report { changes: Changes, revision: Int }
+
 pub type State {
   pub readonly switcher: Switcher,
-  pub readonly revision: Int = 0,             // how many groups have changed something
-  history: Queue<Frozen<Changes>> = Queue(),  // what the latest revisions changed, oldest first
-  history_room: Int = max_backlog,
+  pub readonly revision: Int = 0,  // how many groups have changed something
+  history: History = History {},
+}
+  // **Revisions.** The revision goes up by one when any connection changes, and only then.
+  claim every method {
+    @revision == old @revision + if has_same_connections(self, old self) { 0 } else { 1 }
+  }
+
+spec fn has_same_connections(a: State, b: State) -> Bool {
+  every output: Text {
+    a.switcher.matrix.crosspoints.get(output) == b.switcher.matrix.crosspoints.get(output)
+  }
 }
 
-fn State.visit_tables(edit self, edit visitor: Visitor) { @history.visit(edit visitor) }
+fn State.visit_tables(edit self, edit visitor: Visitor) { @history.reports.visit(edit visitor) }
 
 pub fn new(plant: Plant) -> SharedState<State> {
   shared_state.new(State { switcher: Switcher(plant) }, State.visit_tables)
 }
 
-// Returns what changed, and the revision after that.
-pub fn State.switch(edit self, edit tx: Tx, group: Group) -> (Frozen<Changes>, Int) {
-  changes = Frozen.of(@switcher.switch(group))
-  if not changes.is_empty() {
-    @record(changes)
-    tx.wake_all(revision_added)
+pub fn State.switch(edit self, edit tx: Tx, group: Group) -> Frozen<Report> {
+  claim if fails { identical(self, old self) }
+  claim if succeeds {
+    result.revision == @revision
+      and result.changes == @switcher.matrix.changes_since(old @switcher.matrix)
   }
 
-  (changes, @revision)
-}
+  // Each new revision goes into the history once, with its changes.
+  claim History.add.calls.size == @revision - old @revision
+  claim if succeeds and @revision != old @revision {
+    any History.add(_, added) returned _ { added == result }
+  }
 
-fn State.record(edit self, changes: Frozen<Changes>) {
+  changes = @switcher.switch(group)
+  if changes.is_empty() { return Frozen.of(Report { changes, revision: @revision }) }
+
   @revision += 1
-  @history.push_back(changes)
-  @history_room -= changes.size()
-  while @history_room < 0 and @history.pop_front() is some(oldest) {
-    @history_room += oldest.size()
-  }
+  report = Frozen.of(Report { changes, revision: @revision })
+  @history.add(report)
+  tx.wake_all(revision_added)
+  report
 }
 
 // Returns none if that revision is too old to have been kept.
-pub fn State.changes_at(self, revision: Int) -> Frozen<Changes>? {
-  @history.get(@history.size() - 1 - (@revision - revision))
+pub fn State.report_of(self, revision: Int) -> Frozen<Report>? {
+  claim if result is some(report) { report.revision == revision }
+
+  report = try @history.reports.get(@history.reports.size() - 1 - (@revision - revision))
+
+  // A Queue has no claims about its order, so this is checked and not proved.
+  if report.revision != revision { panic("the history is out of order") }
+  report
+}
+
+// The latest reports, oldest first. Each watching panel keeps its own place among them, so a slow
+// one costs the others nothing.
+type History { reports: Queue<Frozen<Report>> = Queue(), room: Int = max_backlog }
+
+fn History.add(edit self, report: Frozen<Report>) {
+  @reports.push_back(report)
+  @room -= report.changes.size()
+  while @room < 0 and @reports.pop_front() is some(oldest) { @room += oldest.changes.size() }
 }

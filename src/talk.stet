@@ -74,8 +74,8 @@ fn Panel.next_line(edit self, edit connection: Connection) -> List<u8> {
 fn Panel.report_through(edit self, edit connection: Connection, last: Int) {
   reported = @reported else return
   for revision in reported + 1..=last {
-    changes = shared_state.read(Shared, state => state.changes_at(revision)) else fail FellBehind {}
-    connection.send(protocol.report_lines(changes, revision))
+    report = shared_state.read(Shared, state => state.report_of(revision)) else fail FellBehind {}
+    connection.send(protocol.report_lines(report.changes, report.revision))
     @reported = revision
   }
 }
@@ -87,8 +87,8 @@ fn latest_revision() -> Int { shared_state.read(Shared, state => state.revision)
 fn run(command: Command) -> Reply {
   match command {
     :switch(group) => {
-      (changes, revision) = shared_state.change(Shared, (state, tx) => state.switch(edit tx, group))
-      Reply { lines: protocol.change_lines(changes), revision }
+      report = shared_state.change(Shared, (state, tx) => state.switch(edit tx, group))
+      Reply { lines: protocol.change_lines(report.changes), revision: report.revision }
     }
     :status | :watch => answer(status_lines)
     :path(destination) => answer(switcher => path_lines(switcher, destination))
