@@ -163,6 +163,60 @@ test "panels that switch and watch at once each hear of every change, once and i
   })
 }
 
+type Screen = Size where it < 6
+type Camera = Size where it < 6  // The last one stands for none.
+type Request = switch(Screen, Camera) | status | watch | mistake
+type Burst = List<Request> where 1 <= it.size <= 4
+
+fn Request.line(self) -> Text {
+  conference = samples.conference()
+  match self {
+    :switch(screen, camera) => {
+      source = if conference.sources.get(camera) is some(source) { source.name[..] } else { "-" }
+      "TAKE {conference.destinations[screen].name}={source}\n"
+    }
+    :status => "STATUS\n"
+    :watch => "WATCH\n"
+    :mistake => "TAKE nothing\n"
+  }
+}
+
+test "whatever watching panels send at once, each gets every reply and the same reports" (
+  bursts: [Burst; 3],
+) {
+  with_server(() => {
+    for at in 0..3 { expect send("panel-{at}", "WATCH\n") == "OK 0\n" }
+    early = simulate(only: [], () => tasks.map_index(3, at => {
+      send("panel-{at}", bursts[at].map(request => request.line()).join(""))
+    }))
+
+    received = List.filled_by(3, at => early[at] + receive("panel-{at}"))
+    reports = received.map(text => text.lines().filter(line => line.starts_with("* ")).join("\n"))
+    status = send("late", "STATUS\n").lines().sorted().join("\n")
+    for at, text in received {
+      expect implied_status("OK 0\n" + text).join("\n") == status
+      expect reports[at] == reports[0]
+      expect text.lines().count(line => line.starts_with("OK ") or line.starts_with("ERR "))
+        == bursts[at].size
+    }
+  })
+}
+
+test "a report doesn't disturb a line that's half sent, or give it more time" {
+  with_server(() => {
+    expect send("watcher", "WATCH\nPATH proj") == "OK 0\n"
+    connected = "CONNECTED hall projector lectern lectern hdmi\n"
+    _ = send("desk", "TAKE projector=lectern\n")
+    expect receive("watcher") == "* {connected}* REVISION 1\n"
+    expect send("watcher", "ector\nPATH proj") == "{connected}OK 1\n"
+
+    wait(20s)
+    _ = send("desk", "TAKE projector=-\n")
+    wait(11s)
+    expect receive("watcher") == "* DISCONNECTED hall projector\n* REVISION 2\nBYE too-slow\n"
+  })
+}
+
 test "a panel that stops reading holds nobody up, and then catches up" {
   with_server(() => {
     expect send("stalled", "WATCH\n") == "OK 0\n"

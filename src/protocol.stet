@@ -2,6 +2,7 @@
 import ./matrix { Changes, Crosspoint }
 import ./plant { Name, Plant }
 import ./routing { Group, Refusal }
+import ./state { Report }
 
 pub type Command = switch(Group) | status | watch | path(destination: Text) | list
 
@@ -74,8 +75,8 @@ pub fn change_lines(changes: Changes) -> Text {
 }
 
 // A star marks each line of a report, so that a panel can tell it from a reply.
-pub fn report_lines(changes: Changes, revision: Int) -> Text {
-  lines = "{change_lines(changes)}REVISION {revision}"
+pub fn report_lines(report: Report) -> Text {
+  lines = "{change_lines(report.changes)}REVISION {report.revision}"
   lines.lines().map(line => "* {line}\n").join("")
 }
 

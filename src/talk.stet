@@ -71,11 +71,32 @@ fn Panel.next_line(edit self, edit connection: Connection) -> List<u8> {
   }
 }
 
-fn Panel.report_through(edit self, edit connection: Connection, last: Int) {
+fn Panel.report_through(edit self, edit connection: Connection, through: Int) {
+  // **Once and in order.** Each report is for the revision after the one that the panel last heard
+  // of, and a panel that isn't watching gets none.
+  claim before protocol.report_lines(report) {
+    old @reported is some(heard) and report.revision == heard + 1 + protocol.report_lines.calls.size
+  }
+
+  claim before Connection.send(_, text) {
+    Connection.send.calls.size + 1 == protocol.report_lines.calls.size
+      and last protocol.report_lines returned lines
+      and text == lines.bytes
+  }
+
+  // None is left out, and the panel's place moves on by just those that were sent.
+  claim if succeeds {
+    if old @reported is some(heard) {
+      @reported == max(heard, through) and Connection.send.calls.size == max(through - heard, 0)
+    } else {
+      @reported is none
+    }
+  }
+
   reported = @reported else return
-  for revision in reported + 1..=last {
+  for revision in reported + 1..=through {
     report = shared_state.read(Shared, state => state.report_of(revision)) else fail FellBehind {}
-    connection.send(protocol.report_lines(report.changes, report.revision))
+    connection.send(protocol.report_lines(report))
     @reported = revision
   }
 }
