@@ -1,73 +1,9 @@
 // Compares the router with a model that tries every way to cable a group, one link at a time.
 import random
+import ./model { Model, Picture, Wish, model_before, screens_showing }
 import ./plant { Description }
 import ./samples
 import ./switcher { Switcher }
-
-data Picture { source: Text, frame: Text, format: Text }
-data Wish { source: Text, screen: plant.Destination }
-
-// The pictures that are at the frames' inputs, and the links that aren't in use.
-type Model { pictures: List<Picture>, free: Description }
-
-fn Model.new(description: Description) -> Model {
-  pictures =
-    description.sources.map(it => Picture { source: it.name, frame: it.frame, format: it.format })
-  Model { pictures, free: description }
-}
-
-// Each free link that accepts this picture, with what would come out of it.
-fn Model.ways_on(self, picture: Picture) -> List<(Text, Picture)> {
-  var ways = List<(Text, Picture)>()
-  for line in @free.tie_lines {
-    if line.from == picture.frame and line.accepts.has(picture.format) {
-      ways.push((line.name, Picture { ..picture, frame: line.to }))
-    }
-  }
-
-  for converter in @free.converters {
-    if converter.frame == picture.frame and converter.accepts.has(picture.format) {
-      ways.push((converter.name, Picture { ..picture, format: converter.produces }))
-    }
-  }
-
-  ways
-}
-
-fn Model.using(take self, link: Str, output: Picture) -> Model {
-  @free.tie_lines.retain(line => line.name != link)
-  @free.converters.retain(converter => converter.name != link)
-  @pictures.push_unique(output)
-  self
-}
-
-fn Model.can_grant(self, wishes: [Wish]) -> Bool {
-  wish = wishes.first() else return true
-  @pictures.any(picture => picture.source == wish.source and @can_grant_from(picture, wishes))
-}
-
-fn Model.can_grant_from(self, picture: Picture, wishes: [Wish]) -> Bool {
-  screen = wishes[0].screen
-  if screen.frame == picture.frame and screen.accepts.has(picture.format) {
-    return @can_grant(wishes[1..])
-  }
-
-  @ways_on(picture).any(((link, next)) => {
-    not @pictures.has(next) and @using(link, next).can_grant_from(next, wishes)
-  })
-}
-
-fn model_before(description: Description, matrix: Matrix, group: Group) -> Model {
-  var model = Model(description)
-  for destination, route in matrix.routes {
-    if group.has(destination) { continue }
-    for Crosspoint { input, source, frame, format, .. } in route {
-      model = model.using(input, Picture { source, frame, format })
-    }
-  }
-
-  model
-}
 
 fn pick(edit rng: random.Rng, words: Str) -> Text {
   choices = words.words().list()
@@ -115,6 +51,7 @@ fn compare_once(edit rng: random.Rng, description: Description, edit switcher: S
     screen,
   })
 
+  var showing = screens_showing(description, switcher.matrix)
   _ = switcher.switch(group) catch refusal {
     expect not model.can_grant(wishes)
     match refusal {
@@ -134,6 +71,10 @@ fn compare_once(edit rng: random.Rng, description: Description, edit switcher: S
       else => panic("a small group of known names has no other refusal")
     }
   }
+
+  showing.retain((screen, _) => not group.has(screen))
+  for wish in wishes { showing[wish.screen.name] = wish.source }
+  expect screens_showing(description, switcher.matrix) == showing
 
   expect model.can_grant(wishes)
   expect switcher.switch(group).is_empty()

@@ -1,0 +1,104 @@
+// A slow model of a plant, which tries every way to cable a group, one link at a time. It works
+// from the plant's description, and uses none of the server's own checks or searches.
+import ./matrix { Crosspoint, Matrix }
+import ./plant { Description, Destination }
+import ./routing { Group }
+
+pub data Picture { source: Text, frame: Text, format: Text }
+pub data Wish { source: Text, screen: Destination }
+
+// The pictures that are at the frames' inputs, and the links that aren't in use.
+pub type Model { pictures: List<Picture>, free: Description }
+
+pub fn Model.new(description: Description) -> Model {
+  pictures =
+    description.sources.map(it => Picture { source: it.name, frame: it.frame, format: it.format })
+  Model { pictures, free: description }
+}
+
+// Each free link that accepts this picture, with what would come out of it.
+fn Model.ways_on(self, picture: Picture) -> List<(Text, Picture)> {
+  var ways = List<(Text, Picture)>()
+  for line in @free.tie_lines {
+    if line.from == picture.frame and line.accepts.has(picture.format) {
+      ways.push((line.name, Picture { ..picture, frame: line.to }))
+    }
+  }
+
+  for converter in @free.converters {
+    if converter.frame == picture.frame and converter.accepts.has(picture.format) {
+      ways.push((converter.name, Picture { ..picture, format: converter.produces }))
+    }
+  }
+
+  ways
+}
+
+fn Model.using(take self, link: Str, output: Picture) -> Model {
+  @free.tie_lines.retain(line => line.name != link)
+  @free.converters.retain(converter => converter.name != link)
+  @pictures.push_unique(output)
+  self
+}
+
+pub fn Model.can_grant(self, wishes: [Wish]) -> Bool {
+  wish = wishes.first() else return true
+  @pictures.any(picture => picture.source == wish.source and @can_grant_from(picture, wishes))
+}
+
+fn Model.can_grant_from(self, picture: Picture, wishes: [Wish]) -> Bool {
+  screen = wishes[0].screen
+  if screen.frame == picture.frame and screen.accepts.has(picture.format) {
+    return @can_grant(wishes[1..])
+  }
+
+  @ways_on(picture).any(((link, next)) => {
+    not @pictures.has(next) and @using(link, next).can_grant_from(next, wishes)
+  })
+}
+
+pub fn model_before(description: Description, matrix: Matrix, group: Group) -> Model {
+  var model = Model(description)
+  for destination, route in matrix.routes {
+    if group.has(destination) { continue }
+    for Crosspoint { input, source, frame, format, .. } in route {
+      model = model.using(input, Picture { source, frame, format })
+    }
+  }
+
+  model
+}
+
+// What each screen shows, found by following its cables. It expects that each connection is what
+// the panels are told, and that some screen needs it.
+pub fn screens_showing(description: Description, matrix: Matrix) -> Map<Text, Text> {
+  var showing = Map<Text, Text>(), needed = Set<Text>()
+  for screen in description.destinations {
+    if not matrix.crosspoints.has(screen.name) { continue }
+    picture = picture_into(description, matrix, screen.name, edit needed)
+    expect picture.frame == screen.frame and screen.accepts.has(picture.format)
+    showing[screen.name] = picture.source
+  }
+
+  expect needed == Set.of(matrix.crosspoints.keys())
+  showing
+}
+
+fn picture_into(
+  description: Description,
+  matrix: Matrix,
+  output: Str,
+  edit needed: Set<Text>,
+) -> Picture {
+  needed.add(output)
+  Crosspoint { input, source, frame, format, .. } = matrix.crosspoints[output]
+  picture = Picture { source, frame, format }
+  idle = Model(description)
+  if input == source {
+    expect idle.pictures.has(picture)
+  } else {
+    expect idle.ways_on(picture_into(description, matrix, input, edit needed)).has((input, picture))
+  }
+
+  picture
+}
