@@ -34,6 +34,10 @@ fn Model.ways_on(self, picture: Picture) -> List<(Text, Picture)> {
   ways
 }
 
+pub fn Model.is_free(self, link: Str) -> Bool {
+  @free.tie_lines.any(it => it.name == link) or @free.converters.any(it => it.name == link)
+}
+
 fn Model.using(take self, link: Str, output: Picture) -> Model {
   @free.tie_lines.retain(line => line.name != link)
   @free.converters.retain(converter => converter.name != link)

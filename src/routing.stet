@@ -17,9 +17,19 @@ pub type Refusal =
   | too_complex                    // the search gave up, so a way may or may not exist
 
 // Returns the route to each destination that has a picture once the group is made.
-pub fn propose(plant: Plant, network: Network, matrix: Matrix, group: Group) -> Map<Text, Route> {
+pub fn propose(
+  plant: Plant,
+  network: Network,
+  matrix: Matrix,
+  group: Group,
+  work_limit: Int = planner.max_work,
+) -> Map<Text, Route> {
+  // A group is refused if it has an unknown name.
   claim if succeeds {
-    every destination, _ in group { plant.destinations.has(destination) }
+    every destination, wanted in group {
+      plant.destinations.has(destination)
+        and if wanted is some(source) { plant.sources.has(source) }
+    }
   }
 
   for destination, wanted in group {
@@ -33,9 +43,9 @@ pub fn propose(plant: Plant, network: Network, matrix: Matrix, group: Group) -> 
   changing = group.filter(
     (destination, wanted) => wanted is none or matrix.crosspoints.get(destination)?.source != wanted
   )
-  reroute(plant, network, matrix, changing) catch refusal {
+  reroute(plant, network, matrix, changing, work_limit) catch refusal {
     if changing.size == group.size { fail refusal }
-    reroute(plant, network, matrix, group)
+    reroute(plant, network, matrix, group, work_limit)
   }
 }
 
@@ -48,7 +58,13 @@ type Feed {
   recent_links: Map<LegId, Text> = Map(),  // the links that carried it only for the group's screens
 }
 
-fn reroute(plant: Plant, network: Network, matrix: Matrix, group: Group) -> Map<Text, Route> {
+fn reroute(
+  plant: Plant,
+  network: Network,
+  matrix: Matrix,
+  group: Group,
+  work_limit: Int,
+) -> Map<Text, Route> {
   var routes = matrix.routes.filter((destination, _) => not group.has(destination))
   var taken = Set<Text>()
   for _, route in routes {
@@ -60,7 +76,7 @@ fn reroute(plant: Plant, network: Network, matrix: Matrix, group: Group) -> Map<
     if edit feeds.get(route[0].source) is some(feed) { feed.survey(network, route, taken) }
   }
 
-  trees = plan_trees(plant, network, feeds, taken)
+  trees = plan_trees(plant, network, feeds, taken, work_limit)
 
   // Links that can go on as they are get set aside first, so that no other source is given them.
   for at, tree in trees {
@@ -122,7 +138,11 @@ fn plan_trees(
   network: Network,
   feeds: Map<Text, Feed>,
   taken: Set<Text>,
+  work_limit: Int,
 ) -> List<Tree> {
+  // **Giving up isn't "no room".** A group is only called overbooked if no search ran out of work.
+  claim if fails Refusal.overbooked(_) { planner.plan never failed planner.NoPlan.gave_up }
+
   room = network.trunks.map(trunk => Size(trunk.links.count(link => not taken.has(link))))
   demands = feeds.map((_, feed) => Demand {
     starts: feed.arrivals.keys(),
@@ -133,8 +153,8 @@ fn plan_trees(
     recent_legs: Set.of(feed.recent_links.keys()),
   })
 
-  planner.plan(network, room, demands) catch failure {
-    check_each_member(network, feeds, room, demands)
+  planner.plan(network, room, demands, work_limit) catch failure {
+    check_each_member(network, feeds, room, demands, work_limit)
     fail match failure {
       :overbooked(trunks) => Refusal.overbooked(trunks.flat_map(it => network.trunks[it].links))
       :gave_up => Refusal.too_complex
@@ -144,9 +164,15 @@ fn plan_trees(
 }
 
 // Refuses a member that wouldn't fit even alone. One that could never work comes first.
-fn check_each_member(network: Network, feeds: Map<Text, Feed>, room: [Size], demands: [Demand]) {
+fn check_each_member(
+  network: Network,
+  feeds: Map<Text, Feed>,
+  room: [Size],
+  demands: [Demand],
+  work_limit: Int,
+) {
   idle_room = network.trunks.map(trunk => Size(trunk.links.size))
-  work_limit = planner.max_work / (2 * demands.sum(demand => demand.goals.size))
+  share = work_limit / (2 * demands.sum(demand => demand.goals.size))
 
   var first_busy: Text? = none
   for at, demand in demands {
@@ -154,10 +180,10 @@ fn check_each_member(network: Network, feeds: Map<Text, Feed>, room: [Size], dem
     var alone = Demand { starts: demand.starts, goals: [] }
     for goal, destination in feed.destinations {
       alone.goals = [demand.goals[goal]]
-      if has_plan(network, room, alone, work_limit) { continue }
+      if has_plan(network, room, alone, share) { continue }
 
       afresh = Demand { starts: [feed.origin], goals: [demand.goals[goal]] }
-      if not has_plan(network, idle_room, afresh, work_limit) { fail Refusal.no_path(destination) }
+      if not has_plan(network, idle_room, afresh, share) { fail Refusal.no_path(destination) }
 
       if first_busy is none { first_busy = destination }
     }

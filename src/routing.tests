@@ -42,49 +42,63 @@ fn random_group(edit rng: random.Rng) -> Group {
   group
 }
 
-// Makes a random group, expects the answer that the model gives, and returns that answer's name.
-fn compare_once(edit rng: random.Rng, description: Description, edit switcher: Switcher) -> Text {
-  group = random_group(edit rng)
-  model = model_before(description, switcher.matrix, group)
-  wishes = description.destinations.filter_map(screen => Wish {
-    source: try try group.get(screen.name),
-    screen,
+// One group on one plant, and what the model needs to judge the router's answer.
+data Trial { description: Description, before: Matrix, group: Group }
+
+fn Trial.model(self) -> Model { model_before(@description, @before, @group) }
+
+fn Trial.wishes(self) -> List<Wish> {
+  @group.filter_map((name, wanted) => Wish {
+    source: try wanted,
+    screen: try @description.destinations.first_where(screen => screen.name == name),
   })
+}
 
-  var showing = screens_showing(description, switcher.matrix)
-  _ = switcher.switch(group) catch refusal {
-    expect not model.can_grant(wishes)
-    match refusal {
-      :no_path(name) => {
-        expect not Model(description).can_grant(wishes.filter(wish => wish.screen.name == name))
-        return "no path"
-      }
-      :busy(name) => {
-        alone = wishes.filter(wish => wish.screen.name == name)
-        expect Model(description).can_grant(alone) and not model.can_grant(alone)
-        return "busy"
-      }
-      :overbooked(_) => {
-        expect wishes.all(wish => model.can_grant([wish]))
-        return "overbooked"
-      }
-      else => panic("a small group of known names has no other refusal")
+// Expects that the reason is true, and that no member has a worse one. Returns its name.
+fn Trial.judge_refusal(self, refusal: Refusal) -> Text {
+  (model, wishes) = (@model(), @wishes())
+  pathless = wishes.filter(wish => not Model(@description).can_grant([wish]))
+  blocked = wishes.filter(wish => not model.can_grant([wish]))
+  match refusal {
+    :no_path(name) => {
+      expect pathless.any(wish => wish.screen.name == name)
+      "no path"
     }
+    :busy(name) => {
+      expect pathless.is_empty() and blocked.any(wish => wish.screen.name == name)
+      "busy"
+    }
+    :overbooked(links) => {
+      expect blocked.is_empty() and not model.can_grant(wishes)
+      expect links.any(link => model.is_free(link))
+      "overbooked"
+    }
+    else => panic("a small group of known names has no other refusal")
   }
+}
 
-  showing.retain((screen, _) => not group.has(screen))
-  for wish in wishes { showing[wish.screen.name] = wish.source }
-  expect screens_showing(description, switcher.matrix) == showing
+fn Trial.judge_routes(self, after: Matrix) {
+  expect @model().can_grant(@wishes())
 
-  expect model.can_grant(wishes)
-  expect switcher.switch(group).is_empty()
+  var showing = screens_showing(@description, @before)
+  showing.retain((screen, _) => not @group.has(screen))
+  for wish in @wishes() { showing[wish.screen.name] = wish.source }
+  expect screens_showing(@description, after) == showing
 
   // No two links bring the same picture to one frame, since the first would have been shared.
   var feeders = Map<Picture, Text>()
-  for _, Crosspoint { input, source, frame, format, .. } in switcher.matrix.crosspoints {
+  for _, Crosspoint { input, source, frame, format, .. } in after.crosspoints {
     expect feeders.get_or_insert(Picture { source, frame, format }, input) == input
   }
+}
 
+// Makes a random group, expects the answer that the model gives, and returns that answer's name.
+fn compare_once(edit rng: random.Rng, description: Description, edit switcher: Switcher) -> Text {
+  trial = Trial { description, before: switcher.matrix, group: random_group(edit rng) }
+  _ = switcher.switch(trial.group) catch refusal { return trial.judge_refusal(refusal) }
+
+  trial.judge_routes(switcher.matrix)
+  expect switcher.switch(trial.group).is_empty()
   "made"
 }
 
@@ -100,4 +114,47 @@ test "a group is refused only if there's no way to cable it, and the reason is t
   }
 
   expect answers.size == 4 and answers.all((_, count) => count >= 500)
+}
+
+test "a search that runs out of work says so, and gives no reason that isn't true" {
+  set_time_limit(120s)
+  var rng = random.new(2), given_up = Map<Bool, Int>()
+  for _ in 0..1_000 {
+    description = random_plant(edit rng)
+    plant = Plant(description)
+    network = Network(plant)
+    for _ in 0..20 {
+      trial = Trial { description, before: Matrix(), group: random_group(edit rng) }
+      _ = propose(plant, network, trial.before, trial.group, rng.below(3_000)) catch refusal {
+        if refusal is :too_complex {
+          given_up.increment(trial.model().can_grant(trial.wishes()))
+        } else {
+          _ = trial.judge_refusal(refusal)
+        }
+
+        continue
+      }
+    }
+  }
+
+  // Some of those groups would have fitted, and some wouldn't.
+  expect given_up.size == 2 and given_up.all((_, count) => count >= 20)
+}
+
+test "a screen isn't said to have no path when the search for its path gave up" {
+  // The short way would need the line `ab` twice.
+  plant = Plant(samples.sketch([
+    "SOURCE a cam sdi",
+    "DESTINATION b screen vga",
+    "TIE a ab sdi,vga b",
+    "TIE b ba hdmi a",
+    "CONVERTER b first sdi hdmi",
+    "CONVERTER a second hdmi vga",
+    "TIE a ac vga c",
+    "TIE c cb vga b",
+  ]))
+  var group = Group()
+  group["screen"] = "cam"
+  expect propose(plant, Network(plant), Matrix(), group)["screen"].size == 7
+  expect propose(plant, Network(plant), Matrix(), group, work_limit: 0) fails Refusal.too_complex
 }
