@@ -38,9 +38,13 @@ pub fn Model.is_free(self, link: Str) -> Bool {
   @free.tie_lines.any(it => it.name == link) or @free.converters.any(it => it.name == link)
 }
 
-fn Model.using(take self, link: Str, output: Picture) -> Model {
+pub fn Model.withhold(edit self, link: Str) {
   @free.tie_lines.retain(line => line.name != link)
   @free.converters.retain(converter => converter.name != link)
+}
+
+fn Model.using(take self, link: Str, output: Picture) -> Model {
+  @withhold(link)
   @pictures.push_unique(output)
   self
 }
@@ -58,6 +62,20 @@ fn Model.can_grant_from(self, picture: Picture, wishes: [Wish]) -> Bool {
 
   @ways_on(picture).any(((link, next)) => {
     not @pictures.has(next) and @using(link, next).can_grant_from(next, wishes)
+  })
+}
+
+// Whether a screen can get its source by adding fewer than this many links.
+pub fn Model.has_path_under(self, link_count: Int, wish: Wish) -> Bool {
+  @pictures.any(it => it.source == wish.source and @reaches_under(link_count, it, wish.screen))
+}
+
+fn Model.reaches_under(self, link_count: Int, picture: Picture, screen: Destination) -> Bool {
+  if link_count <= 0 { return false }
+  if screen.frame == picture.frame and screen.accepts.has(picture.format) { return true }
+
+  @ways_on(picture).any(((link, next)) => {
+    not @pictures.has(next) and @using(link, next).reaches_under(link_count - 1, next, screen)
   })
 }
 

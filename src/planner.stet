@@ -43,12 +43,12 @@ pub fn plan(
 
   for demand in 0..demands.size { planner.grow_tree(demand) }
 
-  if planner.shortfall > 0 and bottleneck(network, room, demands) is some(trunks) {
-    fail NoPlan.overbooked(trunks)
-  }
+  if planner.shortfall == 0 { return planner.trees }
+  if bottleneck(network, room, demands) is some(trunks) { fail NoPlan.overbooked(trunks) }
 
   planner.work_left = work_limit  // The first pass doesn't count, so size alone is never too much.
   if planner.untangle() is some(dead_end) { fail NoPlan.overbooked([dead_end.trunk]) }
+  planner.drop_detours()
   planner.trees
 }
 

@@ -92,14 +92,45 @@ fn Trial.judge_routes(self, after: Matrix) {
   }
 }
 
+// The same trial, less the members that have their sources already if the rest fit around them.
+fn Trial.narrowed(self) -> Trial {
+  showing = screens_showing(@description, @before)
+  group = @group.filter((screen, wanted) => wanted is none or showing.get(screen) != wanted)
+  rest = Trial { ..self, group }
+  if rest.model().can_grant(rest.wishes()) { rest } else { self }
+}
+
+// Expects that no member could have added fewer links, apart from those that other members have.
+fn Trial.judge_lengths(self, after: Matrix) {
+  var waiting = copy @group
+  for wish in @wishes() {
+    var model = model_before(@description, after, waiting)
+    added =
+      after.routes[wish.screen.name].map(step => step.input).filter(link => model.is_free(link))
+    for screen, route in after.routes {
+      if screen == wish.screen.name { continue }
+      for step in route { model.withhold(step.output) }
+    }
+
+    expect not model.has_path_under(added.size, wish)
+    waiting.swap_remove(wish.screen.name)
+  }
+}
+
 // Makes a random group, expects the answer that the model gives, and returns that answer's name.
 fn compare_once(edit rng: random.Rng, description: Description, edit switcher: Switcher) -> Text {
   trial = Trial { description, before: switcher.matrix, group: random_group(edit rng) }
   _ = switcher.switch(trial.group) catch refusal { return trial.judge_refusal(refusal) }
 
   trial.judge_routes(switcher.matrix)
+  moving = trial.narrowed()
+  for screen, route in trial.before.routes {
+    expect moving.group.has(screen) or switcher.matrix.routes.get(screen) == route
+  }
+
+  moving.judge_lengths(switcher.matrix)
   expect switcher.switch(trial.group).is_empty()
-  "made"
+  if moving.group.size < trial.group.size { "made around a member" } else { "made" }
 }
 
 test "a group is refused only if there's no way to cable it, and the reason is true" {
@@ -113,7 +144,7 @@ test "a group is refused only if there's no way to cable it, and the reason is t
     }
   }
 
-  expect answers.size == 4 and answers.all((_, count) => count >= 500)
+  expect answers.size == 5 and answers.all((_, count) => count >= 500)
 }
 
 test "a search that runs out of work says so, and gives no reason that isn't true" {

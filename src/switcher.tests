@@ -140,3 +140,26 @@ test "a proposal is rejected if it lacks a route, has the wrong source or takes 
   switcher.ask("overflow-left=lectern")
   expect not switcher.accepts_routes_of("recorder=stage-cam", group)
 }
+
+test "a screen doesn't go the long way round a line that the group leaves free in the end" {
+  var switcher = sketch([
+    "SOURCE a s0 sdi",
+    "SOURCE a s1 sdi",
+    "SOURCE b s2 sdi",
+    "DESTINATION d d0 sdi,hdmi",
+    "DESTINATION b d1 sdi",
+    "DESTINATION d d2 sdi",
+    "TIE a ab sdi b",
+    "TIE b bd sdi d",
+    "TIE a ac sdi c",
+    "TIE c cb sdi b",
+    "CONVERTER a up sdi hdmi",
+    "TIE a ab-hdmi hdmi b",
+    "TIE b bd-hdmi hdmi d",
+  ])
+
+  // At first d0 takes `ab` and `bd`, so d1 goes by way of c. Then d0 has to give `bd` to d2.
+  switcher.ask("d0=s0 d1=s1 d2=s2")
+  expect switcher.path("d0") == "s0 up ab-hdmi bd-hdmi"
+  expect switcher.path("d1") == "s1 ab"
+}

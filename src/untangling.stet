@@ -59,6 +59,24 @@ fn Planner.untangle_without(edit self, booking: Booking) -> DeadEnd? {
   dead_end
 }
 
+// A source may have gone the long way round to avoid another that has since moved too. So once the
+// plan fits, each source takes the best tree that's left for it, until none has a better one.
+fn Planner.drop_detours(edit self) {
+  @banned.clear()
+  var unchanged = 0, demand = 0
+
+  // allow(may-not-terminate): growing a tree spends work.
+  while unchanged < @demands.size and @work_left > 0 {
+    previous = copy @trees[demand]
+    @replace_tree(demand, Tree {})
+    @grow_tree(demand) catch _ { panic("the tree that it had is still allowed") }
+    if @shortfall > 0 { @replace_tree(demand, previous) }
+
+    unchanged = if @trees[demand] == previous { unchanged + 1 } else { 1 }
+    demand = (demand + 1) % @demands.size
+  }
+}
+
 fn Planner.overbooked_trunk(self) -> TrunkId? {
   for trunk, load in @loads {
     if load > @room[trunk] { return trunk }
