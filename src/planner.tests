@@ -1,4 +1,5 @@
-import ./plant { Name, Plant }
+import random
+import ./plant { Name, Plant, TieLine }
 import ./samples
 
 // Plans on an idle plant, for one source that's at the spots in `starts`, written as "a sdi".
@@ -114,4 +115,62 @@ test "counting tells apart the first and last frames of the largest plant" {
   expect bottleneck(network, [1, 2], [outward, back, back]) is none
   expect bottleneck(network, [1, 2], [outward, outward, back]) == [0]
   expect bottleneck(network, [1, 2], [outward, back, back, back]) == [1]
+}
+
+// A line with its free links, or a source's need, by the numbers of its frames.
+data Flow { from: List<Size>, to: List<Size>, count: Size = 1 }
+
+fn count_entering(flows: [Flow], zone: [Size]) -> Int {
+  flows
+    .filter(flow => not flow.from.any(it => zone.has(it)) and flow.to.any(it => zone.has(it)))
+    .sum(flow => flow.count)
+}
+
+fn has_short_zone(frames: [Size], lines: [Flow], needs: [Flow]) -> Bool {
+  frames.any(first => frames.any(second => {
+    inside: List<Size> = [first, second]
+    outside = frames.filter(frame => not inside.has(frame))
+    [inside, outside].any(zone => count_entering(needs, zone) > count_entering(lines, zone))
+  }))
+}
+
+test "counting by bits agrees with counting by lists, wherever the frames are among the 64" {
+  var rng = random.new(1), short_count = 0
+  for _ in 0..200 {
+    var all = List.filled_by(64, n => Size(n))
+    rng.shuffle(edit all)
+    frames = all[..7]
+
+    var lines = List<Flow>(), description = samples.sketch([])
+    description.frames = List.filled_by(64, n => Name("f{n}"))
+    for from in frames {
+      for to in frames {
+        if from == to or rng.below(2) == 0 { continue }
+        lines.push(Flow { from: [from], to: [to], count: rng.below(3) })
+        description.tie_lines.push(TieLine {
+          name: "t{lines.size}",
+          from: "f{from}",
+          to: "f{to}",
+          accepts: ["sdi"],
+        })
+      }
+    }
+
+    needs = List.filled_by(2 + rng.below(4), _ => Flow {
+      from: List.filled_by(1 + rng.below(2), _ => frames[rng.below(7)]),
+      to: List.filled_by(1 + rng.below(2), _ => frames[rng.below(7)]),
+    })
+
+    network = Network(Plant(description))
+    demands = needs.map(need => Demand {
+      starts: need.from.map(frame => network.spot("f{frame}", "sdi")),
+      goals: need.to.map(frame => [network.spot("f{frame}", "sdi")]),
+    })
+
+    is_short = bottleneck(network, lines.map(line => line.count), demands) is not none
+    expect is_short == has_short_zone(frames, lines, needs)
+    if is_short { short_count += 1 }
+  }
+
+  expect 40 < short_count < 160
 }

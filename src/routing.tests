@@ -1,7 +1,7 @@
 // Compares the router with a model that tries every way to cable a group, one link at a time.
 import random
 import ./model { Model, Picture, Wish, model_before, screens_showing }
-import ./plant { Description }
+import ./plant { Description, Name }
 import ./samples
 import ./switcher { Switcher }
 
@@ -31,6 +31,31 @@ fn random_plant(edit rng: random.Rng) -> Description {
   }
 
   samples.sketch(lines.map(line => line[..]))
+}
+
+// A ring of 5 to 9 frames with a few more lines across it, so that most screens can be reached and
+// lines are scarce. Up to 64 frames are listed, in any order, and the others are empty.
+fn random_ring(edit rng: random.Rng) -> Description {
+  size = 5 + rng.below(5)
+  (formats, accepts) = ("sdi sdi sdi hdmi", "sdi,hdmi sdi,hdmi sdi,hdmi sdi")
+  var lines = List<Text>()
+  for n in 0..5 {
+    lines.push("SOURCE f{rng.below(size)} s{n} {pick(edit rng, formats)}")
+    lines.push("DESTINATION f{rng.below(size)} d{n} {pick(edit rng, accepts)}")
+  }
+
+  for n in 0..size + 3 + rng.below(size) {
+    from = if n < size { n } else { rng.below(size) }
+    to = (from + 1 + if n < size { 0 } else { rng.below(size - 1) }) % size
+    lines.push("TIE f{from} t{n} {pick(edit rng, accepts)} f{to}")
+  }
+
+  for n in 0..rng.below(3) { lines.push("CONVERTER f{rng.below(size)} c{n} hdmi sdi") }
+
+  var description = samples.sketch(lines.map(line => line[..]))
+  description.frames = List.filled_by(if rng.below(10) == 0 { 64 } else { size }, n => Name("f{n}"))
+  rng.shuffle(edit description.frames)
+  description
 }
 
 fn random_group(edit rng: random.Rng) -> Group {
@@ -133,11 +158,11 @@ fn compare_once(edit rng: random.Rng, description: Description, edit switcher: S
   if moving.group.size < trial.group.size { "made around a member" } else { "made" }
 }
 
-test "a group is refused only if there's no way to cable it, and the reason is true" {
-  set_time_limit(120s)
+// Makes 20 groups on each plant, and expects each kind of answer to be common.
+fn compare_on(plant_count: Int, new_plant: fn(edit random.Rng) -> Description) {
   var rng = random.new(1), answers = Map<Text, Int>()
-  for _ in 0..3_000 {
-    description = random_plant(edit rng)
+  for _ in 0..plant_count {
+    description = new_plant(edit rng)
     var switcher = Switcher(Plant(description))
     for _ in 0..20 {
       answers.increment(compare_once(edit rng, description, edit switcher))
@@ -145,6 +170,16 @@ test "a group is refused only if there's no way to cable it, and the reason is t
   }
 
   expect answers.size == 5 and answers.all((_, count) => count >= 500)
+}
+
+test "a group is refused only if there's no way to cable it, and the reason is true" {
+  set_time_limit(120s)
+  compare_on(3_000, random_plant)
+}
+
+test "the same holds with more frames, where counting doesn't try every zone" {
+  set_time_limit(120s)
+  compare_on(1_000, random_ring)
 }
 
 test "a search that runs out of work says so, and gives no reason that isn't true" {
