@@ -18,7 +18,7 @@
 - The order of a group's members may affect which lines they get. It doesn't affect whether they fit, unless the answer is `too-complex`.
 - Named screens that already show their sources stay as they are, if a way is found to fit the rest of the group around them. If not, any of them may be moved. So naming a screen is how to let it make room.
 - Each screen gets the path that adds the fewest lines and converters, unless another member needs it. The group's total isn't always the least possible.
-- Among equally short paths, the server prefers links that carried the source already, then no second line to one frame, then no conversion, and then links that accept fewer formats.
+- Among equally short paths, the server prefers links that carried the source already, then no second line to one frame, then no conversion, and then links that accept fewer formats. On a path that adds more than 12 links, many of a later preference may outweigh one of an earlier.
 - A connection is reported when its picture changes, even if it's joined to the same input as before.
 - A TAKE that changes nothing gets OK, with no report and no new revision.
 - If several members can't be made, a `no-path` is reported before a `busy`.

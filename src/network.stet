@@ -1,5 +1,5 @@
 // The plant as a numbered graph, for the planner to search.
-import ./plant { Link, Plant, max_frames }
+import ./plant { Link, Plant, max_formats, max_frames }
 
 // A spot is a node of the graph: one format at one frame. A picture that has reached a spot can be
 // given to any number of that frame's outputs.
@@ -11,6 +11,7 @@ pub type LegId = Size
 // A trunk is a bundle of links that can stand in for each other. Planning by trunks saves trying
 // each of its links in turn.
 pub data Trunk { links: List<Text>, converts: Bool, format_count: Size }
+  where format_count <= max_formats
 
 // A leg is an edge of the graph: one format through one trunk. It takes one of the trunk's links.
 pub data Leg { trunk: TrunkId, from: Spot, to: Spot }

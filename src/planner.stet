@@ -3,14 +3,28 @@ part bottlenecks, untangling
 
 import graph
 import ./network { FrameNumber, LegId, Network, Spot, TrunkId }
+import ./plant { max_formats, max_frames }
 
-// What a leg costs. Each of these is meant only to break ties in those above it.
-const overbooking_cost = 1_000_000_000
-const link_cost = 1_000_000
-const switching_cost = 10_000  // The link isn't carrying this source yet.
-const second_line_cost = 200   // The source is at the far frame already, in another format.
-const conversion_cost = 100
+// What a leg costs. Each of these only breaks ties in those above it, as far as the search's 32
+// bits allow: see `fewest_links_come_first`.
+const overbooking_cost = 4_200_000_000
+const link_cost = 36_000_000
+const switching_cost = 32_000   // The link isn't carrying this source yet.
+const second_line_cost = 2_600  // The source is at the far frame already, in another format.
+const conversion_cost = 200
 const cost_per_format = 1  // A versatile link is better kept for a picture that needs it.
+
+const max_preference_cost = switching_cost + second_line_cost + max_formats * cost_per_format
+
+// No preference is worth an extra link, even on a path through every spot of the largest plant.
+// The preferences keep their own order on paths of up to 12 links.
+pub proof fn fewest_links_come_first() {
+  spec formats = (max_formats - 1) * cost_per_format
+  claim link_cost > max_frames * max_formats * max_preference_cost
+  claim switching_cost > 12 * (second_line_cost + formats)
+  claim second_line_cost > 12 * (conversion_cost + formats)
+  claim conversion_cost > 12 * formats
+}
 
 // What is asked of one source.
 pub data Demand {
@@ -118,6 +132,11 @@ fn Planner.cheapest_branch(
 
 // Returns none if the demand can't take this leg at all.
 fn Planner.cost(self, demand: Size, leg_id: LegId, reached_frames: Set<FrameNumber>) -> Int? {
+  claim if result is some(cost) {
+    cost <= u32.max_value()
+      and link_cost <= cost % overbooking_cost <= link_cost + max_preference_cost
+  }
+
   leg = @network.legs[leg_id]
   if @room[leg.trunk] == 0 or @banned.has(Booking { demand, leg: leg_id }) { return none }
 

@@ -1,5 +1,5 @@
 import random
-import ./plant { Name, Plant, TieLine }
+import ./plant { Description, Name, Plant, TieLine }
 import ./samples
 
 // Plans on an idle plant, for one source that's at the spots in `starts`, written as "a sdi".
@@ -58,6 +58,53 @@ test "among equal paths, it avoids a second line to a frame, a conversion and a 
 
   expect links_taken(["TIE a wide sdi,hdmi b", "TIE a plain sdi b"], ["a sdi"], ["b sdi"])
     == "plain"
+}
+
+test "two conversions don't outweigh a second line to a frame" {
+  links = [
+    "TIE a ac hdmi c",
+    "TIE c cb hdmi b",
+    "CONVERTER b down sdi,hdmi vga",
+    "CONVERTER b up vga hdmi",
+  ]
+  expect links_taken(links, ["a hdmi", "b sdi"], ["b hdmi"]) == "down up"
+}
+
+test "the shorter of two long paths is taken, even if the other carried the source until now" {
+  // Two chains lead from a to b, through all 16 formats in each of 31 frames.
+  var links = List<Text>(), frames: List<Name> = ["a", "b"]
+  for chain in ["old", "new"] {
+    var from: Text = "a"
+    for hop in 0..31 {
+      frame = Name("{chain}{hop}")
+      frames.push(frame)
+      links.push("TIE {from} {frame}-in v{hop * 15 % 16} {frame}")
+      for n in hop * 15..hop * 15 + 15 {
+        links.push("CONVERTER {frame} {frame}-{n} v{n % 16} v{(n + 1) % 16}")
+      }
+
+      from = frame
+    }
+
+    links.push("TIE {from} {chain}-out v1 b")
+  }
+
+  links.push("CONVERTER new0 shortcut v0 v2")
+  formats = List.filled_by(16, n => Name("v{n}"))
+  network =
+    Network(Plant(Description { ..samples.sketch(links.map(it => it[..])), frames, formats }))
+  old_legs = List
+    .filled_by(network.legs.size, leg => LegId(leg))
+    .filter(leg => network.trunks[network.legs[leg].trunk].links[0].starts_with("old"))
+
+  demand = Demand {
+    starts: spots(network, "a v0"),
+    goals: [spots(network, "b v1")],
+    recent_legs: Set.of(old_legs),
+  }
+
+  expect old_legs.size == 497
+  expect plan(network, List.filled(links.size, Size(1)), [demand])[0].legs.size == 496
 }
 
 test "a source gives up its best path for one that has no other, unless the work runs out" {
