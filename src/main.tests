@@ -2,6 +2,7 @@
 import json
 import tasks
 import server/scenarios { checkpoint, close, run_command, send_sigterm, wait, write_bytes }
+import ./plant { Name }
 import ./samples
 
 with scenarios
@@ -74,6 +75,30 @@ test "a refused request is told why, and changes nothing" {
     ] {
       expect send("a", "{request}\nSTATUS\n") == "ERR {reason}\n{before}"
     }
+  })
+}
+
+test "a group that's too hard to settle is told so, and changes nothing" {
+  set_time_limit(120s)
+
+  // 16 laptops want 15 converters. Their screens are in their own frame, so counting finds nothing.
+  var devices = List<Text>(), frames: List<Name> = ["a"]
+  for n in 0..16 {
+    devices.extend(["SOURCE a s{n} hdmi", "DESTINATION a d{n} sdi"])
+  }
+
+  for n in 0..15 {
+    frames.push(Name("f{n}"))
+    devices.push("TIE a out{n} hdmi f{n}")
+    devices.push("CONVERTER f{n} c{n} hdmi sdi")
+    devices.push("TIE f{n} back{n} sdi a")
+  }
+
+  plant = Description { ..samples.sketch(devices.map(device => device[..])), frames }
+  members = List.filled_by(16, n => "d{n}=s{n}")
+  with_plant(json.encode(plant), () => {
+    expect send("a", "TAKE {members.join(" ")}\nSTATUS\n") == "ERR too-complex\nOK 0\n"
+    expect send("a", "TAKE {members[1..].join(" ")}\n").ends_with("OK 1\n")
   })
 }
 
@@ -228,6 +253,21 @@ test "a panel that stops reading holds nobody up, and then catches up" {
     expect status.ends_with("OK 599\n")
     expect implied_status("OK 0\n" + receive("stalled")).join("\n")
       == status.lines().sorted().join("\n")
+  })
+}
+
+test "a panel that reads nothing for a minute is dropped, and what it got has no gap" {
+  with_server(() => {
+    expect send("stalled", "WATCH\n") == "OK 0\n"
+    for _ in 0..10 {
+      _ = send("desk", "TAKE lobby-tv=lectern\nTAKE lobby-tv=-\n".repeat(30))
+    }
+
+    wait(61s)
+    rest = write_bytes("stalled", "", 1s)
+    ends = rest.bytes().utf8_lossy().lines().filter(line => line.starts_with("* REVISION"))
+    expect rest.is_closed() and ends.size < 600
+    expect ends.map(line => Text(line)) == List.filled_by(ends.size, n => "* REVISION {n + 1}")
   })
 }
 
