@@ -224,3 +224,53 @@ test "a screen isn't said to have no path when the search for its path gave up" 
   expect propose(plant, Network(plant), Matrix(), group)["screen"].size == 7
   expect propose(plant, Network(plant), Matrix(), group, work_limit: 0) fails Refusal.too_complex
 }
+
+// Cables a random path for each source to a screen of its own, and adds no other link. So the group
+// of them all fits, but with nothing to spare, and the search has to back up a long way.
+fn plant_that_just_fits(edit rng: random.Rng, source_count: Int) -> Description {
+  frames = "a b c d e f g"
+  var lines = List<Text>()
+  for n in 0..source_count {
+    var frame = pick(edit rng, frames), format = pick(edit rng, "sdi hdmi vga")
+    lines.push("SOURCE {frame} s{n} {format}")
+    for hop in 0..1 + rng.below(3) {
+      other = pick(edit rng, "sdi hdmi vga".replace(format, ""))
+      accepts = pick(edit rng, "{format} {format},{other} sdi,hdmi,vga sdi,hdmi,vga")
+      if rng.below(5) == 0 {
+        lines.push("CONVERTER {frame} c{n}-{hop} {accepts} {other}")
+        format = other
+      } else {
+        to = pick(edit rng, frames.replace(frame, ""))
+        lines.push("TIE {frame} t{n}-{hop} {accepts} {to}")
+        frame = to
+      }
+    }
+
+    lines.push("DESTINATION {frame} d{n} {format}")
+  }
+
+  names = frames.words().map(frame => Name(frame))
+  Description { ..samples.sketch(lines.map(line => line[..])), frames: names }
+}
+
+test "a large group that's known to fit is never told that there's no room" {
+  set_time_limit(120s)
+  var rng = random.new(3), given_up = 0
+  for _ in 0..3_000 {
+    source_count = 8 + rng.below(10)
+    description = plant_that_just_fits(edit rng, source_count)
+    wanted = Map.of_pairs(List.filled_by(source_count, n => ("d{n}", "s{n}")))
+    var switcher = Switcher(Plant(description)), group = Group()
+    for screen, source in wanted { group[screen] = source }
+
+    _ = switcher.switch(group) catch refusal {
+      expect refusal == :too_complex
+      given_up += 1
+      continue
+    }
+
+    expect screens_showing(description, switcher.matrix) == wanted
+  }
+
+  expect given_up <= 3  // Giving up is allowed, but it mustn't become more common.
+}
