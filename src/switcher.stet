@@ -50,8 +50,6 @@ pub proof fn routes_are_true(switcher: Switcher) {
   spec matrix = switcher.matrix.value
   claim every screen, route in matrix.routes {
     shows(plant, matrix.crosspoints, screen, route[0].source)
-  } by {
-    screen_shows_source(plant, matrix, screen)
   }
 
   claim every screen, _ in plant.destinations {
