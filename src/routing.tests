@@ -130,14 +130,13 @@ fn Trial.judge_lengths(self, after: Matrix) {
   var waiting = copy @group
   for wish in @wishes() {
     var model = model_before(@description, after, waiting)
-    added =
-      after.routes[wish.screen.name].map(step => step.input).filter(link => model.is_free(link))
     for screen, route in after.routes {
       if screen == wish.screen.name { continue }
       for step in route { model.withhold(step.output) }
     }
 
-    expect not model.has_path_under(added.size, wish)
+    added = after.routes[wish.screen.name].count(step => model.is_free(step.input))
+    expect not model.has_path_under(added, wish)
     waiting.swap_remove(wish.screen.name)
   }
 }

@@ -142,13 +142,14 @@ test "a proposal is rejected if it lacks a route, has the wrong source or takes 
 }
 
 test "a screen doesn't go the long way round a line that the group leaves free in the end" {
-  var switcher = sketch([
+  var description = samples.sketch([
     "SOURCE a s0 sdi",
     "SOURCE a s1 sdi",
     "SOURCE b s2 sdi",
     "DESTINATION d d0 sdi,hdmi",
     "DESTINATION b d1 sdi",
     "DESTINATION d d2 sdi",
+    "TIE a ae sdi,vga e",
     "TIE a ab sdi b",
     "TIE b bd sdi d",
     "TIE a ac sdi c",
@@ -156,10 +157,17 @@ test "a screen doesn't go the long way round a line that the group leaves free i
     "CONVERTER a up sdi hdmi",
     "TIE a ab-hdmi hdmi b",
     "TIE b bd-hdmi hdmi d",
+    "DESTINATION e e0 sdi",
+    "DESTINATION e e1 vga",
+    "CONVERTER a down sdi vga",
+    "CONVERTER e back vga sdi",
   ])
+  description.frames.push("e")
+  var switcher = Switcher(Plant(description))
 
   // At first d0 takes `ab` and `bd`, so d1 goes by way of c. Then d0 has to give `bd` to d2.
-  switcher.ask("d0=s0 d1=s1 d2=s2")
+  // With e0 and e1, d1's source also has a detour that it has to keep.
+  switcher.ask("d0=s0 d1=s1 d2=s2 {each("", "e0=s1 e1=s1")}")
   expect switcher.path("d0") == "s0 up ab-hdmi bd-hdmi"
   expect switcher.path("d1") == "s1 ab"
 }

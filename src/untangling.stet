@@ -62,19 +62,30 @@ fn Planner.untangle_without(edit self, booking: Booking) -> DeadEnd? {
 // A source may have gone the long way round to avoid another that has since moved too. So once the
 // plan fits, each source takes the best tree that's left for it, until none has a better one.
 fn Planner.drop_detours(edit self) {
-  @banned.clear()
-  var unchanged = 0, demand = 0
+  // allow(may-not-terminate): trees only change while there's work left, and growing one spends it.
+  loop {
+    before = copy @trees
+    for booking in @banned.keys() {
+      @banned.swap_remove(booking)
+      if not @regrow(booking.demand) { @banned.add(booking) }
+    }
 
-  // allow(may-not-terminate): growing a tree spends work.
-  while unchanged < @demands.size and @work_left > 0 {
-    previous = copy @trees[demand]
-    @replace_tree(demand, Tree {})
-    @grow_tree(demand) catch _ { panic("the tree that it had is still allowed") }
-    if @shortfall > 0 { @replace_tree(demand, previous) }
-
-    unchanged = if @trees[demand] == previous { unchanged + 1 } else { 1 }
-    demand = (demand + 1) % @demands.size
+    for demand in 0..@demands.size { _ = @regrow(demand) }
+    if @trees == before { return }
   }
+}
+
+// Gives a source a new tree if that fits, and otherwise returns false.
+fn Planner.regrow(edit self, demand: Size) -> Bool {
+  if @work_left <= 0 { return false }
+
+  previous = copy @trees[demand]
+  @replace_tree(demand, Tree {})
+  @grow_tree(demand) catch _ { panic("the tree that it had is still allowed") }
+  if @shortfall == 0 { return true }
+
+  @replace_tree(demand, previous)
+  false
 }
 
 fn Planner.overbooked_trunk(self) -> TrunkId? {
