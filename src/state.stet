@@ -5,7 +5,7 @@ import tasks
 import ./matrix { Changes }
 import ./plant { Plant }
 import ./routing { Group }
-import ./switcher { Switcher }
+import ./switcher { Switcher, delivers, leaves_others_alone }
 
 // How many changed connections a watching panel may fall behind by.
 const max_backlog = 50_000
@@ -41,6 +41,8 @@ pub fn new(plant: Plant) -> SharedState<State> {
 
 pub fn State.switch(edit self, edit tx: Tx, group: Group) -> Frozen<Report> {
   claim if fails { identical(self, old self) }
+  claim if succeeds { delivers(old @switcher.plant, @switcher.matrix, group) }
+  claim leaves_others_alone(old @switcher.matrix, @switcher.matrix, group)
   claim if succeeds {
     result.revision == @revision
       and result.changes == @switcher.matrix.changes_since(old @switcher.matrix)

@@ -63,7 +63,7 @@ pub proof fn routes_are_true(switcher: Switcher) {
   connections_are_described(plant, matrix)
 }
 
-spec fn delivers(plant: Plant, matrix: Matrix, group: Group) -> Bool {
+pub spec fn delivers(plant: Plant, matrix: Matrix, group: Group) -> Bool {
   every screen, wanted in group {
     if wanted is some(source) {
       shows(plant, matrix.crosspoints, screen, source)
@@ -93,7 +93,7 @@ spec fn fulfills(matrix: Matrix, group: Group) -> Bool {
 }
 
 // Any other screen has the route that it had, and no crosspoint on the way to it has changed.
-spec fn leaves_others_alone(before: Matrix, after: Matrix, group: Group) -> Bool {
+pub spec fn leaves_others_alone(before: Matrix, after: Matrix, group: Group) -> Bool {
   keeps_routes = every screen: Text {
     group.has(screen) or after.routes.get(screen) == before.routes.get(screen)
   }
