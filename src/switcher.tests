@@ -171,3 +171,52 @@ test "a screen doesn't go the long way round a line that the group leaves free i
   expect switcher.path("d0") == "s0 up ab-hdmi bd-hdmi"
   expect switcher.path("d1") == "s1 ab"
 }
+
+test "nine screens that were set one at a time can be set again as a group" {
+  plant = [
+    "SOURCE a s0 sdi",
+    "SOURCE a s1 hdmi",
+    "SOURCE a s2 sdi",
+    "SOURCE a s3 sdi",
+    "SOURCE b s4 hdmi",
+    "SOURCE b s5 hdmi",
+    "SOURCE b s6 hdmi",
+    "SOURCE c s7 vga",
+    "SOURCE c s8 sdi",
+    "DESTINATION c d0 sdi,hdmi",
+    "DESTINATION c d1 sdi",
+    "DESTINATION c d2 hdmi",
+    "DESTINATION d d3 sdi",
+    "DESTINATION d d4 hdmi",
+    "DESTINATION d d5 sdi,hdmi",
+    "DESTINATION d d6 sdi,hdmi",
+    "DESTINATION d d7 sdi,hdmi",
+    "DESTINATION d d8 sdi",
+    "TIE b t0 sdi,hdmi a",
+    "TIE a t1 sdi,hdmi b",
+    "TIE a t2 sdi c",
+    "TIE a t3 sdi,hdmi c",
+    "TIE c t4 sdi,hdmi b",
+    "TIE b t5 sdi c",
+    "TIE a t6 sdi d",
+    "TIE a t7 sdi d",
+    "TIE b t8 sdi d",
+    "TIE b t9 sdi,hdmi d",
+    "TIE d t10 sdi,hdmi c",
+    "TIE c t11 sdi d",
+    "TIE c t12 sdi d",
+    "CONVERTER a c0 hdmi,vga sdi",
+    "CONVERTER b c1 hdmi,vga sdi",
+    "CONVERTER b c2 sdi,vga hdmi",
+    "CONVERTER c c3 hdmi,vga sdi",
+    "CONVERTER d c4 sdi,vga hdmi",
+  ]
+  members = "d1=s1 d3=s2 d2=s5 d5=s4 d0=s6 d4=s8 d7=s0 d8=s3 d6=s7".words().list()
+  var by_hand = sketch(plant), at_once = sketch(plant)
+  for member in members { by_hand.ask(member) }
+
+  at_once.ask(members.sorted().join(" "))
+  for screen, route in by_hand.matrix.routes {
+    expect at_once.matrix.crosspoints[screen].source == route[0].source
+  }
+}
