@@ -273,3 +273,80 @@ test "a large group that's known to fit is never told that there's no room" {
 
   expect given_up <= 3  // Giving up is allowed, but it mustn't become more common.
 }
+
+type Layout = star | two_hubs | ring | mesh
+
+// Whether two of a venue's rooms have tie lines between them. `first` is the lower number.
+fn Layout.joins(self, first: Int, second: Int, room_count: Int) -> Bool {
+  match self {
+    :star => first == 0
+    :two_hubs => first <= 1
+    :ring => second == first + 1 or second - first == room_count - 1
+    :mesh => true
+  }
+}
+
+// 3 to 8 rooms, each with 8 sources, 10 screens and 4 converters. Rooms that are joined have 2 to 4
+// lines each way, so most screens have many paths, and there are never lines enough for them all.
+fn random_venue(edit rng: random.Rng) -> Description {
+  (layout, room_count, width) = (Layout.all[rng.below(4)], 3 + rng.below(6), 2 + rng.below(3))
+  var lines = List<Text>()
+  for room in 0..room_count {
+    for n in 0..8 {
+      lines.push("SOURCE f{room} s{room}-{n} {pick(edit rng, "sdi sdi hdmi hdmi vga")}")
+    }
+
+    for n in 0..10 {
+      lines.push("DESTINATION f{room} d{room}-{n} {pick(edit rng, "sdi hdmi sdi,hdmi")}")
+    }
+
+    for n in 0..2 {
+      lines.push("CONVERTER f{room} sdi{room}-{n} hdmi,vga sdi")
+      lines.push("CONVERTER f{room} hdmi{room}-{n} sdi,vga hdmi")
+    }
+
+    for far in 0..room_count {
+      if far == room or not layout.joins(min(room, far), max(room, far), room_count) { continue }
+      for n in 0..width {
+        lines.push("TIE f{room} t{room}-{far}-{n} {pick(edit rng, "sdi sdi sdi,hdmi")} f{far}")
+      }
+    }
+  }
+
+  frames = List.filled_by(room_count, n => Name("f{n}"))
+  Description { ..samples.sketch(lines.map(line => line[..])), frames }
+}
+
+// Asks for a source on each screen in turn, and returns those that were made, in another order.
+fn scene_set_by_hand(edit rng: random.Rng, description: Description) -> Group {
+  var switcher = Switcher(Plant(description)), made = List<(Text, Text?)>()
+  for screen in rng.sample(description.destinations, description.destinations.size) {
+    source = description.sources[rng.below(description.sources.size)]
+    member: (Text, Text?) = (screen.name, source.name)
+    _ = switcher.switch(Map.of_pairs([member])) catch _ { continue }
+    made.push(member)
+  }
+
+  rng.shuffle(edit made)
+  Map.of_pairs(made)
+}
+
+test "whatever was set one screen at a time can be set as one group" {
+  set_time_limit(120s)
+  var rng = random.new(4), refusals = List<Refusal>()
+  for _ in 0..250 {
+    description = random_venue(edit rng)
+    trial = Trial { description, before: Matrix(), group: scene_set_by_hand(edit rng, description) }
+    var switcher = Switcher(Plant(description))
+    _ = switcher.switch(trial.group) catch refusal {
+      refusals.push(refusal)
+      continue
+    }
+
+    expect screens_showing(description, switcher.matrix)
+      == Map.of(trial.wishes(), wish => (Text(wish.screen.name), wish.source))
+    trial.judge_lengths(switcher.matrix)
+  }
+
+  expect refusals.size == 0
+}
