@@ -1,7 +1,8 @@
 // Chooses the legs over which each source reaches its screens, within the links that are free.
-part bottlenecks, untangling
+part bottlenecks, tolls, untangling
 
 import graph
+import random
 import ./network { FrameNumber, LegId, Network, Spot, TrunkId }
 import ./plant { max_formats, max_frames }
 
@@ -46,22 +47,19 @@ pub fn plan(
   demands: [Demand],
   work_limit: Int = max_work,
 ) -> List<Tree> {
-  var planner = Planner {
-    network,
-    room,
-    demands,
-    trees: List.filled(demands.size, Tree {}),
-    loads: List.filled(room.size, 0),
-    search: graph.Search(network.legs_from.size),
-  }
-
+  var planner = Planner(network, room, demands, work_limit)
   for demand in 0..demands.size { planner.grow_tree(demand) }
 
   if planner.shortfall == 0 { return planner.trees }
   if bottleneck(network, room, demands) is some(trunks) { fail NoPlan.overbooked(trunks) }
 
   planner.work_left = work_limit  // The first pass doesn't count, so size alone is never too much.
-  if planner.untangle() is some(dead_end) { fail NoPlan.overbooked([dead_end.trunk]) }
+  outcome = planner.untangle() catch :gave_up {
+    planner.fit_by_tolls()
+    none
+  }
+
+  if outcome is some(dead_end) { fail NoPlan.overbooked([dead_end.trunk]) }
   planner.drop_detours()
   planner.trees
 }
@@ -70,13 +68,27 @@ type Planner {
   network: read Network,
   room: [Size],
   demands: [Demand],
+  work_limit: Int,  // for each stage of the search
   trees: List<Tree>,
   loads: List<Int>,    // how many of each trunk's links the trees take
   shortfall: Int = 0,  // by how many links the loads exceed the room, over all trunks
   banned: Set<Booking> = Set(),
   pinned: Set<Booking> = Set(),  // bookings that any plan needs, given the bans
+  tolls: List<Int> = [],         // by trunk, and only while they stand in for the costs
   work_left: Int = 0,
   search: graph.Search,
+}
+
+fn Planner.new(network: Network, room: [Size], demands: [Demand], work_limit: Int) -> Planner {
+  Planner {
+    network,
+    room,
+    demands,
+    work_limit,
+    trees: List.filled(demands.size, Tree {}),
+    loads: List.filled(room.size, 0),
+    search: graph.Search(network.legs_from.size),
+  }
 }
 
 fn Planner.add_load(edit self, leg: LegId, change: Int) {
@@ -88,10 +100,17 @@ fn Planner.add_load(edit self, leg: LegId, change: Int) {
 
 // ## One source
 
+fn Planner.goals_of(self, demand: Size) -> List<Size> {
+  List.filled_by(@demands[demand].goals.size, goal => Size(goal))
+}
+
 // Gives a demand a new tree, by adding the cheapest branch to each of its goals in turn.
-fn Planner.grow_tree(edit self, demand: Size) {
+fn Planner.grow_tree(edit self, demand: Size) { @grow_tree_in_order(demand, @goals_of(demand)) }
+
+fn Planner.grow_tree_in_order(edit self, demand: Size, goals: [Size]) {
+  @trees[demand].ends = List.filled(goals.size, Spot(0))
   var reached = Set.of(@demands[demand].starts)
-  for goal in 0..@demands[demand].goals.size {
+  for goal in goals {
     (legs, end) = @cheapest_branch(demand, goal, reached) else fail NoPlan.unreachable
     for leg in legs {
       reached.add(@network.legs[leg].to)
@@ -99,7 +118,7 @@ fn Planner.grow_tree(edit self, demand: Size) {
     }
 
     @trees[demand].legs.extend(legs)
-    @trees[demand].ends.push(end)
+    @trees[demand].ends[goal] = end
   }
 }
 
@@ -122,7 +141,8 @@ fn Planner.cheapest_branch(
 
     @work_left -= @network.legs_from[spot].size
     for leg in @network.legs_from[spot] {
-      cost = @cost(demand, leg, reached_frames) else continue
+      price = if @tolls.is_empty() { @cost(demand, leg, reached_frames) } else { @toll(leg) }
+      cost = price else continue
       _ = @search.relax(graph.Step { to: @network.legs[leg].to, cost: u32(cost), edge: u32(leg) })
     }
   }

@@ -12,7 +12,11 @@ fn links_taken(links: [Str], starts: [Str], goals: [Str]) -> Text {
   }
 
   trees = plan(network, network.trunks.map(trunk => Size(trunk.links.size)), [demand])
-  trees[0].legs.map(leg => network.trunks[network.legs[leg].trunk].links[0]).join(" ")
+  link_names(network, trees[0])
+}
+
+fn link_names(network: Network, tree: Tree) -> Text {
+  tree.legs.map(leg => network.trunks[network.legs[leg].trunk].links[0]).join(" ")
 }
 
 fn spots(network: Network, frame_and_formats: Str) -> List<Spot> {
@@ -116,6 +120,30 @@ test "a source gives up its best path for one that has no other, unless the work
 
   expect plan(network, [1, 1, 1], demands).map(tree => tree.legs.size) == [2, 1]
   expect plan(network, [1, 1, 1], demands, work_limit: 1) fails NoPlan.gave_up
+}
+
+test "a detour doesn't outlast the tolls, even if the source's cheapest tree wouldn't fit" {
+  links = [
+    "CONVERTER a up sdi hdmi",
+    "TIE a ab sdi,hdmi b",
+    "TIE a ac sdi c",
+    "TIE a ad sdi d",
+    "TIE d dc sdi c",
+  ]
+  network = Network(Plant(samples.sketch(links)))
+
+  // The first screen would take `ab` in a format that the second can't use.
+  goals = ["b sdi hdmi", "b hdmi", "c sdi"].map(goal => spots(network, goal))
+  demands = [Demand { starts: spots(network, "a sdi"), goals }]
+  room = List.filled(links.size, Size(1))
+  room_without_ac = network.trunks.map(trunk => Size(if trunk.links.has("ac") { 0 } else { 1 }))
+  detour = plan(network, room_without_ac, demands)[0]
+  expect link_names(network, detour) == "up ab ad dc"
+
+  var planner = Planner(network, room, demands, max_work)
+  planner.replace_tree(0, detour)
+  planner.fit_by_tolls()
+  expect link_names(network, planner.trees[0]) == "up ab ac"
 }
 
 test "too many sources for the lines into or out of a frame are refused without a search" {

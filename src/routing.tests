@@ -188,9 +188,10 @@ test "a search that runs out of work says so, and gives no reason that isn't tru
     description = random_plant(edit rng)
     plant = Plant(description)
     network = Network(plant)
-    for _ in 0..20 {
+    for round in 0..40 {
       trial = Trial { description, before: Matrix(), group: random_group(edit rng) }
-      _ = propose(plant, network, trial.before, trial.group, rng.below(3_000)) catch refusal {
+      work_limit = rng.below(if round < 20 { 3_000 } else { 100 })  // Tolls need very little.
+      routes = propose(plant, network, trial.before, trial.group, work_limit) catch refusal {
         if refusal is :too_complex {
           given_up.increment(trial.model().can_grant(trial.wishes()))
         } else {
@@ -199,6 +200,8 @@ test "a search that runs out of work says so, and gives no reason that isn't tru
 
         continue
       }
+
+      trial.judge_routes(Matrix.of(routes) else panic("two sources were given one link"))
     }
   }
 
@@ -252,9 +255,9 @@ fn plant_that_just_fits(edit rng: random.Rng, source_count: Int) -> Description 
   Description { ..samples.sketch(lines.map(line => line[..])), frames: names }
 }
 
-test "a large group that's known to fit is never told that there's no room" {
+test "a large group that's known to fit is made" {
   set_time_limit(120s)
-  var rng = random.new(3), given_up = 0
+  var rng = random.new(3)
   for _ in 0..3_000 {
     source_count = 8 + rng.below(10)
     description = plant_that_just_fits(edit rng, source_count)
@@ -262,16 +265,9 @@ test "a large group that's known to fit is never told that there's no room" {
     var switcher = Switcher(Plant(description)), group = Group()
     for screen, source in wanted { group[screen] = source }
 
-    _ = switcher.switch(group) catch refusal {
-      expect refusal == :too_complex
-      given_up += 1
-      continue
-    }
-
+    _ = switcher.switch(group)
     expect screens_showing(description, switcher.matrix) == wanted
   }
-
-  expect given_up <= 3  // Giving up is allowed, but it mustn't become more common.
 }
 
 type Layout = star | two_hubs | ring | mesh

@@ -6,7 +6,8 @@
 part of planner
 
 // Fitting many sources at once can take exponential time, and other panels wait meanwhile. Work is
-// counted in legs looked at, and not in time, so that a request always gets the same answer.
+// counted in legs looked at, and not in time, so that a request always gets the same answer. Each
+// stage of the search has this much.
 pub const max_work = 30_000_000
 const work_per_search = 20
 const work_per_conflict = 2_000  // This also limits how deep the search recurses.

@@ -1,0 +1,69 @@
+// Fits a plan that untangling gave up on. Each overbooked trunk raises its toll, and the sources on
+// it choose their trees again, until those with the cheapest way round have left it.
+//
+// That usually finds a plan quickly if there is one, but it can never show that there's none.
+part of planner
+
+const overbooking_factor = 4  // How many tolls a link costs if its trunk is full already.
+
+// Returns once no trunk is overbooked, and fails if the work runs out first.
+fn Planner.fit_by_tolls(edit self) {
+  @work_left = @work_limit
+  @banned.clear()
+  @tolls = List.filled(@room.size, 1)
+  var rng = random.new(0)  // The seed is fixed, so that a request always gets the same answer.
+
+  // allow(may-not-terminate): each round regrows a tree, and fails once the work has run out.
+  while @shortfall > 0 {
+    @work_left -= @room.size + @trees.sum(tree => tree.legs.size)
+    for trunk, load in @loads {
+      if load > @room[trunk] { @tolls[trunk] += 1 }
+    }
+
+    for demand in 0..@demands.size {
+      if not @trees[demand].legs.any(leg => @is_overbooked(leg)) { continue }
+      if @work_left <= 0 { fail NoPlan.gave_up }
+
+      // One screen's cheapest path may be in the way of another's, so they take turns to go first.
+      var goals = @goals_of(demand)
+      rng.shuffle(edit goals)
+      @replace_tree(demand, Tree {})
+      @grow_tree_in_order(demand, goals)
+    }
+  }
+
+  @tolls.clear()
+  @work_left = @work_limit
+  for demand in 0..@demands.size { @regrow_without_tolls(demand) }
+}
+
+// What a leg costs while there are tolls, or none if its trunk has no room at all.
+fn Planner.toll(self, leg: LegId) -> Int? {
+  trunk = @network.legs[leg].trunk
+  if @room[trunk] == 0 { return none }
+  @tolls[trunk] * if @loads[trunk] >= @room[trunk] { overbooking_factor } else { 1 }
+}
+
+// Tolls send a source the long way round links that end up free. So it's given a tree by the usual
+// costs, and banned from each leg that then overbooks a trunk, unless its tree that fitted had it.
+fn Planner.regrow_without_tolls(edit self, demand: Size) {
+  fitted = copy @trees[demand]
+
+  // allow(may-not-terminate): growing a tree spends work.
+  while @work_left > 0 {
+    @replace_tree(demand, Tree {})
+    @grow_tree(demand) catch _ { panic("the tree that fitted is still allowed") }
+    if @shortfall == 0 { return }
+
+    leg = @trees[demand].legs.first_where(leg => @is_overbooked(leg) and not fitted.legs.has(leg))
+      else panic("only a new leg can overbook a trunk")
+    @banned.add(Booking { demand, leg })
+  }
+
+  @replace_tree(demand, fitted)
+}
+
+fn Planner.is_overbooked(self, leg: LegId) -> Bool {
+  trunk = @network.legs[leg].trunk
+  @loads[trunk] > @room[trunk]
+}
