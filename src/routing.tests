@@ -227,6 +227,32 @@ test "a screen isn't said to have no path when the search for its path gave up" 
   expect propose(plant, Network(plant), Matrix(), group, work_limit: 0) fails Refusal.too_complex
 }
 
+test "a detour is dropped even if the search used up its allowance to fit the group" {
+  // At first d0 takes `ab` and `bd`, so d1 goes by way of c. Then d0 has to give `bd` to d2.
+  plant = Plant(samples.sketch([
+    "SOURCE a s0 sdi",
+    "SOURCE a s1 sdi",
+    "SOURCE b s2 sdi",
+    "DESTINATION d d0 sdi,hdmi",
+    "DESTINATION b d1 sdi",
+    "DESTINATION d d2 sdi",
+    "TIE a ab sdi b",
+    "TIE b bd sdi d",
+    "TIE a ac sdi c",
+    "TIE c cb sdi b",
+    "CONVERTER a up sdi hdmi",
+    "TIE a ab-hdmi hdmi b",
+    "TIE b bd-hdmi hdmi d",
+  ]))
+  var group = Group()
+  for n in 0..3 { group["d{n}"] = "s{n}" }
+
+  for work_limit in 2_000..3_000 {
+    routes = propose(plant, Network(plant), Matrix(), group, work_limit)
+    expect routes["d1"].map(step => step.input) == ["s1", "ab"]
+  }
+}
+
 // Cables a random path for each source to a screen of its own, and adds no other link. So the group
 // of them all fits, but with nothing to spare, and the search has to back up a long way.
 fn plant_that_just_fits(edit rng: random.Rng, source_count: Int) -> Description {
