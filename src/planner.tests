@@ -249,3 +249,49 @@ test "counting by bits agrees with counting by lists, wherever the frames are am
 
   expect 40 < short_count < 160
 }
+
+// Five frames with 40 tie lines at random, most of them for one format.
+fn random_network(edit rng: random.Rng) -> Network {
+  accepts: List<Text> = ["sdi", "hdmi", "sdi,hdmi"]
+  links = List.filled_by(40, n => {
+    from = rng.below(5)
+    "TIE f{from} t{n} {accepts[rng.below(3)]} f{(from + 1 + rng.below(4)) % 5}"
+  })
+
+  frames = List.filled_by(5, n => Name("f{n}"))
+  Network(Plant(Description { ..samples.sketch(links.map(link => link[..])), frames }))
+}
+
+// The work that it takes to untangle these demands, or none if they needn't or can't be.
+fn work_to_untangle(network: Network, room: [Size], demands: [Demand]) -> Int? {
+  var planner = Planner(network, room, demands, max_work)
+  for demand in 0..demands.size {
+    planner.grow_tree(demand) catch _ { return none }
+  }
+
+  if planner.shortfall == 0 or bottleneck(network, room, demands) is not none { return none }
+
+  planner.work_left = max_work
+  if (planner.untangle() catch _ { return none }) is not none { return none }
+  max_work - planner.work_left
+}
+
+test "an allowance that's only just enough gives the same trees as the whole of it" {
+  var rng = random.new(2), compared = 0, different = 0
+  for _ in 0..6_000 {
+    network = random_network(edit rng)
+    room = network.trunks.map(trunk => Size(trunk.links.size))
+    demands = List.filled_by(12, _ => {
+      format = if rng.below(2) == 0 { "sdi" } else { "hdmi" }
+      starts = spots(network, "f{rng.below(5)} {format}")
+      Demand { starts, goals: [spots(network, "f{rng.below(5)} {format}")] }
+    })
+
+    needed = work_to_untangle(network, room, demands) else continue
+    compared += 1
+    if plan(network, room, demands, needed + 1) != plan(network, room, demands) { different += 1 }
+  }
+
+  expect compared >= 100
+  expect different == 0
+}
