@@ -63,6 +63,8 @@ fn Planner.untangle_without(edit self, booking: Booking) -> DeadEnd? {
 // A source may have gone the long way round to avoid another that has since moved too. So once the
 // plan fits, each source takes the best tree that's left for it, until none has a better one.
 fn Planner.drop_detours(edit self) {
+  @work_left = @work_limit  // Fitting the plan may have taken all that there was.
+
   // allow(may-not-terminate): trees only change while there's work left, and growing one spends it.
   loop {
     before = copy @trees
