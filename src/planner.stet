@@ -47,6 +47,9 @@ pub fn plan(
   demands: [Demand],
   work_limit: Int = max_work,
 ) -> List<Tree> {
+  // **Giving up isn't "no room".** Tolls may still find a plan, but they can't rule one out.
+  claim if fails NoPlan.overbooked(_) { Planner.untangle never failed NoPlan.gave_up }
+
   var planner = Planner(network, room, demands, work_limit)
   for demand in 0..demands.size { planner.grow_tree(demand) }
 

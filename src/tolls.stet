@@ -8,6 +8,8 @@ const overbooking_factor = 4  // How many tolls a link costs if its trunk is ful
 
 // Returns once no trunk is overbooked, and fails if the work runs out first.
 fn Planner.fit_by_tolls(edit self) {
+  claim never fails NoPlan.overbooked(_)
+
   @work_left = @work_limit
   @banned.clear()
   @tolls = List.filled(@room.size, 1)

@@ -20,6 +20,9 @@ data DeadEnd { causes: Set<Booking>, trunk: TrunkId }
 
 // Returns none once no trunk is overbooked. At a dead end, it leaves the trees as it found them.
 fn Planner.untangle(edit self) -> DeadEnd? {
+  claim if succeeds { Planner.untangle never failed NoPlan.gave_up }
+  claim if fails { fails NoPlan.gave_up }
+
   trunk = try @overbooked_trunk()
   @work_left -= work_per_conflict
 
@@ -48,6 +51,9 @@ fn Planner.untangle(edit self) -> DeadEnd? {
 }
 
 fn Planner.untangle_without(edit self, booking: Booking) -> DeadEnd? {
+  claim if succeeds { Planner.untangle never failed NoPlan.gave_up }
+  claim if fails { fails NoPlan.gave_up }
+
   previous = copy @trees[booking.demand]
   dead_end = if @ban(booking) {
     try @untangle()
