@@ -4,6 +4,8 @@
 - **Should routes survive a restart?** SPEC.md doesn't ask for it, so nothing is saved, and a restarted server has every screen dark.
 - **Who may switch?** SPEC.md has no users, so anyone who can reach the port may change any screen.
 - **May a screen that wasn't named be moved to other cables, to make room?** On real frames that makes its picture jump, so it counts as an interruption, and the request is refused.
+- **May a named screen that has its source already be moved, if it's in nobody's way?** When one such screen has to make room, the others are routed afresh too, and one with a shorter path now free will jump to it. The alternative is to move as few as possible, which takes more searching.
+- **Is `too-complex` acceptable?** SPEC.md refuses a group only for want of a path. The search has an allowance because other panels wait for it, so a group that fits could still be refused. The alternative is to search for longer in the background, and to start again if the connections change meanwhile.
 
 ## Rules that must always hold
 1. A tie line or a converter carries exactly one source, or is free. It's free as soon as no screen needs it.
