@@ -220,3 +220,99 @@ test "nine screens that were set one at a time can be set again as a group" {
     expect at_once.matrix.crosspoints[screen].source == route[0].source
   }
 }
+
+test "a group is made even if it needs links whose tolls rose early in the search" {
+  var switcher = sketch([
+    "SOURCE a s0 sdi",
+    "SOURCE a s1 hdmi",
+    "SOURCE a s2 hdmi",
+    "SOURCE a s3 vga",
+    "SOURCE a s4 sdi",
+    "SOURCE a s5 vga",
+    "SOURCE b s6 sdi",
+    "SOURCE b s7 vga",
+    "SOURCE b s8 hdmi",
+    "SOURCE b s9 hdmi",
+    "SOURCE c s10 sdi",
+    "SOURCE c s11 hdmi",
+    "SOURCE c s12 sdi",
+    "SOURCE c s13 hdmi",
+    "SOURCE d s14 hdmi",
+    "SOURCE d s15 sdi",
+    "SOURCE d s16 sdi",
+    "SOURCE d s17 sdi",
+    "SOURCE d s18 sdi",
+    "DESTINATION c d0 sdi,hdmi",
+    "DESTINATION b d1 hdmi",
+    "DESTINATION d d2 sdi,hdmi",
+    "DESTINATION d d3 sdi,hdmi",
+    "DESTINATION a d4 sdi,hdmi",
+    "DESTINATION d d5 hdmi",
+    "DESTINATION a d6 sdi,hdmi",
+    "DESTINATION c d7 sdi",
+    "DESTINATION d d8 hdmi",
+    "DESTINATION d d9 sdi,hdmi",
+    "DESTINATION c d10 sdi",
+    "DESTINATION a d11 sdi,hdmi",
+    "DESTINATION c d12 hdmi",
+    "DESTINATION b d13 sdi",
+    "DESTINATION b d14 sdi",
+    "DESTINATION d d15 hdmi",
+    "DESTINATION d d16 sdi",
+    "DESTINATION a d17 sdi",
+    "DESTINATION b d18 sdi",
+    "DESTINATION a d19 sdi",
+    "DESTINATION d d20 hdmi",
+    "DESTINATION c d21 hdmi",
+    "DESTINATION c d22 sdi,hdmi",
+    "DESTINATION b d23 sdi,hdmi",
+    "DESTINATION a d24 sdi,hdmi",
+    "TIE a t0 sdi,hdmi b",
+    "TIE a t1 sdi,hdmi c",
+    "TIE a t2 sdi c",
+    "TIE a t3 sdi,hdmi c",
+    "TIE a t4 sdi,hdmi d",
+    "TIE a t5 sdi d",
+    "TIE b t6 sdi,hdmi a",
+    "TIE b t7 sdi a",
+    "TIE b t8 sdi c",
+    "TIE b t9 sdi c",
+    "TIE b t10 sdi c",
+    "TIE b t11 sdi d",
+    "TIE b t12 sdi d",
+    "TIE b t13 sdi d",
+    "TIE c t14 sdi a",
+    "TIE c t15 sdi a",
+    "TIE c t16 sdi a",
+    "TIE c t17 sdi b",
+    "TIE c t18 sdi,hdmi b",
+    "TIE c t19 sdi b",
+    "TIE c t20 sdi d",
+    "TIE c t21 sdi,hdmi d",
+    "TIE c t22 sdi d",
+    "TIE d t23 sdi a",
+    "TIE d t24 sdi a",
+    "TIE d t25 sdi,hdmi b",
+    "TIE d t26 sdi c",
+    "TIE d t27 sdi c",
+    "CONVERTER a c0 hdmi,vga sdi",
+    "CONVERTER a c1 sdi,vga hdmi",
+    "CONVERTER a c2 hdmi,vga sdi",
+    "CONVERTER a c3 sdi,vga hdmi",
+    "CONVERTER b c4 hdmi,vga sdi",
+    "CONVERTER b c5 hdmi,vga sdi",
+    "CONVERTER b c6 sdi,vga hdmi",
+    "CONVERTER c c7 hdmi,vga sdi",
+    "CONVERTER c c8 sdi,vga hdmi",
+    "CONVERTER c c9 hdmi,vga sdi",
+    "CONVERTER c c10 sdi,vga hdmi",
+    "CONVERTER d c11 sdi,vga hdmi",
+    "CONVERTER d c12 hdmi,vga sdi",
+    "CONVERTER d c13 sdi,vga hdmi",
+  ])
+  sources =
+    "s8 s11 s4 s10 s8 s12 s15 s13 s2 s1 s18 s6 s17 s16 s3 s9 s0 s10 s7 s5 s6 s7 s6 s7 s14".words()
+      .list()
+  switcher.ask(List.filled_by(sources.size, n => "d{n}={sources[n]}").join(" "))
+  for n, source in sources { expect switcher.matrix.crosspoints["d{n}"].source == source }
+}
