@@ -1,5 +1,6 @@
 // Fits a plan that untangling gave up on. Each overbooked trunk raises its toll, and the sources on
-// it choose their trees again, until those with the cheapest way round have left it.
+// it choose their trees again, until those with the cheapest way round have left it. A trunk with
+// links to spare lowers its toll again, or sources would shun it for good.
 //
 // That usually finds a plan quickly if there is one, but it can never show that there's none.
 part of planner
@@ -20,6 +21,7 @@ fn Planner.fit_by_tolls(edit self) {
     @work_left -= @room.size + @trees.sum(tree => tree.legs.size)
     for trunk, load in @loads {
       if load > @room[trunk] { @tolls[trunk] += 1 }
+      if load < @room[trunk] and @tolls[trunk] > 1 { @tolls[trunk] -= 1 }
     }
 
     for demand in 0..@demands.size {
