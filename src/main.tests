@@ -78,6 +78,13 @@ test "a refused request is told why, and changes nothing" {
   })
 }
 
+test "a VGA line isn't blamed when SDI cameras are short of lines" {
+  with_plant(json.encode(samples.hall_and_foyer()), () => {
+    expect send("a", "TAKE desk1=cam1 desk2=cam2 desk3=cam3\n") == "ERR overbooked up\n"
+    expect send("a", "STATUS\n") == "OK 0\n"
+  })
+}
+
 test "a group that's too hard to settle is told so, and changes nothing" {
   set_time_limit(120s)
 

@@ -8,6 +8,32 @@ pub fn conference() -> Description {
   json.try_decode<Description>(conference_json) else panic("the sample plant can't be read")
 }
 
+// A hall with two ways to its annex, three lines to its foyer, and a VGA line that nothing can use.
+pub fn hall_and_foyer() -> Description {
+  devices = sketch([
+    "SOURCE hall cam1 sdi",
+    "SOURCE hall cam2 sdi",
+    "SOURCE hall cam3 sdi",
+    "SOURCE hall laptop hdmi",
+    "DESTINATION annex recorder sdi,hdmi",
+    "DESTINATION annex monitor sdi,hdmi",
+    "DESTINATION foyer left sdi,hdmi",
+    "DESTINATION foyer middle sdi,hdmi",
+    "DESTINATION foyer right sdi,hdmi",
+    "DESTINATION core desk1 sdi,hdmi",
+    "DESTINATION core desk2 sdi,hdmi",
+    "DESTINATION core desk3 sdi,hdmi",
+    "TIE hall direct sdi annex",
+    "TIE hall up sdi core",
+    "TIE hall old vga core",
+    "TIE core down sdi annex",
+    "TIE hall plain sdi foyer",
+    "TIE hall dual1 sdi,hdmi foyer",
+    "TIE hall dual2 sdi,hdmi foyer",
+  ])
+  Description { ..devices, frames: ["hall", "core", "annex", "foyer"] }
+}
+
 // Builds a plant with the frames a to d from lines like those that LIST sends.
 pub fn sketch(lines: [Str]) -> Description {
   var plant = Description {
