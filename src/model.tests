@@ -79,6 +79,25 @@ fn Model.reaches_under(self, link_count: Int, picture: Picture, screen: Destinat
   })
 }
 
+// Whether a wish's source can reach this link, and what comes out can go on to the wish's screen.
+pub fn Model.could_use(self, link: Str, wish: Wish) -> Bool {
+  arriving = @spread(@pictures.filter(picture => picture.source == wish.source))
+  ways = arriving.flat_map(picture => @ways_on(picture))
+  leaving = ways.filter(((name, _)) => name == link).map(((_, next)) => next)
+  @spread(leaving).any(it => it.frame == wish.screen.frame and wish.screen.accepts.has(it.format))
+}
+
+// These pictures, and all that the free links can make of them.
+fn Model.spread(self, pictures: [Picture]) -> List<Picture> {
+  var found = copy pictures, at = 0
+  while at < found.size {
+    for (_, next) in @ways_on(found[at]) { found.push_unique(next) }
+    at += 1
+  }
+
+  found
+}
+
 pub fn model_before(description: Description, matrix: Matrix, group: Group) -> Model {
   var model = Model(description)
   for destination, route in matrix.routes {

@@ -96,6 +96,10 @@ fn Trial.judge_refusal(self, refusal: Refusal) -> Text {
     :overbooked(links) => {
       expect blocked.is_empty() and not model.can_grant(wishes)
       expect links.any(link => model.is_free(link))
+      for link in links {
+        expect wishes.any(wish => Model(@description).could_use(link, wish))
+      }
+
       "overbooked"
     }
     else => panic("a small group of known names has no other refusal")
