@@ -14,6 +14,7 @@
 4. After an OK, each screen that I named shows the source that I asked for, over cables that exist, in a format that it accepts.
 5. I'm never told that there's no path, or no room, when there is.
 6. Every changed connection is reported, once and in order, so a panel that follows the reports knows what the frames are doing.
+7. Every line or converter that `overbooked` names is one that some member could use.
 
 ## Other rules that a user would notice
 - A group may use the lines and converters that its own screens give up, so two screens can swap sources on a full plant.
@@ -24,4 +25,5 @@
 - A connection is reported when its picture changes, even if it's joined to the same input as before.
 - A TAKE that changes nothing gets OK, with no report and no new revision.
 - If several members can't be made, a `no-path` is reported before a `busy`.
+- Whether a member could use a line is judged link by link, by frames and formats. So a way to it and on from it counts even if it doubles back, or passes another line twice.
 - A blank line is ignored, and a line that never gets its ending isn't run.

@@ -1,4 +1,5 @@
 // The plant as a numbered graph, for the planner to search.
+import graph { Graph }
 import ./plant { Link, Plant, max_formats, max_frames }
 
 // A spot is a node of the graph: one format at one frame. A picture that has reached a spot can be
@@ -76,4 +77,22 @@ pub fn Network.format_at(self, spot: Spot) -> Str { @formats.key_at(spot % @form
 pub fn Network.leg_into(self, from: Spot, output: Str) -> LegId? {
   trunk = try @trunk_ids.get(output)
   @legs_from[from].first_where(leg => @legs[leg].trunk == trunk)
+}
+
+// For each trunk, whether a picture could pass it on the way from an origin to one of that origin's
+// goals, if every link were free.
+pub fn Network.usable_trunks(self, goals_by_origin: Map<Spot, List<Spot>>) -> List<Bool> {
+  onward = Graph.of_lists(@legs_from.map(legs => legs.map(leg => Int(@legs[leg].to))))
+  backward = onward.reversed()
+
+  var is_usable = List.filled(@trunks.size, false)
+  for origin, goals in goals_by_origin {
+    is_reached = onward.reached([origin])
+    leads_to_goal = backward.reached(goals)
+    for leg in @legs {
+      if is_reached[leg.from] and leads_to_goal[leg.to] { is_usable[leg.trunk] = true }
+    }
+  }
+
+  is_usable
 }

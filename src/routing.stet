@@ -1,7 +1,7 @@
 // Proposes routes for a group of changes. It tells the planner what's free, and turns the plan into
 // particular links. The switcher checks what it proposes.
 import ./matrix { Crosspoint, Matrix, Route }
-import ./network { LegId, Network, Spot }
+import ./network { LegId, Network, Spot, TrunkId }
 import ./planner { Demand, Tree }
 import ./plant { Plant }
 
@@ -156,11 +156,30 @@ fn plan_trees(
   planner.plan(network, room, demands, work_limit) catch failure {
     check_each_member(network, feeds, room, demands, work_limit)
     fail match failure {
-      :overbooked(trunks) => Refusal.overbooked(trunks.flat_map(it => network.trunks[it].links))
+      :overbooked(trunks) => Refusal.overbooked(links_to_blame(network, feeds, demands, trunks))
       :gave_up => Refusal.too_complex
       :unreachable => panic("a screen that can't be reached fails alone too")
     }
   }
+}
+
+// The links of these trunks that some member could use. Counting goes by frames alone, so it may
+// have included lines that are for other formats, or that lead nowhere useful. There's always one
+// left, since the members' first trees crossed one of the trunks.
+fn links_to_blame(
+  network: Network,
+  feeds: Map<Text, Feed>,
+  demands: [Demand],
+  trunks: [TrunkId],
+) -> List<Text> {
+  var goals_by_origin = Map<Spot, List<Spot>>()
+  for at, demand in demands {
+    edit goals = goals_by_origin.get_or_insert(feeds.value_at(at).origin, [])
+    for goal in demand.goals { goals.extend(goal) }
+  }
+
+  is_usable = network.usable_trunks(goals_by_origin)
+  trunks.filter(trunk => is_usable[trunk]).flat_map(trunk => network.trunks[trunk].links)
 }
 
 // Refuses a member that wouldn't fit even alone. One that could never work comes first.

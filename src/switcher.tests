@@ -52,6 +52,30 @@ test "a group is refused whole, with the reason" {
   expect switcher.matrix.crosspoints == before
 }
 
+test "a line is blamed if one member could use it, even if it's in use, and not for half a path" {
+  var switcher = sketch([
+    "SOURCE a cam1 sdi",
+    "SOURCE a cam2 sdi",
+    "SOURCE a cam3 sdi",
+    "SOURCE a laptop hdmi",
+    "DESTINATION b d1 sdi",
+    "DESTINATION b d2 sdi",
+    "DESTINATION b d3 sdi",
+    "DESTINATION a local hdmi",
+    "TIE a one sdi b",
+    "TIE a two sdi b",
+    "TIE a wrong-format hdmi b",
+    "TIE c unreached sdi b",
+    "DESTINATION b held hdmi",
+    "SOURCE c far sdi",
+    "DESTINATION b d4 sdi",
+  ])
+  switcher.ask("d3=cam3 held=laptop d4=far")
+
+  // The laptop can reach `wrong-format`, but that doesn't lead to the screen that it's asked for.
+  expect switcher.ask("d1=cam1 d2=cam2 local=laptop") fails Refusal.overbooked(["one", "two"])
+}
+
 test "a group can use the lines that it frees, and a swap leaves the lines as they are" {
   var switcher = conference()
   switcher.ask("overflow-left=stage-cam overflow-right=crowd-cam")
