@@ -78,6 +78,73 @@ test "a refused request is told why, and changes nothing" {
   })
 }
 
+// Leaves `recorder` on `up` and `down`, `left` on `dual1` and `middle` on `dual2`, at revision 4.
+// `direct` and `plain` are free.
+fn between_talks(scenario: fn()) {
+  with_plant(json.encode(samples.hall_and_foyer()), () => {
+    _ = send(
+      "desk",
+      """
+        TAKE monitor=cam3 right=cam3
+        TAKE recorder=cam1 left=cam1
+        TAKE middle=cam2
+        TAKE monitor=- right=-\n
+        """,
+    )
+    scenario()
+  })
+}
+
+// Expects just these changes, in any order, both in the reply and in a watching panel's report.
+fn expect_next_scene(members: Str, changes: [Str]) {
+  between_talks(() => {
+    _ = send("watcher", "WATCH\n")
+    reply = send("desk", "TAKE {members}\n")
+    lines = reply.lines()
+    expect lines[..lines.size - 1].sorted() == changes.sorted() and lines.last() == "OK 5"
+    expect receive("watcher")
+      == lines[..changes.size].map(line => "* {line}\n").join("") + "* REVISION 5\n"
+  })
+}
+
+test "a named screen that's in nobody's way stays, though a shorter path is free" {
+  members = each("left=cam1 recorder=cam1 right=laptop", "middle=cam2 left=cam1 right=laptop")
+  expect_next_scene(members, [
+    "CONNECTED hall plain cam1 cam1 sdi",
+    "CONNECTED foyer left plain cam1 sdi",
+    "CONNECTED hall dual1 laptop laptop hdmi",
+    "CONNECTED foyer right dual1 laptop hdmi",
+  ])
+}
+
+test "of two screens that could make room, the one that's named first stays" {
+  expect_next_scene("left=cam1 middle=cam2 right=laptop", [
+    "CONNECTED hall plain cam2 cam2 sdi",
+    "CONNECTED foyer middle plain cam2 sdi",
+    "CONNECTED hall dual2 laptop laptop hdmi",
+    "CONNECTED foyer right dual2 laptop hdmi",
+  ])
+}
+
+test "a screen that's named first moves if it has to, and the later ones still stay" {
+  expect_next_scene("recorder=cam1 left=cam1 middle=cam2 desk1=cam2", [
+    "CONNECTED hall direct cam1 cam1 sdi",
+    "CONNECTED annex recorder direct cam1 sdi",
+    "CONNECTED hall up cam2 cam2 sdi",
+    "CONNECTED core desk1 up cam2 sdi",
+    "DISCONNECTED core down",
+  ])
+}
+
+test "screens that aren't named don't make room" {
+  between_talks(() => {
+    before = send("desk", "STATUS\n")
+    expect before.ends_with("OK 4\n")
+    expect send("desk", "TAKE recorder=cam1 right=laptop\n") == "ERR busy right\n"
+    expect send("desk", "STATUS\n") == before
+  })
+}
+
 test "a VGA line isn't blamed when SDI cameras are short of lines" {
   with_plant(json.encode(samples.hall_and_foyer()), () => {
     expect send("a", "TAKE desk1=cam1 desk2=cam2 desk3=cam3\n") == "ERR overbooked up\n"
