@@ -121,12 +121,18 @@ fn Trial.judge_routes(self, after: Matrix) {
   }
 }
 
-// The same trial, less the members that have their sources already if the rest fit around them.
+// The same trial, less the members that are to stay. Each that has its source already stays if the
+// group can be made while it, and the earlier ones that stay, keep their cables.
 fn Trial.narrowed(self) -> Trial {
   showing = screens_showing(@description, @before)
-  group = @group.filter((screen, wanted) => wanted is none or showing.get(screen) != wanted)
-  rest = Trial { ..self, group }
-  if rest.model().can_grant(rest.wishes()) { rest } else { self }
+  var narrowed = self
+  for screen, wanted in @group {
+    if wanted is none or showing.get(screen) != wanted { continue }
+    rest = Trial { ..self, group: narrowed.group.filter((name, _) => name != screen) }
+    if rest.model().can_grant(rest.wishes()) { narrowed = rest }
+  }
+
+  narrowed
 }
 
 // Expects that no member could have added fewer links, apart from those that other members have.
@@ -145,18 +151,25 @@ fn Trial.judge_lengths(self, after: Matrix) {
   }
 }
 
+// Expects that the members that are to stay did, and that the others got short paths. Returns the
+// trial without those that stayed.
+fn Trial.judge_moves(self, after: Matrix) -> Trial {
+  moving = @narrowed()
+  for screen, route in @before.routes {
+    expect moving.group.has(screen) or after.routes.get(screen) == route
+  }
+
+  moving.judge_lengths(after)
+  moving
+}
+
 // Makes a random group, expects the answer that the model gives, and returns that answer's name.
 fn compare_once(edit rng: random.Rng, description: Description, edit switcher: Switcher) -> Text {
   trial = Trial { description, before: switcher.matrix, group: random_group(edit rng) }
   _ = switcher.switch(trial.group) catch refusal { return trial.judge_refusal(refusal) }
 
   trial.judge_routes(switcher.matrix)
-  moving = trial.narrowed()
-  for screen, route in trial.before.routes {
-    expect moving.group.has(screen) or switcher.matrix.routes.get(screen) == route
-  }
-
-  moving.judge_lengths(switcher.matrix)
+  moving = trial.judge_moves(switcher.matrix)
   expect switcher.switch(trial.group).is_empty()
   if moving.group.size < trial.group.size { "made around a member" } else { "made" }
 }
@@ -183,6 +196,83 @@ test "a group is refused only if there's no way to cable it, and the reason is t
 test "the same holds with more frames, where counting doesn't try every zone" {
   set_time_limit(120s)
   compare_on(1_000, random_ring)
+}
+
+// Three frames with many lines between them, so that screens have several paths and compete for
+// them.
+fn crowded_plant(edit rng: random.Rng) -> Description {
+  (frames, accepts) = ("a b c", "sdi sdi,hdmi")
+  var lines = List<Text>()
+  for n in 0..7 {
+    lines.push("SOURCE {pick(edit rng, "a a b")} s{n} {pick(edit rng, "sdi sdi hdmi")}")
+    lines.push(
+      "DESTINATION {pick(edit rng, "b c c")} d{n} {pick(edit rng, "sdi,hdmi sdi,hdmi sdi")}"
+    )
+  }
+
+  for n in 0..7 + rng.below(3) {
+    from = pick(edit rng, "a a b b c")
+    lines.push(
+      "TIE {from} t{n} {pick(edit rng, accepts)} {pick(edit rng, frames.replace(from, ""))}"
+    )
+  }
+
+  for n in 0..rng.below(3) {
+    lines.push("CONVERTER {pick(edit rng, frames)} c{n} hdmi sdi")
+  }
+
+  samples.sketch(lines.map(line => line[..]))
+}
+
+// Names every screen, in any order. A few get a random source, and the rest what they have.
+fn next_scene(
+  edit rng: random.Rng,
+  description: Description,
+  matrix: Matrix,
+  changes: Int,
+) -> Group {
+  var members = description.destinations.map(screen => {
+    (Text(screen.name), matrix.crosspoints.get(screen.name).map(it => it.source))
+  })
+
+  for _ in 0..changes {
+    members[rng.below(members.size)].1 =
+      description.sources[rng.below(description.sources.size)].name
+  }
+
+  rng.shuffle(edit members)
+  Map.of_pairs(members)
+}
+
+// The members that had their sources already, but are now on other cables.
+fn Trial.moved(self, after: Matrix) -> List<Text> {
+  @group.keys().filter(screen => {
+    route = @before.routes.get(screen) else return false
+    @group[screen] == route[0].source and after.routes[screen] != route
+  })
+}
+
+test "a change of scene moves only the screens that must make room, and spares the first named" {
+  set_time_limit(120s)
+  var rng = random.new(5), with_moves = 0
+  for _ in 0..1_000 {
+    description = crowded_plant(edit rng)
+    var switcher = Switcher(Plant(description))
+    for _ in 0..30 {
+      group = next_scene(edit rng, description, switcher.matrix, 1 + rng.below(2))
+      trial = Trial { description, before: switcher.matrix, group }
+      _ = switcher.switch(group) catch refusal {
+        _ = trial.judge_refusal(refusal)
+        continue
+      }
+
+      trial.judge_routes(switcher.matrix)
+      _ = trial.judge_moves(switcher.matrix)
+      if not trial.moved(switcher.matrix).is_empty() { with_moves += 1 }
+    }
+  }
+
+  expect with_moves >= 500
 }
 
 test "a search that runs out of work says so, and gives no reason that isn't true" {
