@@ -1,9 +1,9 @@
 // Chooses the legs over which each source reaches its screens, within the links that are free.
-part bottlenecks, tolls, untangling
+part bottlenecks, staying, tolls, untangling
 
 import graph
 import random
-import ./network { FrameNumber, LegId, Network, Spot, TrunkId }
+import ./network { FrameNumber, Leg, LegId, Network, Spot, TrunkId }
 import ./plant { max_formats, max_frames }
 
 // What a leg costs. Each of these only breaks ties in those above it, as far as the search's 32
@@ -69,8 +69,8 @@ pub fn plan(
 
 type Planner {
   network: read Network,
-  room: [Size],
-  demands: [Demand],
+  room: List<Size>,
+  demands: List<Demand>,
   work_limit: Int,  // for each stage of the search
   trees: List<Tree>,
   loads: List<Int>,    // how many of each trunk's links the trees take

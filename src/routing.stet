@@ -2,7 +2,7 @@
 // particular links. The switcher checks what it proposes.
 import ./matrix { Crosspoint, Matrix, Route }
 import ./network { LegId, Network, Spot, TrunkId }
-import ./planner { Demand, Tree }
+import ./planner { Demand, Incumbent, Tree }
 import ./plant { Plant }
 
 // The source that each destination is to show, or none to make it dark.
@@ -39,7 +39,8 @@ pub fn propose(
     }
   }
 
-  // A screen that has its source already is moved only if the group doesn't fit otherwise.
+  // The screens that have their sources already can usually all stay. If not, the whole group is
+  // planned, and then as many of them are put back as can be.
   changing = group.filter(
     (destination, wanted) => wanted is none or matrix.crosspoints.get(destination)?.source != wanted
   )
@@ -76,7 +77,8 @@ fn reroute(
     if edit feeds.get(route[0].source) is some(feed) { feed.survey(network, route, taken) }
   }
 
-  trees = plan_trees(plant, network, feeds, taken, work_limit)
+  incumbents = incumbents_of(network, matrix, group, feeds)
+  trees = plan_trees(plant, network, feeds, incumbents, taken, work_limit)
 
   // Links that can go on as they are get set aside first, so that no other source is given them.
   for at, tree in trees {
@@ -113,6 +115,26 @@ fn feeds_for(plant: Plant, network: Network, group: Group) -> Map<Text, Feed> {
   feeds
 }
 
+// The members that have their sources already, in the order that the group names them.
+fn incumbents_of(
+  network: Network,
+  matrix: Matrix,
+  group: Group,
+  feeds: Map<Text, Feed>,
+) -> List<Incumbent> {
+  var by_screen = Map<Text, Incumbent>()
+  for demand in 0..feeds.size {
+    feed = feeds.value_at(demand)
+    for goal, screen in feed.destinations {
+      if matrix.crosspoints.get(screen) is some(last) and last.source == feed.source {
+        by_screen[screen] = Incumbent { demand, goal, end: network.spot(last.frame, last.format) }
+      }
+    }
+  }
+
+  group.filter_map((screen, _) => by_screen.get(screen))
+}
+
 // Notes what one of this source's present routes offers. `taken` has the outputs that stay in use.
 fn Feed.survey(edit self, network: Network, route: Route, taken: Set<Text>) {
   for at, step in route {
@@ -137,11 +159,15 @@ fn plan_trees(
   plant: Plant,
   network: Network,
   feeds: Map<Text, Feed>,
+  incumbents: [Incumbent],
   taken: Set<Text>,
   work_limit: Int,
 ) -> List<Tree> {
   // **Giving up isn't "no room".** A group is only called overbooked if no search ran out of work.
   claim if fails Refusal.overbooked(_) { planner.plan never failed planner.NoPlan.gave_up }
+
+  // **Keeping screens in place costs no group.** Only the search for a plan can refuse one.
+  claim if fails { planner.plan failed _ }
 
   room = network.trunks.map(trunk => Size(trunk.links.count(link => not taken.has(link))))
   demands = feeds.map((_, feed) => Demand {
@@ -153,7 +179,7 @@ fn plan_trees(
     recent_legs: Set.of(feed.recent_links.keys()),
   })
 
-  planner.plan(network, room, demands, work_limit) catch failure {
+  trees = planner.plan(network, room, demands, work_limit) catch failure {
     check_each_member(network, feeds, room, demands, work_limit)
     fail match failure {
       :overbooked(trunks) => Refusal.overbooked(links_to_blame(network, feeds, demands, trunks))
@@ -161,6 +187,8 @@ fn plan_trees(
       :unreachable => panic("a screen that can't be reached fails alone too")
     }
   }
+
+  planner.keep_in_place(network, room, demands, trees, incumbents, work_limit)
 }
 
 // The links of these trunks that some member could use. Counting goes by frames alone, so it may

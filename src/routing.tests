@@ -255,8 +255,9 @@ fn Trial.moved(self, after: Matrix) -> List<Text> {
 test "a change of scene moves only the screens that must make room, and spares the first named" {
   set_time_limit(120s)
   var rng = random.new(5), with_moves = 0
-  for _ in 0..1_000 {
+  for _ in 0..1_300 {
     description = crowded_plant(edit rng)
+    network = Network(Plant(description))
     var switcher = Switcher(Plant(description))
     for _ in 0..30 {
       group = next_scene(edit rng, description, switcher.matrix, 1 + rng.below(2))
@@ -268,7 +269,22 @@ test "a change of scene moves only the screens that must make room, and spares t
 
       trial.judge_routes(switcher.matrix)
       _ = trial.judge_moves(switcher.matrix)
-      if not trial.moved(switcher.matrix).is_empty() { with_moves += 1 }
+      if trial.moved(switcher.matrix).is_empty() { continue }
+      with_moves += 1
+
+      // With too little allowance to settle who stays, the routes still have to work.
+      routes = propose(
+        switcher.plant,
+        network,
+        trial.before,
+        group,
+        work_limit: 300,
+      ) catch refusal {
+        expect refusal is :too_complex
+        continue
+      }
+
+      trial.judge_routes(Matrix.of(routes) else panic("two sources were given one link"))
     }
   }
 

@@ -12,6 +12,13 @@ fn Planner.fit_by_tolls(edit self) {
   claim never fails NoPlan.overbooked(_)
 
   @work_left = @work_limit
+  @raise_tolls()
+  @regrow_all_without_tolls()
+}
+
+fn Planner.raise_tolls(edit self) {
+  claim never fails NoPlan.overbooked(_)
+
   @banned.clear()
   @tolls = List.filled(@room.size, 1)
   var rng = random.new(0)  // The seed is fixed, so that a request always gets the same answer.
@@ -35,7 +42,9 @@ fn Planner.fit_by_tolls(edit self) {
       @grow_tree_in_order(demand, goals)
     }
   }
+}
 
+fn Planner.regrow_all_without_tolls(edit self) {
   @tolls.clear()
   @work_left = @work_limit
   for demand in 0..@demands.size { @regrow_without_tolls(demand) }

@@ -1,0 +1,160 @@
+// Puts screens that have their sources already back on their own cables, in a plan that fits.
+//
+// Each in turn has its legs set aside, and the rest of the plan is fitted around them. If that
+// can't be done, the plan goes back to what it was. So there's always a plan that fits.
+part of planner
+
+const first_try_work = 10_000
+const shares_per_allowance = 3  // One hard screen mustn't use up what the later ones need.
+const tidying_fraction = 8
+
+// A goal that its demand's recent legs, or its starts, already bring to the spot `end`.
+pub data Incumbent { demand: Size, goal: Size, end: Spot }
+
+// Takes a plan that fits, and returns one in which each incumbent, in order, keeps its legs if it
+// can while the earlier ones that stay keep theirs. One that isn't settled in time may be moved.
+pub fn keep_in_place(
+  network: Network,
+  room: [Size],
+  demands: [Demand],
+  take trees: List<Tree>,
+  incumbents: [Incumbent],
+  work_limit: Int,
+) -> List<Tree> {
+  if incumbents.is_empty() { return trees }
+
+  var planner = Planner(network, room, demands, work_limit / tidying_fraction)
+  for demand, tree in trees { planner.replace_tree(demand, tree) }
+
+  var kept = List.filled(demands.size, List<LegId>()), allowance = work_limit
+  for incumbent in incumbents {
+    legs = planner.legs_to_keep(incumbent)
+    if planner.try_to_keep(incumbent, legs, edit allowance) { kept[incumbent.demand].extend(legs) }
+  }
+
+  // The screens that move may now have shorter paths, such as by branching off those that stay.
+  planner.banned.clear()
+  planner.regrow_all_without_tolls()
+  planner.drop_detours()
+  List.filled_by(demands.size, demand => {
+    Tree { legs: kept[demand] + planner.trees[demand].legs, ends: planner.trees[demand].ends }
+  })
+}
+
+// The part of an incumbent's path that isn't set aside yet, in order.
+fn Planner.legs_to_keep(self, incumbent: Incumbent) -> List<LegId> {
+  demand = @demands[incumbent.demand]
+  if demand.starts.has(incumbent.end) { return [] }
+
+  starts = Set.of(demand.starts)
+  leg_to = Map.of(demand.recent_legs.keys(), leg => (@network.legs[leg].to, leg))
+  var legs = List<LegId>(), spot = incumbent.end
+
+  // allow(may-not-terminate): a source's routes form a tree, so this goes back toward its origin.
+  while not starts.has(spot) {
+    legs.push(leg_to[spot])
+    spot = @network.legs[leg_to[spot]].from
+  }
+
+  legs.reversed()
+}
+
+// Sets an incumbent's legs aside and refits the plan, or else changes nothing and returns false.
+fn Planner.try_to_keep(
+  edit self,
+  incumbent: Incumbent,
+  legs: [LegId],
+  edit allowance: Int,
+) -> Bool {
+  Incumbent { demand, goal, end } = incumbent
+  previous_tree = copy @trees[demand]
+  previous_goal = replace(edit @demands[demand].goals[goal], [end])
+  @trees[demand].ends[goal] = end
+  if legs.is_empty() { return true }
+
+  start_count = @demands[demand].starts.size
+  for leg in legs {
+    @demands[demand].starts.push(@network.legs[leg].to)
+    @add_room(leg, -1)
+  }
+
+  @trim_tree(demand)
+  if @shortfall == 0 or @refit(edit allowance) { return true }
+
+  for leg in legs { @add_room(leg, 1) }
+  @demands[demand].starts.truncate(start_count)
+  @demands[demand].goals[goal] = previous_goal
+  @replace_tree(demand, previous_tree)
+  false
+}
+
+fn Planner.add_room(edit self, leg: LegId, change: Int) {
+  trunk = @network.legs[leg].trunk
+  @shortfall -= max(@loads[trunk] - @room[trunk], 0)
+  @room[trunk] += change
+  @shortfall += max(@loads[trunk] - @room[trunk], 0)
+}
+
+// Drops the legs of a tree that lead to one of its starts, or to none of its ends.
+fn Planner.trim_tree(edit self, demand: Size) {
+  starts = Set.of(@demands[demand].starts)
+  var needed = Set.of(@trees[demand].ends), legs = List<LegId>()
+  for leg in reverse @trees[demand].legs {
+    Leg { from, to, .. } = @network.legs[leg]
+    if needed.has(to) and not starts.has(to) {
+      legs.push(leg)
+      needed.add(from)
+    }
+  }
+
+  @replace_tree(demand, Tree { legs: legs.reversed(), ends: @trees[demand].ends })
+}
+
+// Makes the plan fit again, within a share of the allowance, or else leaves the trees as they were
+// and returns false.
+fn Planner.refit(edit self, edit allowance: Int) -> Bool {
+  if allowance <= 0 { return false }
+
+  previous = copy @trees
+  reserve = allowance - allowance / shares_per_allowance
+  allowance -= @trees.sum(tree => work_per_search + tree.legs.size + tree.ends.size)
+
+  // There's no telling which method will settle it, so they take turns, with more work each time.
+  var work = first_try_work, fits: Bool? = none
+
+  // allow(may-not-terminate): a method only gives up once it has spent its work.
+  while fits is none and allowance > reserve {
+    for method in Method.all {
+      granted = min(work, allowance - reserve)
+      if fits is not none or granted <= 0 { break }
+      @work_left = granted
+      fits = @settle_by(method)
+      allowance -= granted - @work_left
+    }
+
+    work *= 2
+  }
+
+  if fits == true { return true }
+  for demand, tree in previous { @replace_tree(demand, tree) }
+  false
+}
+
+type Method = untangling | tolls
+
+// Returns true once the trees fit, false if no trees could, and none if the work runs out.
+fn Planner.settle_by(edit self, method: Method) -> Bool? {
+  @banned.clear()
+  @pinned.clear()
+  @tolls.clear()
+  match method {
+    :untangling => (@untangle() catch _ { return none }) is none
+    :tolls => {
+      @raise_tolls() catch failure {
+        return if failure is :unreachable { false } else { none }
+      }
+
+      true
+    }
+  }
+}
