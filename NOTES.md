@@ -1,7 +1,7 @@
 # Notes
 
 ## Open questions
-None.
+- **Is it acceptable that a 40-screen scene is, rarely, not fully settled?** On ten frames with almost no line to spare, showing that a screen can't stay may outlast its share of the allowance. It's then moved, and the later screens are still settled. The alternative is a longer wait.
 
 ## Rules that must always hold
 1. A tie line or a converter carries exactly one source, or is free. It's free as soon as no screen needs it.

@@ -1,5 +1,5 @@
 // Chooses the legs over which each source reaches its screens, within the links that are free.
-part bottlenecks, staying, tolls, untangling
+part bottlenecks, prices, staying, tolls, untangling
 
 import graph
 import random

@@ -295,3 +295,35 @@ test "an allowance that's only just enough gives the same trees as the whole of 
   expect compared >= 100
   expect different == 0
 }
+
+test "prices never rule out a plan that exists, and rule out nearly all that don't" {
+  set_time_limit(120s)
+  var rng = random.new(3), fitting = 0, overbooked = 0, priced_out = 0
+  for _ in 0..600 {
+    network = random_network(edit rng)
+    room = network.trunks.map(trunk => Size(trunk.links.size))
+    demands = List.filled_by(8, _ => {
+      format = if rng.below(2) == 0 { "sdi" } else { "hdmi" }
+      goals = List.filled_by(1 + rng.below(3), _ => spots(network, "f{rng.below(5)} {format}"))
+      Demand { starts: spots(network, "f{rng.below(5)} {format}"), goals }
+    })
+
+    var planner = Planner(network, room, demands, max_work)
+    planner.work_left = 50_000
+    is_priced_out = planner.is_priced_out()
+    _ = plan(network, room, demands, work_limit: 200_000) catch failure {
+      if failure is :overbooked(_) {
+        overbooked += 1
+        if is_priced_out { priced_out += 1 }
+      }
+
+      continue
+    }
+
+    expect not is_priced_out
+    fitting += 1
+  }
+
+  expect fitting >= 50 and overbooked >= 50
+  expect priced_out * 10 >= overbooked * 9
+}

@@ -422,6 +422,10 @@ fn Layout.joins(self, first: Int, second: Int, room_count: Int) -> Bool {
 // lines each way, so most screens have many paths, and there are never lines enough for them all.
 fn random_venue(edit rng: random.Rng) -> Description {
   (layout, room_count, width) = (Layout.all[rng.below(4)], 3 + rng.below(6), 2 + rng.below(3))
+  venue(edit rng, layout, room_count, width)
+}
+
+fn venue(edit rng: random.Rng, layout: Layout, room_count: Int, width: Int) -> Description {
   var lines = List<Text>()
   for room in 0..room_count {
     for n in 0..8 {
@@ -481,4 +485,51 @@ test "whatever was set one screen at a time can be set as one group" {
   }
 
   expect refusals.size == 0
+}
+
+// This is too large for the model, so each move is tried against the plain search for a group.
+// The scenes get a tenth of the allowance, to show that they're well within it.
+test "in a scene of 40 screens on ten frames, no screen that's moved could have stayed" {
+  set_time_limit(120s)
+  var rng = random.new(6), move_count = 0
+  for _ in 0..30 {
+    layout = Layout.all[rng.below(3)]
+    description = venue(edit rng, layout, 10, 2)
+    plant = Plant(description)
+    network = Network(plant)
+    var by_hand = Switcher(plant)
+    for screen, source in scene_set_by_hand(edit rng, description) {
+      if by_hand.matrix.routes.size == 40 { break }
+      _ = by_hand.switch(Map.of_pairs([(screen, source)])) catch _ { continue }
+    }
+
+    for _ in 0..20 {
+      before = by_hand.matrix.value
+      trial = Trial { description, before, group: next_scene(edit rng, description, before, 2) }
+
+      // Refusing a scene takes the whole allowance, so those are found with a small one.
+      _ = reroute(plant, network, Matrix(), trial.group, planner.max_work / 100) catch _ {
+        continue
+      }
+
+      routes = propose(plant, network, before, trial.group, planner.max_work / 10)
+      after = Matrix.of(routes) else panic("two sources were given one link")
+      moved = trial.moved(after)
+      var open = copy trial.group
+      for screen, wanted in trial.group {
+        if wanted is none or before.crosspoints.get(screen)?.source != wanted { continue }
+        rest = open.filter((name, _) => name != screen)
+        if not moved.has(screen) {
+          open = rest
+          continue
+        }
+
+        move_count += 1
+        _ = reroute(plant, network, before, rest, planner.max_work / 100) catch _ { continue }
+        panic("a screen was moved that could have stayed")
+      }
+    }
+  }
+
+  expect move_count >= 30
 }

@@ -4,9 +4,12 @@
 // can't be done, the plan goes back to what it was. So there's always a plan that fits.
 part of planner
 
+// With these parts of the planner's work limit, this takes up to about half a second.
+const settling_percent = 60
+const tidying_percent = 10
+
 const first_try_work = 10_000
 const shares_per_allowance = 3  // One hard screen mustn't use up what the later ones need.
-const tidying_fraction = 8
 
 // A goal that its demand's recent legs, or its starts, already bring to the spot `end`.
 pub data Incumbent { demand: Size, goal: Size, end: Spot }
@@ -23,10 +26,11 @@ pub fn keep_in_place(
 ) -> List<Tree> {
   if incumbents.is_empty() { return trees }
 
-  var planner = Planner(network, room, demands, work_limit / tidying_fraction)
+  var planner = Planner(network, room, demands, work_limit * tidying_percent / 100)
   for demand, tree in trees { planner.replace_tree(demand, tree) }
 
-  var kept = List.filled(demands.size, List<LegId>()), allowance = work_limit
+  var kept = List.filled(demands.size, List<LegId>())
+  var allowance = work_limit * settling_percent / 100
   for incumbent in incumbents {
     legs = planner.legs_to_keep(incumbent)
     if planner.try_to_keep(incumbent, legs, edit allowance) { kept[incumbent.demand].extend(legs) }
@@ -125,7 +129,7 @@ fn Planner.refit(edit self, edit allowance: Int) -> Bool {
   // allow(may-not-terminate): a method only gives up once it has spent its work.
   while fits is none and allowance > reserve {
     for method in Method.all {
-      granted = min(work, allowance - reserve)
+      granted = min(work * method.weight, allowance - reserve)
       if fits is not none or granted <= 0 { break }
       @work_left = granted
       fits = @settle_by(method)
@@ -140,7 +144,11 @@ fn Planner.refit(edit self, edit allowance: Int) -> Bool {
   false
 }
 
-type Method = untangling | tolls
+table Method | weight: Int {
+  untangling | 1
+  tolls      | 1
+  prices     | 4
+}
 
 // Returns true once the trees fit, false if no trees could, and none if the work runs out.
 fn Planner.settle_by(edit self, method: Method) -> Bool? {
@@ -156,5 +164,6 @@ fn Planner.settle_by(edit self, method: Method) -> Bool? {
 
       true
     }
+    :prices => if @is_priced_out() { false } else { none }
   }
 }
