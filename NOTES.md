@@ -1,7 +1,7 @@
 # Notes
 
 ## Open questions
-- **Is it acceptable that a 40-screen scene is, rarely, not fully settled?** On ten frames with almost no line to spare, showing that a screen can't stay may outlast its share of the allowance. It's then moved, and the later screens are still settled. The alternative is a longer wait.
+- **What should other panels get while the server can't tell whether a change was saved?** A restart could contradict any answer. So each request first tries to take that change back off the disk. While that fails, a TAKE, RECALL, SAVE or FORGET gets `ERR not-saved`, and any other request has its connection closed. The alternative is to answer from memory, which would bend rule 10.
 
 ## Rules that must always hold
 1. A tie line or a converter carries exactly one source, or is free. It's free as soon as no screen needs it.
@@ -11,8 +11,12 @@
 5. I'm never told that there's no path, or no room, when there is. I may be told `too-complex` for a group that fits, which is acceptable as rarely as README.md gives it.
 6. Every changed connection is reported, once and in order, so a panel that follows the reports knows what the frames are doing.
 7. Every line or converter that `overbooked` names is one that some member could use.
-8. A named screen that has its source already is moved only if the group can't be made with it, and the earlier ones that stay, left in place, unless the allowance ran out.
+8. A named screen that has its source already is moved only if the group can't be made with it, and the earlier ones that stay, left in place, unless the allowance ran out. It's acceptable that it does so, rarely, for a scene of 40 screens.
 9. Trying to keep screens in place never costs me a group that would have been made.
+10. With `--data`, whatever any panel has been told survives a restart on the same plant: cables, scenes and revision. A group or a scene is never half saved.
+11. A change that got `ERR not-saved` never appears, even after a restart.
+12. Recalling a scene is the same as taking its members, and saving or forgetting one never changes a connection.
+13. Whatever was done to the plant, the server starts with only connections that are right for it, and drops no screen whose route is still right.
 
 ## Other rules that a user would notice
 - A group may use the lines and converters that its own screens give up, so two screens can swap sources on a full plant.
@@ -24,3 +28,8 @@
 - If several members can't be made, a `no-path` is reported before a `busy`.
 - Whether a member could use a line is judged link by link, by frames and formats. So a way to it and on from it counts even if it doubles back, or passes another line twice.
 - A blank line is ignored, and a line that never gets its ending isn't run.
+- A SAVE with a mistake is told of that, and not of `too-many-scenes`.
+- On a plant with no destinations, `SAVE name` stores a scene with no members, and recalling it gets OK.
+- A TAKE or a RECALL that changes nothing has nothing to save, so it gets OK even on a full disk.
+- A data folder counts as unreadable if one of its files is damaged, or if it has scenes and no routes. Files that aren't the server's are ignored.
+- The server also exits with 1 if it can't set up a new data folder, or can't save that screens were dropped. It prints `dropped` only once that's saved.
