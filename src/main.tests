@@ -408,3 +408,125 @@ test "the server doesn't start with a mistake in its plant, and says what it is"
     expect outcome.stderr == "error: --plant: the device core-hall-1 names an unknown frame, hal\n"
   })
 }
+
+// ## Scenes
+
+const keynote_lines = """
+  CONNECTED hall hall-to-sdi lectern lectern hdmi
+  CONNECTED hall hall-core-1 hall-to-sdi lectern sdi
+  CONNECTED core recorder hall-core-1 lectern sdi
+  CONNECTED hall projector stage-cam stage-cam sdi
+  CONNECTED core core-annex-1 hall-core-1 lectern sdi
+  CONNECTED annex overflow-left core-annex-1 lectern sdi
+  """
+
+fn in_any_order(reply: Str) -> Text { reply.lines().sorted().join("\n") }
+
+// Leaves the scenes `keynote` and `annex`, with `keynote` on the screens at revision 1.
+fn rehearse() {
+  expect send("watcher", "WATCH\n") == "OK 0\n"
+  expect send("a", "SAVE keynote recorder=lectern projector=stage-cam overflow-left=lectern\n")
+    == "OK 0\n"
+  expect send("a", "STATUS\n") == "OK 0\n" and receive("watcher") == ""
+  expect in_any_order(send("a", "RECALL keynote\n")) == in_any_order("{keynote_lines}\nOK 1")
+  expect implied_status("OK 0\n" + receive("watcher")).join("\n")
+    == in_any_order("{keynote_lines}\nOK 1")
+  expect send("a", "RECALL keynote\n") == "OK 1\n"
+
+  expect send("a", "SAVE annex overflow-left lobby-tv overflow-right=signage\n") == "OK 1\n"
+  expect send("b", "SCENE annex\n") == """
+    MEMBER overflow-left lectern
+    MEMBER lobby-tv -
+    MEMBER overflow-right signage
+    OK 1\n
+    """
+  expect send("b", "SCENES\n") == "SCENE annex\nSCENE keynote\nOK 1\n"
+  expect receive("watcher") == ""
+}
+
+test "scenes are shared by all panels, and only RECALL switches anything" { with_server(rehearse) }
+
+test "a scene needn't fit, and is unknown once it's forgotten" {
+  with_server(() => {
+    rehearse()
+    expect send("a", "SAVE cams overflow-right=stage-cam lobby-tv=crowd-cam\n") == "OK 1\n"
+    expect send("a", "RECALL cams\n") == "ERR overbooked hall-core-1 hall-core-2\n"
+    expect send("a", "FORGET cams\n") == "OK 1\n"
+    expect send("a", "RECALL cams\nSCENE cams\nFORGET cams\n")
+      == "ERR unknown-scene cams\n".repeat(3)
+    expect receive("watcher") == ""
+  })
+}
+
+test "a SAVE with a mistake gets TAKE's error, and leaves the scene as it was" {
+  with_server(() => {
+    rehearse()
+    members = "MEMBER recorder lectern\nMEMBER projector stage-cam\nMEMBER overflow-left lectern"
+    for (request, reason) in [
+      ("SAVE keynote projector=ghost", "unknown-source ghost"),
+      ("SAVE keynote projector hall-core-1", "unknown-destination hall-core-1"),
+      ("SAVE keynote projector projector=lectern", "named-twice projector"),
+      ("SAVE projector=lectern", "bad-arguments"),
+    ] {
+      expect send("a", "{request}\nSCENE keynote\n") == "ERR {reason}\n{members}\nOK 1\n"
+    }
+  })
+}
+
+test "a SAVE with no members takes every destination as it is, in LIST's order" {
+  with_server(() => {
+    rehearse()
+    expect send("a", "SAVE projector\nSCENE projector\n") == """
+      OK 1
+      MEMBER projector stage-cam
+      MEMBER stage-monitor -
+      MEMBER recorder lectern
+      MEMBER overflow-left lectern
+      MEMBER overflow-right -
+      MEMBER lobby-tv -
+      OK 1\n
+      """
+  })
+}
+
+test "when three panels want the 256th scene at once, one gets it, and any can still be replaced" {
+  with_server(() => {
+    saves = List.filled_by(255, n => "SAVE s{n} projector\n")
+    expect send("a", saves.join("")) == "OK 0\n".repeat(255)
+    replies = tasks.map(["x", "y", "z"], name => send(name, "SAVE {name}\n"))
+    expect replies.sorted().join("") == "ERR too-many-scenes\nERR too-many-scenes\nOK 0\n"
+    expect send("a", "SAVE extra attic\n") == "ERR unknown-destination attic\n"
+    expect send("a", "SAVE s0 recorder\nSCENE s0\n") == "OK 0\nMEMBER recorder -\nOK 0\n"
+    expect send("a", "FORGET s0\nSAVE Z\n") == "OK 0\nOK 0\n"
+    expect send("a", "SCENES\n").starts_with("SCENE Z\nSCENE s1\nSCENE s10\nSCENE s100\n")
+  })
+}
+
+// All that a watching panel hears as it makes these groups, each by the lines that `ask` gives.
+fn heard_from(groups: [Text], ask: fn(Int) -> Text) -> Text {
+  var heard = ""
+  with_server(() => {
+    for at, group in groups { expect send("a", "SAVE s{at} {group}\n") == "OK 0\n" }
+    heard = send("a", "WATCH\n" + List.filled_by(groups.size, ask).join(""))
+  })
+
+  heard
+}
+
+type Members = List<(Screen, Camera)> where 1 <= it.size <= 6
+
+test "recalling scenes gets the same replies and reports as taking their members" (
+  drawn: [Members; 5],
+) {
+  conference = samples.conference()
+  groups = drawn.map(
+    members => Map.of_pairs(members)
+      .map((screen, camera) => {
+        source = if conference.sources.get(camera) is some(source) { source.name[..] } else { "-" }
+        "{conference.destinations[screen].name}={source}"
+      })
+      .join(" ")
+  )
+  expect heard_from(groups, at => "RECALL s{at}\n")
+    == heard_from(groups, at => "TAKE {groups[at]}\n")
+}

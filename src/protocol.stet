@@ -2,9 +2,17 @@
 import ./matrix { Changes, Crosspoint }
 import ./plant { Name, Plant }
 import ./routing { Group, Refusal }
-import ./state { Report }
+import ./scenes { Choices }
+import ./state { Change, Report }
 
-pub type Command = switch(Group) | status | watch | path(destination: Text) | list
+pub type Command =
+  | change(Change)
+  | status
+  | watch
+  | path(destination: Text)
+  | list
+  | scenes
+  | scene(name: Text)
 
 pub type BadLine = unknown_command | bad_arguments | named_twice(destination: Text)
 
@@ -12,12 +20,18 @@ pub fn parse(line: [u8]) -> Command {
   text = line.utf8_lossy()
   words = text.words().list()
   match words {
-    ["TAKE", _, ..] => :switch(parse_group(words[1..]))
+    ["TAKE", _, ..] => :change(:switch(parse_group(words[1..])))
+    ["SAVE", name, ..] => :change(:save(parse_name(name), parse_choices(words[2..])))
+    ["RECALL", name] => :change(:recall(parse_name(name)))
+    ["FORGET", name] => :change(:forget(parse_name(name)))
+    ["SCENES"] => :scenes
+    ["SCENE", name] => :scene(parse_name(name))
     ["STATUS"] => :status
     ["WATCH"] => :watch
     ["PATH", destination] => :path(parse_name(destination))
     ["LIST"] => :list
     ["TAKE" | "STATUS" | "WATCH" | "PATH" | "LIST", ..] => fail BadLine.bad_arguments
+    ["SAVE" | "RECALL" | "FORGET" | "SCENES" | "SCENE", ..] => fail BadLine.bad_arguments
     else => fail BadLine.unknown_command
   }
 }
@@ -29,10 +43,31 @@ fn parse_group(members: [Str]) -> Group {
     destination = parse_name(left)
     source = right else fail BadLine.bad_arguments
     if group.has(destination) { fail BadLine.named_twice(destination) }
-    group[destination] = if source == "-" { none } else { parse_name(source) }
+    group[destination] = parse_source(source)
   }
 
   group
+}
+
+// A SAVE's members are like a TAKE's, but may be bare.
+fn parse_choices(members: [Str]) -> Choices {
+  var choices = Choices()
+  for member in members {
+    (left, right) = member.cut('=')
+    destination = parse_name(left)
+    if choices.has(destination) { fail BadLine.named_twice(destination) }
+    choices[destination] = if right is some(source) {
+      :given(parse_source(source))
+    } else {
+      :as_now
+    }
+  }
+
+  choices
+}
+
+fn parse_source(word: Str) -> Text? {
+  if word == "-" { none } else { parse_name(word) }
 }
 
 fn parse_name(word: Str) -> Text { Name.of(word) else fail BadLine.bad_arguments }
@@ -55,6 +90,8 @@ pub fn refusal_line(refusal: Refusal) -> Text {
     :busy(destination) => "ERR busy {destination}\n"
     :overbooked(links) => "ERR overbooked {links.join(" ")}\n"
     :too_complex => "ERR too-complex\n"
+    :unknown_scene(name) => "ERR unknown-scene {name}\n"
+    :too_many_scenes => "ERR too-many-scenes\n"
   }
 }
 
@@ -78,6 +115,12 @@ pub fn change_lines(changes: Changes) -> Text {
 pub fn report_lines(report: Report) -> Text {
   lines = "{change_lines(report.changes)}REVISION {report.revision}"
   lines.lines().map(line => "* {line}\n").join("")
+}
+
+pub fn scene_lines(names: [Text]) -> Text { names.sorted().map(name => "SCENE {name}\n").join("") }
+
+pub fn member_lines(members: Group) -> Text {
+  members.map((destination, source) => "MEMBER {destination} {source else "-"}\n").join("")
 }
 
 pub fn plant_lines(plant: Plant) -> Text {

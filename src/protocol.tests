@@ -1,5 +1,5 @@
 test "a group's members may be set apart by any spaces" {
-  :switch(group) = parse(" TAKE  left=cam\tright=- ") else panic("that's a TAKE")
+  :change(:switch(group)) = parse(" TAKE  left=cam\tright=- ") else panic("that's a TAKE")
   expect group.size == 2 and group["left"] == "cam" and group["right"] is none
 }
 
@@ -11,6 +11,17 @@ expect parse(
 
 expect parse(each("PATH", "PATH a b", "STATUS a")) fails BadLine.bad_arguments
 expect parse("TAKE a=b a=b") fails BadLine.named_twice("a")
+
+expect parse(
+  each("SAVE", "SAVE a=b", "SAVE ../a", "SAVE s a=", "SAVE s =b", "SAVE s -", "SAVE s a=b=c")
+) fails BadLine.bad_arguments
+
+expect parse(
+  "{each("RECALL", "FORGET", "SCENE")} {each("", "a b", "-")}"
+) fails BadLine.bad_arguments
+
+expect parse("SCENES a") fails BadLine.bad_arguments
+expect parse(each("SAVE s a a", "SAVE s a=- a")) fails BadLine.named_twice("a")
 
 test "whatever follows TAKE, a complaint is one printable line" (rest: List<u8>) {
   _ = parse(concat(["TAKE ", rest])) catch bad_line {

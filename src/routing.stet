@@ -15,6 +15,8 @@ pub type Refusal =
   | busy(destination: Text)        // unnamed screens hold links that it needs
   | overbooked(links: List<Text>)  // the members can't all fit, and they compete for these links
   | too_complex                    // the search gave up, so a way may or may not exist
+  | unknown_scene(Text)
+  | too_many_scenes
 
 // Returns the route to each destination that has a picture once the group is made.
 pub fn propose(
@@ -32,12 +34,7 @@ pub fn propose(
     }
   }
 
-  for destination, wanted in group {
-    if not plant.destinations.has(destination) { fail Refusal.unknown_destination(destination) }
-    if wanted is some(source) and not plant.sources.has(source) {
-      fail Refusal.unknown_source(source)
-    }
-  }
+  check_names(plant, group)
 
   // The screens that have their sources already can usually all stay. If not, the whole group is
   // planned, and then as many of them are put back as can be.
@@ -47,6 +44,15 @@ pub fn propose(
   reroute(plant, network, matrix, changing, work_limit) catch refusal {
     if changing.size == group.size { fail refusal }
     reroute(plant, network, matrix, group, work_limit)
+  }
+}
+
+pub fn check_names(plant: Plant, group: Group) {
+  for destination, wanted in group {
+    if not plant.destinations.has(destination) { fail Refusal.unknown_destination(destination) }
+    if wanted is some(source) and not plant.sources.has(source) {
+      fail Refusal.unknown_source(source)
+    }
   }
 }
 

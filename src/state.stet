@@ -4,7 +4,8 @@ import shared_state { Queue, SharedState, Tx, Visitor }
 import tasks
 import ./matrix { Changes }
 import ./plant { Plant }
-import ./routing { Group }
+import ./routing { Group, Refusal }
+import ./scenes { Choices, Scene, max_scenes }
 import ./switcher { Switcher, delivers, leaves_others_alone }
 
 // How many changed connections a watching panel may fall behind by.
@@ -17,9 +18,20 @@ pub shared port Shared = SharedState<State>
 // What one group changed, and the revision after that.
 pub data Report { changes: Changes, revision: Int }
 
+// What a panel may ask to change.
+pub type Change =
+  | switch(Group)
+  | recall(name: Text)
+  | save(name: Text, choices: Choices)
+  | forget(name: Text)
+
+// A change that has been worked out, as the new value of one part of the state.
+pub type Update = routes(switcher: Switcher, revision: Int) | scene(name: Text, members: Scene?)
+
 pub type State {
   pub readonly switcher: Switcher,
   pub readonly revision: Int = 0,  // how many groups have changed something
+  pub readonly scenes: Frozen<Map<Text, Scene>> = Frozen.of(Map<Text, Scene>()),
   history: History = History {},
 }
   // **Revisions.** The revision goes up by one when any connection changes, and only then.
@@ -39,22 +51,59 @@ pub fn new(plant: Plant) -> SharedState<State> {
   shared_state.new(State { switcher: Switcher(plant) }, State.visit_tables)
 }
 
-pub fn State.switch(edit self, edit tx: Tx, group: Group) -> Frozen<Report> {
-  claim if fails { identical(self, old self) }
-  claim if succeeds { delivers(old @switcher.plant, @switcher.matrix, group) }
-  claim leaves_others_alone(old @switcher.matrix, @switcher.matrix, group)
-  claim if succeeds {
-    result.revision == @revision
-      and result.changes == @switcher.matrix.changes_since(old @switcher.matrix)
+pub fn State.scene(self, name: Str) -> Scene {
+  @scenes.get(name) else fail Refusal.unknown_scene(name)
+}
+
+// Works a change out, or refuses it. Nothing changes until the update is applied.
+pub fn State.prepare(self, change: Change) -> Update {
+  match change {
+    :switch(group) => @prepare_switch(group)
+    :recall(name) => @prepare_switch(@scene(name))
+    :save(name, choices) => {
+      scene = scenes.capture(@switcher, choices)
+      if @scenes.size >= max_scenes and not @scenes.has(name) { fail Refusal.too_many_scenes }
+      :scene(name, scene)
+    }
+    :forget(name) => {
+      if not @scenes.has(name) { fail Refusal.unknown_scene(name) }
+      :scene(name, none)
+    }
   }
+}
+
+fn State.prepare_switch(self, group: Group) -> Update {
+  claim if succeeds {
+    result is :routes(after, _)
+      and delivers(@switcher.plant, after.matrix, group)
+      and leaves_others_alone(@switcher.matrix, after.matrix, group)
+  }
+
+  var after = @switcher
+  changes = after.switch(group)
+  :routes(after, if changes.is_empty() { @revision } else { @revision + 1 })
+}
+
+// The update has to have been prepared from the state as it is now.
+pub fn State.apply(edit self, edit tx: Tx, update: Update) -> Frozen<Report> {
+  claim if update is :routes(after, _) { identical(@switcher, after) }
+  claim result.revision == @revision
+    and result.changes == @switcher.matrix.changes_since(old @switcher.matrix)
 
   // Each new revision goes into the history once, with its changes.
   claim History.add.calls.size == @revision - old @revision
-  claim if succeeds and @revision != old @revision {
+  claim if @revision != old @revision {
     any History.add(_, added) returned _ { added == result }
   }
 
-  changes = @switcher.switch(group)
+  before = @switcher.matrix
+  match update {
+    :routes(after, _) => @switcher = after
+    :scene(name, some(scene)) => @scenes.edit_value(all => { all[name] = scene })
+    :scene(name, none) => @scenes.edit_value(all => { _ = all.swap_remove(name) })
+  }
+
+  changes = @switcher.matrix.changes_since(before)
   if changes.is_empty() { return Frozen.of(Report { changes, revision: @revision }) }
 
   @revision += 1

@@ -1,5 +1,9 @@
 import ./samples
 
+fn State.switch(edit self, edit tx: Tx, group: Group) -> Frozen<Report> {
+  @apply(edit tx, @prepare(:switch(group)))
+}
+
 test "the history keeps as many of the latest revisions as it has room for" {
   var state = State {
     switcher: Switcher(Plant(samples.conference())),

@@ -5,7 +5,7 @@ import server/listener { Connection }
 import ./plant
 import ./protocol { Command }
 import ./routing { Refusal }
-import ./state { Shared, revision_added }
+import ./state { Shared, State, revision_added }
 import ./switcher { Switcher }
 
 // One group can name every destination of the largest plant.
@@ -107,21 +107,21 @@ fn latest_revision() -> Int { shared_state.read(Shared, state => state.revision)
 
 fn run(command: Command) -> Reply {
   match command {
-    :switch(group) => {
-      report = shared_state.change(Shared, (state, tx) => state.switch(edit tx, group))
+    :change(change) => {
+      report =
+        shared_state.change(Shared, (state, tx) => state.apply(edit tx, state.prepare(change)))
       Reply { lines: protocol.change_lines(report.changes), revision: report.revision }
     }
-    :status | :watch => answer(status_lines)
-    :path(destination) => answer(switcher => path_lines(switcher, destination))
-    :list => answer(switcher => protocol.plant_lines(switcher.plant))
+    :status | :watch => answer(state => status_lines(state.switcher))
+    :path(destination) => answer(state => path_lines(state.switcher, destination))
+    :list => answer(state => protocol.plant_lines(state.switcher.plant))
+    :scenes => answer(state => protocol.scene_lines(state.scenes.keys()))
+    :scene(name) => answer(state => protocol.member_lines(state.scene(name)))
   }
 }
 
-fn answer(describe: pure fn(Switcher) -> Text fails Refusal uses nothing) -> Reply {
-  shared_state.read(Shared, state => Reply {
-    lines: describe(state.switcher),
-    revision: state.revision,
-  })
+fn answer(describe: pure fn(State) -> Text fails Refusal uses nothing) -> Reply {
+  shared_state.read(Shared, state => Reply { lines: describe(state), revision: state.revision })
 }
 
 fn status_lines(switcher: Switcher) -> Text {
