@@ -143,3 +143,17 @@ fn picture_into(
 
   picture
 }
+
+// Whether each connection that PATH listed for a screen is right for this plant.
+pub fn is_still_right(description: Description, path: [Crosspoint]) -> Bool {
+  idle = Model(description)
+  pictures = path.map(it => Picture { source: it.source, frame: it.frame, format: it.format })
+  for at in 1..path.size {
+    if not idle.ways_on(pictures[at - 1]).has((path[at].input, pictures[at])) { return false }
+  }
+
+  last = path[path.size - 1]
+  idle.pictures.has(pictures[0]) and description.destinations.any(screen => {
+    screen.name == last.output and screen.frame == last.frame and screen.accepts.has(last.format)
+  })
+}

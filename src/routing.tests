@@ -1,6 +1,6 @@
 // Compares the router with a model that tries every way to cable a group, one link at a time.
 import random
-import ./model { Model, Picture, Wish, model_before, screens_showing }
+import ./model { Model, Picture, Wish, is_still_right, model_before, screens_showing }
 import ./plant { Description, Name }
 import ./samples
 import ./switcher { Switcher }
@@ -196,6 +196,53 @@ test "a group is refused only if there's no way to cable it, and the reason is t
 test "the same holds with more frames, where counting doesn't try every zone" {
   set_time_limit(120s)
   compare_on(1_000, random_ring)
+}
+
+// Changes some devices under their old names, removes or adds some links, and reorders everything.
+fn edited_plant(edit rng: random.Rng, take plant: Description) -> Description {
+  other = random_plant(edit rng)
+  mix(edit rng, edit plant.sources, other.sources)
+  mix(edit rng, edit plant.destinations, other.destinations)
+  mix(edit rng, edit plant.tie_lines, other.tie_lines)
+  mix(edit rng, edit plant.converters, other.converters)
+  if rng.below(3) == 0 { _ = plant.tie_lines.pop() }
+  if rng.below(3) == 0 { _ = plant.converters.pop() }
+  rng.shuffle(edit plant.frames)
+  rng.shuffle(edit plant.formats)
+  plant
+}
+
+fn mix<T: Copy + Owned>(edit rng: random.Rng, edit devices: List<T>, others: [T]) {
+  for at, other in others {
+    if at >= devices.size { devices.push(other) } else if rng.below(4) == 0 { devices[at] = other }
+  }
+
+  rng.shuffle(edit devices)
+}
+
+test "on an edited plant, just the routes that are still right are kept, and groups work around them" {
+  set_time_limit(120s)
+  var rng = random.new(7), verdicts = Map<Bool, Int>()
+  for _ in 0..2_000 {
+    original = random_plant(edit rng)
+    var before = Switcher(Plant(original))
+    for _ in 0..15 {
+      _ = before.switch(random_group(edit rng)) catch _ {}
+    }
+
+    description = edited_plant(edit rng, original)
+    var after = Switcher.resume(Plant(description), before.matrix)
+    right = before.matrix.routes.filter(
+      (_, route) => is_still_right(description, route.map(step => step.value))
+    )
+    expect after.matrix.routes == right
+    expect screens_showing(description, after.matrix).size == right.size
+    for screen, _ in before.matrix.routes { verdicts.increment(right.has(screen)) }
+
+    for _ in 0..3 { _ = compare_once(edit rng, description, edit after) }
+  }
+
+  expect verdicts[true] >= 1_000 and verdicts[false] >= 1_000
 }
 
 // Three frames with many lines between them, so that screens have several paths and compete for

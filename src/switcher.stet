@@ -21,6 +21,29 @@ pub fn Switcher.new(take plant: Plant) -> Switcher {
   Switcher { plant: Frozen.of(plant), matrix: Frozen.of(Matrix()), network }
 }
 
+// Carries on from an earlier run, whose plant may have been different.
+pub fn Switcher.resume(take plant: Plant, saved: Matrix) -> Switcher {
+  claim identical(result.plant.value, old plant)
+
+  // **A changed plant.** A screen keeps its very route if that still works, and else it has none.
+  claim every screen, route in saved.routes {
+    if works(result.plant, route, screen) {
+      result.matrix.routes.get(screen) == route
+    } else {
+      not result.matrix.routes.has(screen)
+    }
+  }
+
+  claim every screen, _ in result.matrix.routes { saved.routes.has(screen) }
+
+  kept = saved.routes.filter(
+    (screen, route) => fits(plant, route) and joins(route, route[0].source, screen)
+  )
+  matrix = Matrix.of(kept) else panic("routes that were set together don't clash")
+  network = Frozen.of(Network(plant))
+  Switcher { plant: Frozen.of(plant), matrix: Frozen.of(matrix), network }
+}
+
 pub fn Switcher.switch(edit self, group: Group) -> Changes {
   // **All or nothing.**
   claim if fails { identical(self, old self) }
