@@ -1,33 +1,39 @@
-// switcher --listen HOST:PORT --plant FILE
+// switcher --listen HOST:PORT --plant FILE [--data FOLDER]
 //
 // Plays a set of linked video switching frames for control panels. README.md has the protocol.
 import cli
 import net
+import semaphore
 import settings
 import tasks
 import server/listener
+import ./keeper { Turns }
 import ./plant { Description, Plant }
 import ./state { Shared }
+import ./storage { Folder }
 import ./talk
 
 data Options is cli.Cli {
   listen: net.Address,  // where panels connect
   plant: cli.File,      // a JSON file that describes the frames and what's plugged into them
+  data: cli.File?,      // a folder to keep the scenes, the routes and the revision in
 }
 
 // The exit code is 2 for a bad option or a bad plant, and 1 for any other failure.
 fn main() {
-  Options { listen: address, plant: file } = cli.read<Options>("switcher")
+  Options { listen: address, plant: file, data } = cli.read<Options>("switcher")
   description = settings.json_file<Description>(file.path())
   plant = Plant(description) catch mistake { fail settings.invalid("--plant", "{mistake}") }
 
-  with Shared = state.new(plant) {
+  folder: Folder? = if data is some(name) { Folder.open(name.path()) } else { none }
+
+  with Shared = state.share(keeper.restore(plant, folder)), Turns = semaphore.Semaphore.new(1) {
     has_listened = listener.serve(
       address.host,
       address.port,
       talk.options,
       port => Console.line("listening on {address.line_with_port(port)}"),
-      connection => talk.handle_connection(edit connection),
+      connection => talk.handle_connection(edit connection, folder),
       talk.send_goodbye,
     )
     if not has_listened { tasks.quit(1) }

@@ -1,7 +1,10 @@
 // These tests run the real main on a simulated network and clock.
 import json
 import tasks
-import server/scenarios { checkpoint, close, run_command, send_sigterm, wait, write_bytes }
+import server/scenarios {
+  checkpoint, close, kill, power_loss, start, write_file, run_command, send_sigterm, wait,
+  write_bytes,
+}
 import ./plant { Name }
 import ./samples
 
@@ -80,17 +83,16 @@ test "a refused request is told why, and changes nothing" {
 
 // Leaves `recorder` on `up` and `down`, `left` on `dual1` and `middle` on `dual2`, at revision 4.
 // `direct` and `plain` are free.
+const opening_takes = """
+  TAKE monitor=cam3 right=cam3
+  TAKE recorder=cam1 left=cam1
+  TAKE middle=cam2
+  TAKE monitor=- right=-\n
+  """
+
 fn between_talks(scenario: fn()) {
   with_plant(json.encode(samples.hall_and_foyer()), () => {
-    _ = send(
-      "desk",
-      """
-        TAKE monitor=cam3 right=cam3
-        TAKE recorder=cam1 left=cam1
-        TAKE middle=cam2
-        TAKE monitor=- right=-\n
-        """,
-    )
+    _ = send("desk", opening_takes)
     scenario()
   })
 }
@@ -529,4 +531,154 @@ test "recalling scenes gets the same replies and reports as taking their members
   )
   expect heard_from(groups, at => "RECALL s{at}\n")
     == heard_from(groups, at => "TAKE {groups[at]}\n")
+}
+
+// ## Restarts
+
+fn with_data(plant: Str = samples.conference_json, scenario: fn()) {
+  scenarios.run(
+    main,
+    settings: ["--listen", "127.0.0.1:8090", "--plant", "plant.json", "--data", "show/data"],
+    files: [("plant.json", plant)],
+    scenario,
+  )
+}
+
+// Sends text on a connection of its own.
+fn ask(text: Str) -> Text {
+  reply = send("once", text)
+  close("once")
+  reply
+}
+
+// Cuts the power, starts the server on this plant, and returns the lines that it prints about
+// drops.
+fn restart_on(plant: Description) -> Text {
+  power_loss()
+  write_file("plant.json", json.encode(plant))
+  since = checkpoint()
+  start([])
+  since.log_lines().filter(line => line.contains("dropped")).join("\n")
+}
+
+const right_path = """
+  CONNECTED hall hall-core-2 stage-cam stage-cam sdi
+  CONNECTED core core-annex-2 hall-core-2 stage-cam sdi
+  CONNECTED annex overflow-right core-annex-2 stage-cam sdi
+  """
+
+// Leaves `overflow-right` on the second line to the annex, and the scene `all`, at revision 3.
+fn rehearse_and_save_all() {
+  rehearse()
+  expect ask("TAKE overflow-right=stage-cam\n").ends_with("OK 2\n")
+  expect ask("TAKE overflow-left=-\n").ends_with("OK 3\n")
+  expect ask("SAVE all\nSAVE cams\nFORGET cams\n") == "OK 3\n".repeat(3)
+}
+
+test "after a restart the cables, the scenes and the revision are as they were" {
+  with_data(scenario: () => {
+    rehearse_and_save_all()
+    status = ask("STATUS\n")
+    members = ask("SCENE all\nSCENE annex\nSCENE keynote\n")
+    match each(0..3) {
+      0 => kill()
+      1 => power_loss()
+      else => send_sigterm()
+    }
+
+    start([])
+    expect ask("STATUS\n") == status and status.count("CONNECTED") == 7
+    expect ask("PATH overflow-right\n") == "{right_path}\nOK 3\n"
+    expect ask("SCENES\n") == "SCENE all\nSCENE annex\nSCENE keynote\nOK 3\n"
+    expect ask("SCENE all\nSCENE annex\nSCENE keynote\n") == members
+    expect ask("SCENE all\n") == """
+      MEMBER projector stage-cam
+      MEMBER stage-monitor -
+      MEMBER recorder lectern
+      MEMBER overflow-left -
+      MEMBER overflow-right stage-cam
+      MEMBER lobby-tv -
+      OK 3\n
+      """
+
+    expect send("late", "WATCH\n") == status
+    _ = ask("TAKE projector=-\n")
+    expect receive("late") == "* DISCONNECTED hall projector\n* REVISION 4\n"
+  })
+}
+
+test "a screen whose line was removed is dropped for good, and the scenes stay as saved" {
+  with_data(scenario: () => {
+    rehearse_and_save_all()
+    annex = ask("SCENE annex\n")
+    var smaller = samples.conference()
+    smaller.tie_lines.retain(line => line.name != "core-annex-2")
+    smaller.sources.retain(source => source.name != "signage")
+    expect restart_on(smaller) == "dropped overflow-right"
+
+    status = in_any_order("{keynote_lines.lines()[..4].join("\n")}\nOK 4")
+    expect in_any_order(ask("STATUS\n")) == status
+    expect ask("RECALL annex\n") == "ERR unknown-source signage\n"
+    expect ask("SCENE annex\n") == annex.replace("OK 3", "OK 4")
+
+    expect restart_on(samples.conference()) == ""
+    expect in_any_order(ask("STATUS\n")) == status
+    expect ask("RECALL all\n") == "{right_path.replace("core-annex-2", "core-annex-1")}\nOK 5\n"
+  })
+}
+
+test "removed screens are dropped too, all in one revision, even if a link takes one's name" {
+  with_data(scenario: () => {
+    rehearse()
+    var edited = samples.conference()
+    edited.destinations.retain(screen => screen.name == "projector")
+    edited.tie_lines[2].name = "recorder"
+    expect in_any_order(restart_on(edited)) == "dropped overflow-left\ndropped recorder"
+    expect ask("STATUS\n") == "CONNECTED hall projector stage-cam stage-cam sdi\nOK 2\n"
+    expect ask("RECALL keynote\n") == "ERR unknown-destination recorder\n"
+
+    edited.destinations.clear()
+    expect restart_on(edited) == "dropped projector"
+    expect ask("SAVE none\nSCENE none\nRECALL none\n") == "OK 3\n".repeat(3)
+  })
+}
+
+test "after a restart a scene still keeps the screen that it names first" {
+  with_data(json.encode(samples.hall_and_foyer()), () => {
+    _ = ask(opening_takes)
+    expect ask("SAVE next middle left right=laptop\n") == "OK 4\n"
+    start([])
+    expect in_any_order(ask("RECALL next\n")) == """
+      CONNECTED foyer left plain cam1 sdi
+      CONNECTED foyer right dual1 laptop hdmi
+      CONNECTED hall dual1 laptop laptop hdmi
+      CONNECTED hall plain cam1 cam1 sdi
+      OK 5
+      """
+  })
+}
+
+test "a second server can't use the folder, and the first goes on to its limit of scenes" {
+  with_data(scenario: () => {
+    rehearse_and_save_all()
+    start([])
+    second = run_command("--listen 127.0.0.1:8091 --plant plant.json --data show/data")
+    expect second.exit_code == 1 and second.stderr.contains("another server is using")
+
+    // Each save takes about 17 ms on the simulated disk.
+    saves = List.filled_by(253, n => "SAVE s{n + 1} projector\n")
+    expect write_bytes("many", saves.join(""), 10s).bytes().utf8_lossy() == "OK 3\n".repeat(253)
+    expect ask("SAVE s254 projector\n") == "ERR too-many-scenes\n"
+    expect ask("SAVE keynote recorder\nSCENE keynote\n") == "OK 3\nMEMBER recorder lectern\nOK 3\n"
+  })
+}
+
+test "without a data folder nothing is written, and nothing outlasts the server" {
+  with_server(() => {
+    writes = scenarios.count_writes_containing("lectern")
+    rehearse()
+    expect scenarios.count_writes_containing("lectern") == writes
+    start([])
+    expect ask("STATUS\nSCENES\n") == "OK 0\nOK 0\n"
+  })
 }

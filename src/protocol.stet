@@ -92,6 +92,7 @@ pub fn refusal_line(refusal: Refusal) -> Text {
     :too_complex => "ERR too-complex\n"
     :unknown_scene(name) => "ERR unknown-scene {name}\n"
     :too_many_scenes => "ERR too-many-scenes\n"
+    :not_saved => "ERR not-saved\n"
   }
 }
 

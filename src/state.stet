@@ -32,6 +32,7 @@ pub type State {
   pub readonly switcher: Switcher,
   pub readonly revision: Int = 0,  // how many groups have changed something
   pub readonly scenes: Frozen<Map<Text, Scene>> = Frozen.of(Map<Text, Scene>()),
+  pub readonly undo: Update? = none,  // takes back an update that may be saved, but isn't applied
   history: History = History {},
 }
   // **Revisions.** The revision goes up by one when any connection changes, and only then.
@@ -47,8 +48,16 @@ spec fn has_same_connections(a: State, b: State) -> Bool {
 
 fn State.visit_tables(edit self, edit visitor: Visitor) { @history.reports.visit(edit visitor) }
 
-pub fn new(plant: Plant) -> SharedState<State> {
-  shared_state.new(State { switcher: Switcher(plant) }, State.visit_tables)
+pub fn State.new(
+  take switcher: Switcher,
+  revision: Int = 0,
+  take scenes: Map<Text, Scene> = Map(),
+) -> State {
+  State { switcher, revision, scenes: Frozen.of(scenes) }
+}
+
+pub fn share(take state: State) -> SharedState<State> {
+  shared_state.new(state, State.visit_tables)
 }
 
 pub fn State.scene(self, name: Str) -> Scene {
@@ -84,6 +93,19 @@ fn State.prepare_switch(self, group: Group) -> Update {
   :routes(after, if changes.is_empty() { @revision } else { @revision + 1 })
 }
 
+pub fn State.needs_saving(self, update: Update) -> Bool {
+  not (update is :routes(_, revision) and revision == @revision)
+}
+
+pub fn State.begin_saving(edit self, update: Update) {
+  @undo = match update {
+    :routes(_, _) => Update.routes(@switcher, @revision)
+    :scene(name, _) => Update.scene(name, @scenes.get(name))
+  }
+}
+
+pub fn State.end_saving(edit self) { @undo = none }
+
 // The update has to have been prepared from the state as it is now.
 pub fn State.apply(edit self, edit tx: Tx, update: Update) -> Frozen<Report> {
   claim if update is :routes(after, _) { identical(@switcher, after) }
@@ -96,6 +118,7 @@ pub fn State.apply(edit self, edit tx: Tx, update: Update) -> Frozen<Report> {
     any History.add(_, added) returned _ { added == result }
   }
 
+  @end_saving()
   before = @switcher.matrix
   match update {
     :routes(after, _) => @switcher = after

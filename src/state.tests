@@ -52,7 +52,7 @@ test "the history agrees with a plain list of every report" (steps: List<(Screen
 }
 
 test "a panel can catch up on 50,000 changed connections, and no more"
-    with Shared = new(plant_with_screens(1_000)) {
+    with Shared = share(State(Switcher(plant_with_screens(1_000)))) {
   for round in 0..50 {
     group = group_for(1_000, if round % 2 == 0 { "cam" } else { none })
     _ = shared_state.change(Shared, (state, tx) => state.switch(edit tx, group))

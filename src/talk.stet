@@ -1,11 +1,14 @@
 // Handles one panel's connection: it runs each line, and sends the replies and reports.
 import net
 import shared_state
+import tasks
 import server/listener { Connection }
+import ./keeper { InDoubt }
 import ./plant
 import ./protocol { Command }
 import ./routing { Refusal }
 import ./state { Shared, State, revision_added }
+import ./storage { Folder }
 import ./switcher { Switcher }
 
 // One group can name every destination of the largest plant.
@@ -27,12 +30,19 @@ type Panel { reported: Int? = none }
 
 data FellBehind {}
 
-pub fn handle_connection(edit connection: Connection) {
+pub fn handle_connection(edit connection: Connection, data: Folder?) {
   var panel = Panel {}
-  panel.serve(edit connection) catch FellBehind(_) { connection.send("BYE fell-behind\n") }
+  panel.serve(edit connection, data) catch failure {
+    match failure {
+      FellBehind(_) => connection.send("BYE fell-behind\n")
+      InDoubt(_) => {}  // No reply would be sure to be true.
+      tasks.CancelReason(_) => fail listener.EndReason.aborted
+      listener.EndReason(reason) => fail reason
+    }
+  }
 }
 
-fn Panel.serve(edit self, edit connection: Connection) {
+fn Panel.serve(edit self, edit connection: Connection, data: Folder?) {
   loop {
     line = @next_line(edit connection)
     if line.trim().is_empty() { continue }
@@ -45,7 +55,9 @@ fn Panel.serve(edit self, edit connection: Connection) {
       continue
     }
 
-    reply = run(command) catch refusal {
+    // Earlier replies shouldn't wait for the disk.
+    if data is not none and command is :change(_) { connection.flush() }
+    reply = run(data, command) catch Refusal(refusal) {
       connection.send(protocol.refusal_line(refusal))
       continue
     }
@@ -105,23 +117,22 @@ fn latest_revision() -> Int { shared_state.read(Shared, state => state.revision)
 
 // ## Commands
 
-fn run(command: Command) -> Reply {
+fn run(data: Folder?, command: Command) -> Reply {
   match command {
     :change(change) => {
-      report =
-        shared_state.change(Shared, (state, tx) => state.apply(edit tx, state.prepare(change)))
+      report = keeper.make(data, change)
       Reply { lines: protocol.change_lines(report.changes), revision: report.revision }
     }
-    :status | :watch => answer(state => status_lines(state.switcher))
-    :path(destination) => answer(state => path_lines(state.switcher, destination))
-    :list => answer(state => protocol.plant_lines(state.switcher.plant))
-    :scenes => answer(state => protocol.scene_lines(state.scenes.keys()))
-    :scene(name) => answer(state => protocol.member_lines(state.scene(name)))
+    :status | :watch => answer(data, state => status_lines(state.switcher))
+    :path(destination) => answer(data, state => path_lines(state.switcher, destination))
+    :list => answer(data, state => protocol.plant_lines(state.switcher.plant))
+    :scenes => answer(data, state => protocol.scene_lines(state.scenes.keys()))
+    :scene(name) => answer(data, state => protocol.member_lines(state.scene(name)))
   }
 }
 
-fn answer(describe: pure fn(State) -> Text fails Refusal uses nothing) -> Reply {
-  shared_state.read(Shared, state => Reply { lines: describe(state), revision: state.revision })
+fn answer(data: Folder?, describe: pure fn(State) -> Text fails Refusal uses nothing) -> Reply {
+  keeper.look(data, state => Reply { lines: describe(state), revision: state.revision })
 }
 
 fn status_lines(switcher: Switcher) -> Text {

@@ -1,0 +1,80 @@
+// Keeps the shared state and the data folder in step. Requests take turns, and a change reaches the
+// state, where panels can learn of it, only once it's in the folder.
+import io
+import semaphore
+import shared_state
+import ./plant { Plant }
+import ./routing { Refusal }
+import ./state { Change, Report, Shared, State, Update }
+import ./storage { Folder }
+import ./switcher { Switcher }
+
+pub shared port Turns = semaphore.Semaphore
+
+// The folder may hold a change that the state doesn't, so a restart could contradict any answer.
+pub data InDoubt {}
+
+// The state to start from. All of it is in the folder by the time this returns.
+pub fn restore(take plant: Plant, data: Folder?) -> State {
+  folder = data else return State(Switcher(plant))
+  saved = folder.load() else {
+    idle = Switcher(plant)
+    folder.write(:routes(idle, 0))
+    return State(idle)
+  }
+
+  switcher = Switcher.resume(plant, saved.matrix)
+  dropped = saved.matrix.routes.keys().filter(screen => not switcher.matrix.routes.has(screen))
+  if dropped.is_empty() { return State(switcher, saved.revision, saved.scenes) }
+
+  folder.write(:routes(switcher, saved.revision + 1))
+  for screen in dropped { io.print_error("dropped {screen}") }
+
+  State(switcher, saved.revision + 1, saved.scenes)
+}
+
+pub fn make(data: Folder?, change: Change) -> Frozen<Report> {
+  semaphore.with_permit(Turns, () => {
+    if not settle(data) { fail Refusal.not_saved }
+    update = shared_state.read(Shared, state => state.prepare(change))
+    save(data, update)
+    shared_state.change(Shared, (state, tx) => state.apply(edit tx, update))
+  })
+}
+
+pub fn look<R: Owned>(data: Folder?, describe: pure fn(State) -> R fails Refusal) -> R {
+  semaphore.with_permit(Turns, () => {
+    if not settle(data) { fail InDoubt {} }
+    shared_state.read(Shared, describe)
+  })
+}
+
+fn save(data: Folder?, update: Update) {
+  folder = data else return
+  if not shared_state.read(Shared, state => state.needs_saving(update)) { return }
+
+  // This comes first, so that the next request takes the update back if this one is stopped.
+  shared_state.change(Shared, (state, _) => state.begin_saving(update))
+  folder.write(update) catch e {
+    Log.line("couldn't save a change: {e}")
+    if not e.may_be_partly_done {
+      shared_state.change(Shared, (state, _) => state.end_saving())
+    }
+
+    if not settle(data) { fail InDoubt {} }
+    fail Refusal.not_saved
+  }
+}
+
+// Takes back any update that may be in the folder but was never applied. Returns false if it can't.
+fn settle(data: Folder?) -> Bool {
+  folder = data else return true
+  undo = shared_state.read(Shared, state => state.undo) else return true
+  folder.write(undo) catch e {
+    Log.line("couldn't take back a change that may have been saved: {e}")
+    return false
+  }
+
+  shared_state.change(Shared, (state, _) => state.end_saving())
+  true
+}

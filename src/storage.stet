@@ -1,0 +1,135 @@
+// The data folder. One file has the routes and the revision, and each scene has its own, so a
+// change replaces or removes exactly one file, by a rename.
+import bytes { Bytes }
+import codec
+import crc
+import error
+import io
+import ./matrix { Crosspoint, Matrix, Route }
+import ./plant { Name }
+import ./scenes { Scene }
+import ./state { Update }
+
+const routes_file = "switcher.routes"
+const draft_file = "switcher.draft"  // This is never read.
+
+// The name is in hex because some disks ignore case.
+fn scene_file(name: Str) -> Text { "{codec.hex(name)}.scene" }
+
+fn scene_in(file: Str) -> Name? {
+  name = try codec.from_hex(try file.strip_suffix(".scene"))
+  Name.of(try name.utf8())
+}
+
+// Routes share most of their connections, so each is saved once, and the routes are traced again.
+data SavedRoutes { revision: Int, screens: List<Text>, connections: List<Crosspoint> }
+data SavedScene { members: List<(Text, Text?)> }
+
+SavedRoutes is Bytes { is_saved = true }
+SavedScene is Bytes { is_saved = true }
+
+pub data Contents { matrix: Matrix, revision: Int, scenes: Map<Text, Scene> }
+
+// No other server can open the folder while this value lasts.
+pub type Folder { path: Path, lock: io.Lock }
+
+pub fn Folder.open(path: Path) -> Folder {
+  io.make_folders(path)
+  lock = io.lock("{path}/", 0s) catch io.Error { reason: :busy, .. } {
+    fail error.other("another server is using {path}")
+  }
+
+  // The last run may have been killed between a rename and its sync.
+  io.sync(path)
+  Folder { path, lock }
+}
+
+// ## Reading
+
+// Returns none if nothing has ever been saved here.
+pub fn Folder.load(self) -> Contents? {
+  files = io.list_names(@path)
+  var scenes = Map<Text, Scene>()
+  for name in files.filter_map(scene_in) {
+    scenes[name] = Frozen.of(Map.of_pairs(@read<SavedScene>(scene_file(name)).members))
+  }
+
+  if scenes.is_empty() and not files.has(routes_file) { return none }
+
+  saved = @read<SavedRoutes>(routes_file)
+  matrix = saved.trace() else fail @damaged(routes_file)
+  Contents { matrix, revision: saved.revision, scenes }
+}
+
+fn Folder.read<T: Bytes<bytes.Anywhere> + Owned>(self, file: Str) -> T {
+  sealed = io.read("{@path}/{file}")
+  body = unseal(sealed) else fail @damaged(file)
+  bytes.try_decode<T>(body) else fail @damaged(file)
+}
+
+fn Folder.damaged(self, file: Str) -> error.Error { error.other("{file} in {@path} is damaged") }
+
+// Follows the connections back from each screen to its source.
+fn SavedRoutes.trace(self) -> Matrix? {
+  by_output = Map.of(@connections, point => (point.output, Frozen.of(point)))
+  var routes = Map<Text, Route>()
+  for screen in @screens {
+    var step = try by_output.get(screen)
+    var route: Route = [step]
+    while step.input != step.source {
+      if route.size == by_output.size { return none }  // The connections form a loop.
+      step = try by_output.get(step.input)
+      route.push(step)
+    }
+
+    route.reverse()
+    routes[screen] = route
+  }
+
+  Matrix.of(routes)
+}
+
+// A file begins with a checksum of the rest.
+fn seal(body: [u8]) -> List<u8> { concat([crc.crc32(0, body).be_bytes(), body]) }
+
+fn unseal(sealed: [u8]) -> [u8]? {
+  checksum = try sealed.be32(0)
+  if checksum == crc.crc32(0, sealed[4..]) { sealed[4..] } else { none }
+}
+
+// ## Writing
+
+// When this returns, the update would survive a power cut. If it fails with `may_be_partly_done`, a
+// restart may or may not find the update, and otherwise it won't.
+pub fn Folder.write(self, update: Update) {
+  match update {
+    :routes(switcher, revision) => {
+      (screens, connections) = (switcher.matrix.routes.keys(), switcher.matrix.crosspoints.values())
+      @replace(routes_file, bytes.encode(SavedRoutes { revision, screens, connections }))
+    }
+    :scene(name, some(scene)) => {
+      members = scene.map((destination, source) => (destination, source))
+      @replace(scene_file(name), bytes.encode(SavedScene { members }))
+    }
+    :scene(name, none) => {
+      io.sync(@path)  // This finds a failing disk while the scene can still be left as it was.
+      @rename(scene_file(name), draft_file)
+    }
+  }
+}
+
+// io.save does much the same, but can't say whether a sync failed before or after its rename.
+fn Folder.replace(self, file: Str, body: [u8]) {
+  draft: Path = "{@path}/{draft_file}"
+  io.remove(draft, durable: false)
+  io.stage("{@path}/{file}", seal(body), at: draft)
+  @rename(draft_file, file)
+}
+
+fn Folder.rename(self, from: Str, to: Str) {
+  io.rename("{@path}/{from}", "{@path}/{to}", durable: false) catch e {
+    fail io.Error { ..e, may_be_partly_done: e.reason is :other | :busy }
+  }
+
+  io.sync(@path) catch e { fail io.Error { ..e, may_be_partly_done: true } }
+}
