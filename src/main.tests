@@ -2,8 +2,8 @@
 import json
 import tasks
 import server/scenarios {
-  checkpoint, close, kill, power_loss, start, write_file, run_command, send_sigterm, wait,
-  write_bytes,
+  checkpoint, close, kill, read_file_bytes, remove_file, set_disk_fault, power_loss, start,
+  write_file, run_command, send_sigterm, wait, write_bytes,
 }
 import ./plant { Name }
 import ./samples
@@ -680,5 +680,201 @@ test "without a data folder nothing is written, and nothing outlasts the server"
     expect scenarios.count_writes_containing("lectern") == writes
     start([])
     expect ask("STATUS\nSCENES\n") == "OK 0\nOK 0\n"
+  })
+}
+
+// ## Failures of the disk
+
+const with_folder = "--listen 127.0.0.1:8090 --plant plant.json --data show/data"
+const routes_file = "show/data/switcher.routes"
+const annex_file = "show/data/616e6e6578.scene"
+
+const change_requests: List<Text> = [
+  "TAKE recorder=- overflow-right=stage-cam\n",
+  "RECALL annex\n",
+  "SAVE keynote projector=- recorder\n",
+  "SAVE new\n",
+  "FORGET annex\n",
+]
+
+fn everything() -> Text {
+  ask("STATUS\nSCENES\nSCENE keynote\nSCENE annex\nSCENE new\n")
+}
+
+test "a change that can't be saved is refused, and nobody ever learns of it" {
+  with_data(scenario: () => {
+    rehearse()
+    before = everything()
+    set_disk_fault(each(:full, :error))
+    for change in change_requests[..4] { expect ask(change) == "ERR not-saved\n" }
+    expect ask("RECALL keynote\n") == "OK 1\n"
+    expect everything() == before and receive("watcher") == ""
+
+    set_disk_fault(:ok)
+    if each(true, false) {
+      kill()
+      start([])
+    }
+
+    expect everything() == before
+    expect ask(change_requests[0]).ends_with("OK 2\n")
+  })
+}
+
+test "a scene isn't forgotten on a disk that can't sync" {
+  with_data(scenario: () => {
+    rehearse()
+    before = everything()
+    set_disk_fault(:error)
+    expect ask("FORGET annex\n") == "ERR not-saved\n" and everything() == before
+    set_disk_fault(:ok)
+    start([])
+    expect everything() == before
+  })
+}
+
+test "a change that may have been saved gets no reply, and nobody is told anything until it's undone" {
+  with_data(scenario: () => {
+    rehearse()
+    before = everything()
+    set_disk_fault(:error_after(1))
+    for panel, request in [change_requests[each(0..5)][..], "STATUS\n", "SCENES\n"] {
+      reply = write_bytes("panel-{panel}", request, 1s)
+      expect reply.bytes().is_empty() and reply.is_closed()
+    }
+
+    expect ask("TAKE projector=-\n") == "ERR not-saved\n"
+
+    set_disk_fault(:ok)
+    expect everything() == before and receive("watcher") == ""
+    if each(true, false) { kill() } else { power_loss() }
+    start([])
+    expect everything() == before
+  })
+}
+
+test "a new scene is undone in the end, however far each try gets" {
+  with_data(scenario: () => {
+    for request in ["SAVE new\n", "SCENES\n"] {
+      set_disk_fault(:error_after(1))
+      expect ask(request) == ""
+    }
+
+    set_disk_fault(:ok)
+    expect ask("SCENES\n") == "OK 0\n"
+  })
+}
+
+// A simulation may cancel a connection as a shutdown does. Its goodbye is no reply or report.
+fn answer_to(connection: Str, text: Str) -> Text {
+  send(connection, text).trim_suffix("BYE shutdown\n")
+}
+
+test "whatever fails, a change happens wholly or not at all, and what panels were told holds" {
+  change = change_requests[each(0..5)]
+  var expected_reply = "", after = ""
+  with_server(() => {
+    rehearse()
+    expected_reply = ask(change)
+    after = everything()
+  })
+
+  with_data(scenario: () => {
+    rehearse()
+    before = everything()
+    (reply, report) =
+      simulate(() => tasks.all(() => answer_to("a", change), () => answer_to("watcher", "")))
+    now = everything()
+    if reply == "ERR not-saved\n" {
+      expect now == before and report == ""
+    } else if reply != "" or report != "" {
+      expect now == after and (reply == expected_reply or reply == "")
+    } else {
+      expect now == before or now == after
+    }
+
+    // What the last look showed has now been told to a panel too.
+    power_loss()
+    start([])
+    expect everything() == now
+  })
+}
+
+test "whatever fails while panels change things at once, each change that got OK is kept" {
+  with_data(scenario: () => {
+    requests = ["TAKE projector=lectern", "TAKE recorder=signage", "SAVE new"]
+    replies = simulate(() => tasks.map(requests, request => answer_to(request, "{request}\n")))
+    now = everything()
+    for at, trace in ["hall projector", "core recorder", "SCENE new"] {
+      if replies[at] != "" {
+        expect now.contains(trace) == (replies[at] != "ERR not-saved\n")
+      }
+    }
+
+    expect now.contains("OK {now.count("CONNECTED")}\n")
+    power_loss()
+    start([])
+    expect everything() == now
+  })
+}
+
+test "whatever fails while a screen is being dropped, the revision goes up just once" {
+  with_data(scenario: () => {
+    rehearse()
+    kill()
+    write_file("plant.json", samples.conference_json.replace("core-annex-1", "core-annex-3"))
+    simulate(() => start([]))
+    status = ask("STATUS\n")
+    expect in_any_order(status) == in_any_order("{keynote_lines.lines()[..4].join("\n")}\nOK 2")
+    expect restart_on(samples.conference()) == "" and ask("STATUS\n") == status
+  })
+}
+
+test "the server doesn't start on a damaged folder, and says which file is at fault" {
+  with_data(scenario: () => {
+    rehearse()
+    before = everything()
+    kill()
+    file = each(routes_file, annex_file)
+    whole = read_file_bytes(file) else panic("it was saved")
+    var altered = copy whole
+    altered[whole.size - 2] ^= 1
+    for damaged in [altered[..], whole[..whole.size / 2], whole[..0]] {
+      write_file(file, damaged)
+      outcome = run_command(with_folder)
+      expect outcome.exit_code == 1 and outcome.stderr.contains(file.trim_prefix("show/data/"))
+    }
+
+    write_file(file, whole)
+    start([])
+    expect everything() == before
+  })
+}
+
+test "the server doesn't start if the routes have gone missing, or the folder is a file" {
+  with_data(scenario: () => {
+    rehearse()
+    kill()
+    remove_file(routes_file)
+    expect run_command(with_folder).exit_code == 1
+    expect run_command(with_folder.replace("show/data", "plant.json")).exit_code == 1
+  })
+}
+
+test "a plant with a mistake, or a drop that can't be saved, leaves the folder as it was" {
+  with_data(scenario: () => {
+    rehearse()
+    before = everything()
+    kill()
+    write_file("plant.json", samples.conference_json.replace("core-annex-1", "core-annex-2"))
+    expect run_command(with_folder).exit_code == 2
+
+    write_file("plant.json", samples.conference_json.replace("core-annex-1", "core-annex-3"))
+    set_disk_fault(:full)
+    outcome = run_command(with_folder)
+    expect outcome.exit_code == 1 and not outcome.stderr.contains("dropped")
+
+    set_disk_fault(:ok)
+    expect restart_on(samples.conference()) == "" and everything() == before
   })
 }

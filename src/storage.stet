@@ -111,18 +111,23 @@ pub fn Folder.write(self, update: Update) {
       members = scene.map((destination, source) => (destination, source))
       @replace(scene_file(name), bytes.encode(SavedScene { members }))
     }
-    :scene(name, none) => {
-      io.sync(@path)  // This finds a failing disk while the scene can still be left as it was.
-      @rename(scene_file(name), draft_file)
-    }
+    :scene(name, none) => @remove(scene_file(name))
   }
+}
+
+// The file may be missing, if a save that never got that far is being undone. The folder may not.
+fn Folder.remove(self, file: Str) {
+  io.sync(@path)  // This also finds a failing disk while the file can still be left as it was.
+  if io.list_names(@path).has(file) { @rename(file, draft_file) }
 }
 
 // io.save does much the same, but can't say whether a sync failed before or after its rename.
 fn Folder.replace(self, file: Str, body: [u8]) {
-  draft: Path = "{@path}/{draft_file}"
-  io.remove(draft, durable: false)
-  io.stage("{@path}/{file}", seal(body), at: draft)
+  io.remove("{@path}/{draft_file}", durable: false)
+  draft = io.create_new("{@path}/{draft_file}", replacing: "{@path}/{file}")
+  draft.add(seal(body))
+  draft.sync()
+  draft.close()
   @rename(draft_file, file)
 }
 
