@@ -1,4 +1,4 @@
-// Tries the built server on the largest plant, with the longest line and many panels at once.
+// Tries the built server on the largest plant, with the longest line, many panels and 256 scenes.
 // It runs in an empty folder, with the program's path in PROGRAM and a free port in PORT.
 import exec
 import io
@@ -92,17 +92,71 @@ fn try_many_panels(port: net.Port) {
   }
 }
 
-fn main() {
+// Lights every screen over the longest routes, and saves that as 256 scenes.
+fn fill_with_scenes(port: net.Port) {
+  panel = net.connect("127.0.0.1", port)
+  longest = take_everywhere(_ => 0).replace("TAKE", "SAVE {name("scene", 0)}")
+  check(panel, longest, 1, "OK 0")
+  check(panel, "RECALL {name("scene", 0)}", screen_count + frame_count, "OK 1")
+  for n in 1..256 { check(panel, "SAVE {name("scene", n)}", 1, "OK 1") }
+}
+
+// The median time of 21 one-screen TAKEs, from revision 1.
+fn typical_take(port: net.Port) -> Duration {
+  panel = net.connect("127.0.0.1", port)
+  times = List.filled_by(21, n => {
+    began = Clock.monotonic()
+    check(panel, "TAKE {name("screen", n)}=-", 2, "OK {n + 2}")
+    Clock.monotonic() - began
+  })
+
+  times.sorted()[10]
+}
+
+fn try_restored_scenes(port: net.Port) {
+  panel = net.connect("127.0.0.1", port)
+  check(panel, "SCENES", 256 + 1, "OK 22")
+  check(panel, "SCENE {name("scene", 255)}", screen_count + 1, "OK 22")
+  check(panel, "RECALL {name("scene", 255)}", 21 + 1, "OK 23")
+  check(panel, "FORGET {name("scene", 255)}", 1, "OK 23")
+}
+
+// Returns how long the server took to start.
+fn with_server<E>(port: net.Port, options: [Str], work: fn() fails E) -> ignorable Duration {
   program = Env.get("PROGRAM") else panic("PROGRAM isn't set")
-  port = settings.port("PORT") else panic("PORT isn't set")
-  io.save("plant.json", json.encode(ring()))
-  command = exec.any_program(program, ["--listen", "127.0.0.1:{port}", "--plant", "plant.json"])
+  var arguments: List<Text> = ["--listen", "127.0.0.1:{port}", "--plant", "plant.json"]
+  for option in options { arguments.push(option) }
+  command = exec.any_program(program, arguments)
+
+  began = Clock.monotonic()
   :started(server) = exec.start(command, exec.Start { output: :pipe, error: :inherit })
     else panic("the server didn't start")
   if Exec.stream(server, :output)?.next() is none { panic("the server didn't start") }
+  startup = Clock.monotonic() - began
 
-  try_largest_requests(port)
-  try_many_panels(port)
-
+  work()
   if exec.stop(server, :term, 10s) is not :exited(0) { panic("the server didn't stop cleanly") }
+  startup
+}
+
+fn main() {
+  port = settings.port("PORT") else panic("PORT isn't set")
+  io.save("plant.json", json.encode(ring()))
+  with_server(port, [], () => {
+    try_largest_requests(port)
+    try_many_panels(port)
+  })
+
+  var takes = List<Duration>()
+  for options in ["", "--data data"] {
+    with_server(port, options.words().list(), () => {
+      fill_with_scenes(port)
+      takes.push(typical_take(port))
+    })
+  }
+
+  startup = with_server(port, ["--data", "data"], () => try_restored_scenes(port))
+  Log.line("starting took {startup}, and a TAKE {takes[0]}, or {takes[1]} with saving")
+  if startup >= 5s { panic("starting took too long") }
+  if takes[1] - takes[0] >= 50ms { panic("saving adds too much to a TAKE") }
 }
