@@ -34,6 +34,11 @@ pub fn restore(take plant: Plant, data: Folder?) -> State {
 }
 
 pub fn make(data: Folder?, change: Change) -> Frozen<Report> {
+  // **Saved before it's told.**
+  claim before State.apply(_, _, applied) {
+    any save(_, saved) returned _ { identical(saved, applied) }
+  }
+
   semaphore.with_permit(Turns, () => {
     if not settle(data) { fail Refusal.not_saved }
     update = shared_state.read(Shared, state => state.prepare(change))
@@ -50,6 +55,11 @@ pub fn look<R: Owned>(data: Folder?, describe: pure fn(State) -> R fails Refusal
 }
 
 fn save(data: Folder?, update: Update) {
+  claim if succeeds and data is not none {
+    (last State.needs_saving returned false)
+      or any Folder.write(_, written) returned _ { identical(written, update) }
+  }
+
   folder = data else return
   if not shared_state.read(Shared, state => state.needs_saving(update)) { return }
 

@@ -37,12 +37,12 @@ pub type State {
 }
   // **Revisions.** The revision goes up by one when any connection changes, and only then.
   claim every method {
-    @revision == old @revision + if has_same_connections(self, old self) { 0 } else { 1 }
+    @revision == old @revision + if has_same_connections(@switcher, old @switcher) { 0 } else { 1 }
   }
 
-spec fn has_same_connections(a: State, b: State) -> Bool {
+spec fn has_same_connections(a: Switcher, b: Switcher) -> Bool {
   every output: Text {
-    a.switcher.matrix.crosspoints.get(output) == b.switcher.matrix.crosspoints.get(output)
+    a.matrix.crosspoints.get(output) == b.matrix.crosspoints.get(output)
   }
 }
 
@@ -66,6 +66,27 @@ pub fn State.scene(self, name: Str) -> Scene {
 
 // Works a change out, or refuses it. Nothing changes until the update is applied.
 pub fn State.prepare(self, change: Change) -> Update {
+  // **RECALL is TAKE.** Each hands its members, in order, to one function, which decides.
+  spec group = members_asked(self, change)
+  claim before State.prepare_switch(_, asked) {
+    group is some(members) and identical(asked, members)
+  }
+
+  claim if group is not none {
+    if succeeds {
+      last State.prepare_switch returned update and identical(result, update)
+    } else {
+      State.prepare_switch failed _
+    }
+  }
+
+  // SAVE and FORGET update only the scene that they name.
+  claim if succeeds and change is :save(name, _) | :forget(name) {
+    result is :scene(updated, members)
+      and updated == name
+      and (members is none) == (change is :forget(_))
+  }
+
   match change {
     :switch(group) => @prepare_switch(group)
     :recall(name) => @prepare_switch(@scene(name))
@@ -81,9 +102,18 @@ pub fn State.prepare(self, change: Change) -> Update {
   }
 }
 
+spec fn members_asked(state: State, change: Change) -> Group? {
+  match change {
+    :switch(group) => group
+    :recall(name) => (try state.scenes.get(name)).value
+    :save(_, _) | :forget(_) => none
+  }
+}
+
 fn State.prepare_switch(self, group: Group) -> Update {
   claim if succeeds {
-    result is :routes(after, _)
+    result is :routes(after, revision)
+      and revision == @revision + (if has_same_connections(after, @switcher) { 0 } else { 1 })
       and delivers(@switcher.plant, after.matrix, group)
       and leaves_others_alone(@switcher.matrix, after.matrix, group)
   }
@@ -94,6 +124,8 @@ fn State.prepare_switch(self, group: Group) -> Update {
 }
 
 pub fn State.needs_saving(self, update: Update) -> Bool {
+  claim if not result { update is :routes(_, same) and same == @revision }
+
   not (update is :routes(_, revision) and revision == @revision)
 }
 
@@ -108,7 +140,17 @@ pub fn State.end_saving(edit self) { @undo = none }
 
 // The update has to have been prepared from the state as it is now.
 pub fn State.apply(edit self, edit tx: Tx, update: Update) -> Frozen<Report> {
-  claim if update is :routes(after, _) { identical(@switcher, after) }
+  claim if update is :routes(after, _) {
+    identical(@switcher, after) and identical(@scenes, old @scenes)
+  }
+
+  // **Scenes switch nothing,** and no other scene changes.
+  claim if update is :scene(name, members) {
+    identical(@switcher, old @switcher) and every other: Text {
+      @scenes.get(other) == if other == name { members } else { (old @scenes).get(other) }
+    }
+  }
+
   claim result.revision == @revision
     and result.changes == @switcher.matrix.changes_since(old @switcher.matrix)
 
