@@ -753,6 +753,18 @@ test "a change that may have been saved gets no reply, and nobody is told anythi
   })
 }
 
+test "on a slow disk nobody hears of a change early, and a shutdown lets it finish" {
+  with_data(scenario: () => {
+    expect send("watcher", "WATCH\n") == "OK 0\n"
+    set_disk_fault(:slow(300ms))
+    expect write_bytes("a", "TAKE projector=lectern\nSAVE new\n", 100ms).bytes().is_empty()
+    expect write_bytes("watcher", "", 100ms).bytes().is_empty()
+    send_sigterm()
+    expect receive("a")
+      == "CONNECTED hall projector lectern lectern hdmi\nOK 1\nOK 1\nBYE shutdown\n"
+  })
+}
+
 test "a new scene is undone in the end, however far each try gets" {
   with_data(scenario: () => {
     for request in ["SAVE new\n", "SCENES\n"] {
