@@ -30,7 +30,7 @@ pub type Update = routes(switcher: Switcher, revision: Int) | scene(name: Text, 
 
 pub type State {
   pub readonly switcher: Switcher,
-  pub readonly revision: Int = 0,  // how many groups have changed something
+  pub readonly revision: Int = 0,  // how many times the connections have changed
   pub readonly scenes: Frozen<Map<Text, Scene>> = Frozen.of(Map<Text, Scene>()),
   pub readonly undo: Update? = none,  // takes back an update that may be saved, but isn't applied
   history: History = History {},
