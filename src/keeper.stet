@@ -36,7 +36,16 @@ pub fn restore(take plant: Plant, data: Folder?) -> State {
 pub fn make(data: Folder?, change: Change) -> Frozen<Report> {
   // **Saved before it's told.**
   claim before State.apply(_, _, applied) {
-    any save(_, saved) returned _ { identical(saved, applied) }
+    any save(folder, saved) returned _ {
+      identical(saved, applied) and (folder is none) == (data is none)
+    }
+  }
+
+  // What's applied is what was worked out for this change.
+  claim before State.apply(_, _, applied) {
+    any State.prepare(_, asked) returned prepared {
+      identical(asked, change) and identical(prepared, applied)
+    }
   }
 
   semaphore.with_permit(Turns, () => {
@@ -56,7 +65,7 @@ pub fn look<R: Owned>(data: Folder?, describe: pure fn(State) -> R fails Refusal
 
 fn save(data: Folder?, update: Update) {
   claim if succeeds and data is not none {
-    (last State.needs_saving returned false)
+    (any State.needs_saving(_, asked) returned false { identical(asked, update) })
       or any Folder.write(_, written) returned _ { identical(written, update) }
   }
 
