@@ -1,7 +1,7 @@
 # Notes
 
 ## Open questions
-- **What should other panels get while the server can't tell whether a change was saved?** A restart could contradict any answer. So each request first tries to take that change back off the disk. While that fails, a TAKE, RECALL, SAVE or FORGET gets `ERR not-saved`, and any other request has its connection closed. The alternative is to answer from memory, which would bend rule 10.
+- **What should DISABLE do to a tie line or converter that's carrying a picture?** The ticket doesn't say. It can't go on carrying it (rule 14), and DISABLE names no screen, so none may be moved or made dark (rule 2). So it's refused with `ERR in-use name`, even if a spare line is free. The cost is that its screens first have to be made dark or given another source, and then taken again.
 
 ## Rules that must always hold
 1. A tie line or a converter carries exactly one source, or is free. It's free as soon as no screen needs it.
@@ -13,10 +13,12 @@
 7. Every line or converter that `overbooked` names is one that some member could use.
 8. A named screen that has its source already is moved only if the group can't be made with it, and the earlier ones that stay, left in place, unless the allowance ran out. It's acceptable that it does so, rarely, for a scene of 40 screens.
 9. Trying to keep screens in place never costs me a group that would have been made.
-10. With `--data`, whatever any panel has been told survives a restart on the same plant: cables, scenes and revision. A group or a scene is never half saved.
+10. With `--data`, whatever any panel has been told survives a restart on the same plant: cables, scenes, revision and just which links are out of service. A group or a scene is never half saved.
 11. A change that got `ERR not-saved` never appears, even after a restart.
 12. Recalling a scene is the same as taking its members, and saving or forgetting one never changes a connection.
 13. Whatever was done to the plant, the server starts with only connections that are right for it, and drops no screen whose route is still right.
+14. A tie line or a converter that's out of service carries nothing, so I can unplug it once DISABLE gets OK.
+15. TAKE and RECALL answer as they would on a plant without what's out of service. While nothing is, it makes no difference to any answer that something once was.
 
 ## Other rules that a user would notice
 - A group may use the lines and converters that its own screens give up, so two screens can swap sources on a full plant.
@@ -30,6 +32,9 @@
 - A blank line is ignored, and a line that never gets its ending isn't run.
 - A SAVE with a mistake is told of that, and not of `too-many-scenes`.
 - On a plant with no destinations, `SAVE name` stores a scene with no members, and recalling it gets OK.
-- A TAKE or a RECALL that changes nothing has nothing to save, so it gets OK even on a full disk.
+- A TAKE, RECALL, DISABLE or ENABLE that changes nothing has nothing to save, so it gets OK even on a full disk.
+- While the server can't tell whether a change was saved, every DISABLE and ENABLE gets `ERR not-saved`, even one that asks for what's already so, and DISABLED has its connection closed.
+- A word that couldn't be a device's name gets `bad-arguments` from DISABLE and ENABLE, and not `unknown-link`.
+- On an edited plant, a name stays out of service as long as any tie line or converter has it, even one of the other kind or between other frames.
 - A data folder counts as unreadable if one of its files is damaged, or if it has scenes and no routes. Files that aren't the server's are ignored.
-- The server also exits with 1 if it can't set up a new data folder, or can't save that screens were dropped. It prints `dropped` only once that's saved.
+- The server also exits with 1 if it can't set up a new data folder, or can't save that screens were dropped or that a missing link is no longer out of service. It prints `dropped` only once that's saved.
