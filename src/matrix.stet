@@ -54,6 +54,10 @@ pub fn Matrix.of(take routes: Map<Text, Route>) -> Matrix? {
   Matrix { routes, crosspoints }
 }
 
+pub fn Matrix.leaves_free(self, outputs: Set<Text>) -> Bool {
+  outputs.all(output => not @crosspoints.has(output))
+}
+
 // **One source to a line.** Screens that share a link get the same picture from it.
 pub proof fn a_link_carries_one_source(matrix: Matrix, first: Text, second: Text) {
   require matrix.routes.has(first) and matrix.routes.has(second)

@@ -38,9 +38,12 @@ pub fn Model.is_free(self, link: Str) -> Bool {
   @free.tie_lines.any(it => it.name == link) or @free.converters.any(it => it.name == link)
 }
 
-pub fn Model.withhold(edit self, link: Str) {
-  @free.tie_lines.retain(line => line.name != link)
-  @free.converters.retain(converter => converter.name != link)
+pub fn Model.withhold(edit self, link: Str) { unplug(edit @free, link) }
+
+// A link that's out of service counts as one that the plant doesn't have.
+pub fn unplug(edit description: Description, link: Str) {
+  description.tie_lines.retain(line => line.name != link)
+  description.converters.retain(converter => converter.name != link)
 }
 
 fn Model.using(take self, link: Str, output: Picture) -> Model {

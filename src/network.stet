@@ -27,9 +27,11 @@ pub type Network {
 }
   claim @frames.size <= max_frames
 
-pub fn Network.new(plant: Plant) -> Network {
+// It's the very network that the plant would have without the `disabled` links.
+pub fn Network.new(plant: Plant, disabled: Set<Text> = Set()) -> Network {
   var alike = Map<Link, List<Text>>()
   for name, link in plant.links {
+    if disabled.has(name) { continue }
     alike.get_or_insert(Link { ..link, accepts: link.accepts.sorted() }, []).push(name)
   }
 

@@ -92,6 +92,8 @@ pub fn refusal_line(refusal: Refusal) -> Text {
     :too_complex => "ERR too-complex\n"
     :unknown_scene(name) => "ERR unknown-scene {name}\n"
     :too_many_scenes => "ERR too-many-scenes\n"
+    :unknown_link(name) => "ERR unknown-link {name}\n"
+    :in_use(link) => "ERR in-use {link}\n"
     :not_saved => "ERR not-saved\n"
   }
 }

@@ -17,6 +17,8 @@ pub type Refusal =
   | too_complex                    // the search gave up, so a way may or may not exist
   | unknown_scene(Text)
   | too_many_scenes
+  | unknown_link(Text)
+  | in_use(link: Text)
   | not_saved
 
 // Returns the route to each destination that has a picture once the group is made.

@@ -1,6 +1,6 @@
 // Compares the router with a model that tries every way to cable a group, one link at a time.
 import random
-import ./model { Model, Picture, Wish, is_still_right, model_before, screens_showing }
+import ./model { Model, Picture, Wish, is_still_right, model_before, screens_showing, unplug }
 import ./plant { Description, Name }
 import ./samples
 import ./switcher { Switcher }
@@ -243,6 +243,47 @@ test "on an edited plant, just the routes that are still right are kept, and gro
   }
 
   expect verdicts[true] >= 1_000 and verdicts[false] >= 1_000
+}
+
+// The changes that a group makes, or else the reason why it's refused.
+fn answer_to(edit switcher: Switcher, group: Group) -> Text {
+  changes = switcher.switch(group) catch refusal { return "{refusal}" }
+  "{changes}"
+}
+
+test "as links go out of service and come back, groups get the answers of a plant without them" {
+  set_time_limit(120s)
+  var rng = random.new(8), answers = Map<Text, Int>()
+  for round in 0..600 {
+    description = if round % 2 == 0 { random_plant(edit rng) } else { random_ring(edit rng) }
+    var switcher = Switcher(Plant(description)), unplugged = Set<Text>()
+    links = switcher.plant.links.keys()
+    for _ in 0..20 {
+      link = links[rng.below(links.size)]
+      if rng.below(3) > 0 {
+        switcher.enable(link)
+        unplugged.swap_remove(link)
+      } else if model_before(description, switcher.matrix, Group()).is_free(link) {
+        switcher.disable(link)
+        unplugged.add(link)
+      } else {
+        expect switcher.disable(link) fails Refusal.in_use(link)
+        answers.increment("in use")
+      }
+
+      expect switcher.disabled.value == unplugged
+      var smaller = copy description
+      for name in unplugged { unplug(edit smaller, name) }
+      answers.increment(compare_once(edit rng, smaller, edit switcher))
+
+      // The model allows several answers, but this has to be the very same one.
+      var twin = Switcher.resume(Plant(smaller), switcher.matrix)
+      group = random_group(edit rng)
+      expect answer_to(edit switcher, group) == answer_to(edit twin, group)
+    }
+  }
+
+  expect answers.size == 6 and answers.all((_, count) => count >= 200)
 }
 
 // Three frames with many lines between them, so that screens have several paths and compete for

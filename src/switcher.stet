@@ -6,12 +6,13 @@ import ./matrix { Changes, Crosspoint, Matrix, Route, joins }
 import ./network { Network }
 import ./pictures { Picture, is_described, picture_on, shows }
 import ./plant { Plant }
-import ./routing { Group }
+import ./routing { Group, Refusal }
 
 pub type Switcher {
   pub readonly plant: Frozen<Plant>,
   pub readonly matrix: Frozen<Matrix>,
-  network: Frozen<Network>,
+  pub readonly disabled: Frozen<Set<Text>> = Frozen.of(Set<Text>()),  // the links out of service
+  network: Frozen<Network>,                                           // the links in service
 }
   // Every picture travels over real cables, in formats that they and its screen accept.
   claim all_work(@plant, @matrix)
@@ -60,10 +61,32 @@ pub fn Switcher.switch(edit self, group: Group) -> Changes {
 
   proposal = routing.propose(@plant, @network, @matrix, group)
   after = adopt(@plant, @matrix, group, proposal)
+  if not after.leaves_free(@disabled) {
+    panic("a proposed route takes a link that's out of service")
+  }
+
   proof group_is_delivered(@plant, after, group)
   changes = after.changes_since(@matrix)
   @matrix = Frozen.of(after)
   changes
+}
+
+// Takes a link out of service. One that's in use is refused, since no screen was named to be moved.
+pub fn Switcher.disable(edit self, link: Str) {
+  if not @plant.links.has(link) { fail Refusal.unknown_link(link) }
+  if @matrix.crosspoints.has(link) { fail Refusal.in_use(link) }
+  if @disabled.has(link) { return }
+
+  @disabled.edit_value(links => { _ = links.add(link) })
+  @network = Frozen.of(Network(@plant, @disabled))
+}
+
+pub fn Switcher.enable(edit self, link: Str) {
+  if not @plant.links.has(link) { fail Refusal.unknown_link(link) }
+  if not @disabled.has(link) { return }
+
+  @disabled.edit_value(links => { _ = links.swap_remove(link) })
+  @network = Frozen.of(Network(@plant, @disabled))
 }
 
 // **The routes are true.** At any time, a screen shows the source of its route, or is dark if it

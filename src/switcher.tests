@@ -340,3 +340,30 @@ test "a group is made even if it needs links whose tolls rose early in the searc
   switcher.ask(List.filled_by(sources.size, n => "d{n}={sources[n]}").join(" "))
   for n, source in sources { expect switcher.matrix.crosspoints["d{n}"].source == source }
 }
+
+// ## Links out of service
+
+test "a link can't be taken out of service until the last screen lets go of it" {
+  var switcher = conference()
+  switcher.ask("recorder=lectern overflow-left=lectern")
+  link = each("hall-to-sdi", "hall-core-1")
+  for screen in ["recorder", "overflow-left"] {
+    expect switcher.disable(link) fails Refusal.in_use(link)
+    expect switcher.disabled.is_empty()
+    switcher.ask("{screen}=-")
+  }
+
+  switcher.disable(link)
+  expect switcher.disabled.keys() == [link]
+}
+
+test "a proposal is rejected if it takes a link that's out of service" {
+  sim.allow_panics(1)
+  var switcher = conference()
+  switcher.disable("hall-core-1")
+  switcher.network = conference().network
+  expect tasks.isolated(() => {
+    var misled = copy switcher
+    misled.ask("recorder=stage-cam")
+  }) fails _
+}
