@@ -533,6 +533,83 @@ test "recalling scenes gets the same replies and reports as taking their members
     == heard_from(groups, at => "TAKE {groups[at]}\n")
 }
 
+// ## Links out of service
+
+// Leaves `hall-core-1` and `annex-to-hdmi` out of service, `recorder` on `hall-core-2`, and the
+// scene `lobby`, at revision 1.
+fn begin_repairs() {
+  expect send("watcher", "WATCH\n") == "OK 0\n"
+  plant = send("b", "LIST\n")
+  expect send("a", "DISABLED\nDISABLE hall-core-1\nDISABLE hall-core-1\nENABLE hall-core-2\n")
+    == "OK 0\n".repeat(4)
+  expect receive("watcher") == ""
+  expect send("b", "DISABLED\n") == "DISABLED hall-core-1\nOK 0\n"
+  expect send("b", "LIST\n") == plant and plant.contains("TIE hall hall-core-1 sdi core\n")
+
+  expect send("a", "TAKE recorder=stage-cam overflow-left=crowd-cam\n")
+    == "ERR overbooked hall-core-2\n"
+  expect send("a", "TAKE recorder=stage-cam\n") == """
+    CONNECTED hall hall-core-2 stage-cam stage-cam sdi
+    CONNECTED core recorder hall-core-2 stage-cam sdi
+    OK 1\n
+    """
+  expect send("a", "TAKE overflow-left=crowd-cam\n") == "ERR busy overflow-left\n"
+
+  expect send("a", "DISABLE annex-to-hdmi\nSAVE lobby lobby-tv=signage\n") == "OK 1\nOK 1\n"
+  expect send("a", "RECALL lobby\n") == "ERR no-path lobby-tv\n"
+}
+
+const under_repair = "DISABLED annex-to-hdmi\nDISABLED hall-core-1\nOK 1\n"
+
+// Goes on from `begin_repairs`, to leave `overflow-left` on `hall-core-1` at revision 2.
+fn finish_line_repair() {
+  expect send("c", "DISABLED\n") == under_repair
+  expect send("c", "ENABLE hall-core-1\n") == "OK 1\n"
+  expect send("c", "TAKE overflow-left=crowd-cam\n") == """
+    CONNECTED hall hall-core-1 crowd-cam crowd-cam sdi
+    CONNECTED core core-annex-1 hall-core-1 crowd-cam sdi
+    CONNECTED annex overflow-left core-annex-1 crowd-cam sdi
+    OK 2\n
+    """
+}
+
+test "groups do without a link from DISABLE until ENABLE" {
+  with_server(() => {
+    begin_repairs()
+    finish_line_repair()
+  })
+}
+
+test "a refused DISABLE or ENABLE is told why, and changes nothing" {
+  with_server(() => {
+    begin_repairs()
+    status = send("a", "STATUS\n")
+    for (request, reason) in [
+      ("DISABLE projector", "unknown-link projector"),
+      ("DISABLE recorder", "unknown-link recorder"),
+      ("ENABLE ghost", "unknown-link ghost"),
+      ("DISABLE hall-core-2", "in-use hall-core-2"),
+      ("DISABLE", "bad-arguments"),
+      ("DISABLE core-annex-1 core-annex-2", "bad-arguments"),
+      ("DISABLED all", "bad-arguments"),
+    ] {
+      expect send("a", "{request}\nDISABLED\nSTATUS\n") == "ERR {reason}\n{under_repair}{status}"
+    }
+  })
+}
+
+test "DISABLE doesn't move a screen, even to a spare line" {
+  with_server(() => {
+    path = send("a", "TAKE recorder=stage-cam\n")
+    expect send("a", "DISABLE hall-core-1\nENABLE hall-core-1\nPATH recorder\n")
+      == "ERR in-use hall-core-1\nOK 1\n{path}"
+
+    _ = send("a", "TAKE recorder=-\n")
+    expect send("a", "DISABLE hall-core-1\n") == "OK 2\n"
+    expect send("a", "TAKE recorder=stage-cam\n").starts_with("CONNECTED hall hall-core-2 ")
+  })
+}
+
 // ## Restarts
 
 fn with_data(plant: Str = samples.conference_json, scenario: fn()) {

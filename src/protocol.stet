@@ -13,6 +13,7 @@ pub type Command =
   | list
   | scenes
   | scene(name: Text)
+  | disabled
 
 pub type BadLine = unknown_command | bad_arguments | named_twice(destination: Text)
 
@@ -26,12 +27,16 @@ pub fn parse(line: [u8]) -> Command {
     ["FORGET", name] => :change(:forget(parse_name(name)))
     ["SCENES"] => :scenes
     ["SCENE", name] => :scene(parse_name(name))
+    ["DISABLE", link] => :change(:disable(parse_name(link)))
+    ["ENABLE", link] => :change(:enable(parse_name(link)))
+    ["DISABLED"] => :disabled
     ["STATUS"] => :status
     ["WATCH"] => :watch
     ["PATH", destination] => :path(parse_name(destination))
     ["LIST"] => :list
     ["TAKE" | "STATUS" | "WATCH" | "PATH" | "LIST", ..] => fail BadLine.bad_arguments
     ["SAVE" | "RECALL" | "FORGET" | "SCENES" | "SCENE", ..] => fail BadLine.bad_arguments
+    ["DISABLE" | "ENABLE" | "DISABLED", ..] => fail BadLine.bad_arguments
     else => fail BadLine.unknown_command
   }
 }
@@ -124,6 +129,10 @@ pub fn scene_lines(names: [Text]) -> Text { names.sorted().map(name => "SCENE {n
 
 pub fn member_lines(members: Group) -> Text {
   members.map((destination, source) => "MEMBER {destination} {source else "-"}\n").join("")
+}
+
+pub fn disabled_lines(links: [Text]) -> Text {
+  links.sorted().map(link => "DISABLED {link}\n").join("")
 }
 
 pub fn plant_lines(plant: Plant) -> Text {

@@ -23,6 +23,12 @@ expect parse(
 expect parse("SCENES a") fails BadLine.bad_arguments
 expect parse(each("SAVE s a a", "SAVE s a=- a")) fails BadLine.named_twice("a")
 
+expect parse(
+  "{each("DISABLE", "ENABLE")} {each("", "a b", "-", "a=b")}"
+) fails BadLine.bad_arguments
+
+expect parse("DISABLED a") fails BadLine.bad_arguments
+
 test "whatever follows TAKE, a complaint is one printable line" (rest: List<u8>) {
   _ = parse(concat(["TAKE ", rest])) catch bad_line {
     complaint = complaint_line(bad_line)

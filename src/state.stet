@@ -24,8 +24,11 @@ pub type Change =
   | recall(name: Text)
   | save(name: Text, choices: Choices)
   | forget(name: Text)
+  | disable(link: Text)
+  | enable(link: Text)
 
-// A change that has been worked out, as the new value of one part of the state.
+// A change that has been worked out, as the new value of one part of the state. The links that are
+// out of service go with the routes.
 pub type Update = routes(switcher: Switcher, revision: Int) | scene(name: Text, members: Scene?)
 
 pub type State {
@@ -99,6 +102,16 @@ pub fn State.prepare(self, change: Change) -> Update {
       if not @scenes.has(name) { fail Refusal.unknown_scene(name) }
       :scene(name, none)
     }
+    :disable(link) => {
+      var after = @switcher
+      after.disable(link)
+      :routes(after, @revision)
+    }
+    :enable(link) => {
+      var after = @switcher
+      after.enable(link)
+      :routes(after, @revision)
+    }
   }
 }
 
@@ -106,7 +119,7 @@ spec fn members_asked(state: State, change: Change) -> Group? {
   match change {
     :switch(group) => group
     :recall(name) => (try state.scenes.get(name)).value
-    :save(_, _) | :forget(_) => none
+    :save(_, _) | :forget(_) | :disable(_) | :enable(_) => none
   }
 }
 

@@ -128,6 +128,7 @@ fn run(data: Folder?, command: Command) -> Reply {
     :list => answer(data, state => protocol.plant_lines(state.switcher.plant))
     :scenes => answer(data, state => protocol.scene_lines(state.scenes.keys()))
     :scene(name) => answer(data, state => protocol.member_lines(state.scene(name)))
+    :disabled => answer(data, state => protocol.disabled_lines(state.switcher.disabled.keys()))
   }
 }
 
