@@ -23,14 +23,16 @@ pub fn restore(take plant: Plant, data: Folder?) -> State {
     return State(idle)
   }
 
-  switcher = Switcher.resume(plant, saved.matrix)
+  switcher = Switcher.resume(plant, saved.matrix, saved.disabled)
   dropped = saved.matrix.routes.keys().filter(screen => not switcher.matrix.routes.has(screen))
-  if dropped.is_empty() { return State(switcher, saved.revision, saved.scenes) }
+  revision = if dropped.is_empty() { saved.revision } else { saved.revision + 1 }
+  if revision != saved.revision or switcher.disabled.value != saved.disabled {
+    folder.write(:routes(switcher, revision))
+  }
 
-  folder.write(:routes(switcher, saved.revision + 1))
   for screen in dropped { io.print_error("dropped {screen}") }
 
-  State(switcher, saved.revision + 1, saved.scenes)
+  State(switcher, revision, saved.scenes)
 }
 
 pub fn make(data: Folder?, change: Change) -> Frozen<Report> {

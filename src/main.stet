@@ -16,7 +16,7 @@ import ./talk
 data Options is cli.Cli {
   listen: net.Address,  // where panels connect
   plant: cli.File,      // a JSON file that describes the frames and what's plugged into them
-  data: cli.File?,      // a folder to keep the scenes, the routes and the revision in
+  data: cli.File?,      // a folder for the scenes, routes, revision and links out of service
 }
 
 // The exit code is 2 for a bad option or a bad plant, and 1 for any other failure.

@@ -1,4 +1,5 @@
 // These tests run the real main on a simulated network and clock.
+import codec
 import json
 import tasks
 import server/scenarios {
@@ -750,6 +751,72 @@ test "a second server can't use the folder, and the first goes on to its limit o
   })
 }
 
+test "after a restart the same links are out of service, and groups still do without them" {
+  with_data(scenario: () => {
+    begin_repairs()
+    match each(0..3) {
+      0 => kill()
+      1 => power_loss()
+      else => send_sigterm()
+    }
+
+    start([])
+    expect ask("TAKE overflow-left=crowd-cam\nRECALL lobby\n")
+      == "ERR busy overflow-left\nERR no-path lobby-tv\n"
+    finish_line_repair()
+  })
+}
+
+test "a link that was removed is in service when it comes back, even if a screen had its name" {
+  with_data(scenario: () => {
+    begin_repairs()
+    finish_line_repair()
+    var edited = samples.conference()
+    edited.converters.retain(converter => converter.name != "annex-to-hdmi")
+    if each(false, true) { edited.destinations[0].name = "annex-to-hdmi" }
+    expect restart_on(edited) == "" and ask("DISABLED\n") == "OK 2\n"
+
+    expect restart_on(samples.conference()) == "" and ask("DISABLED\n") == "OK 2\n"
+    expect ask("RECALL lobby\n") == """
+      CONNECTED core core-annex-2 signage signage sdi
+      CONNECTED annex annex-to-hdmi core-annex-2 signage sdi
+      CONNECTED annex lobby-tv annex-to-hdmi signage hdmi
+      OK 3\n
+      """
+  })
+}
+
+test "a name stays out of service if it passes from a converter to a tie line" {
+  with_data(scenario: () => {
+    begin_repairs()
+    var edited = samples.conference()
+    edited.converters.clear()
+    edited.tie_lines[2].name = "annex-to-hdmi"
+    expect restart_on(edited) == "" and ask("DISABLED\n") == under_repair
+  })
+}
+
+// What the server wrote for `TAKE recorder=stage-cam`, before it had DISABLE.
+const older_routes = """
+  9eae2d8d83aa33d1598eb9a2051732ad36cf3ca396aca34973746167652d63616d4b68616c6c2d
+  636f72652d31437364694973746167652d63616d4468616c6c4973746167652d63616d48726563
+  6f72646572437364694b68616c6c2d636f72652d3144636f726561487265636f7264657201
+  """
+
+test "a folder from before DISABLE loads, with everything in service" {
+  with_data(scenario: () => {
+    kill()
+    write_file(routes_file, codec.from_hex(older_routes.replace("\n", "")) else panic("it's hex"))
+    start([])
+    expect ask("DISABLED\nSTATUS\n") == """
+      OK 1
+      CONNECTED hall hall-core-1 stage-cam stage-cam sdi
+      CONNECTED core recorder hall-core-1 stage-cam sdi
+      OK 1\n
+      """
+  })
+}
+
 test "without a data folder nothing is written, and nothing outlasts the server" {
   with_server(() => {
     writes = scenarios.count_writes_containing("lectern")
@@ -771,20 +838,28 @@ const change_requests: List<Text> = [
   "RECALL annex\n",
   "SAVE keynote projector=- recorder\n",
   "SAVE new\n",
+  "DISABLE hall-core-2\n",
+  "ENABLE core-hall-1\n",
   "FORGET annex\n",
 ]
 
+fn rehearse_with_a_line_out() {
+  rehearse()
+  expect ask("DISABLE core-hall-1\n") == "OK 1\n"
+}
+
 fn everything() -> Text {
-  ask("STATUS\nSCENES\nSCENE keynote\nSCENE annex\nSCENE new\n")
+  ask("STATUS\nSCENES\nSCENE keynote\nSCENE annex\nSCENE new\nDISABLED\n")
 }
 
 test "a change that can't be saved is refused, and nobody ever learns of it" {
   with_data(scenario: () => {
-    rehearse()
+    rehearse_with_a_line_out()
     before = everything()
     set_disk_fault(each(:full, :error))
-    for change in change_requests[..4] { expect ask(change) == "ERR not-saved\n" }
+    for change in change_requests[..6] { expect ask(change) == "ERR not-saved\n" }
     expect ask("RECALL keynote\n") == "OK 1\n"
+    expect ask("DISABLE core-hall-1\nENABLE hall-core-2\n") == "OK 1\nOK 1\n"
     expect everything() == before and receive("watcher") == ""
 
     set_disk_fault(:ok)
@@ -812,15 +887,16 @@ test "a scene isn't forgotten on a disk that can't sync" {
 
 test "a change that may have been saved gets no reply, and nobody is told anything until it's undone" {
   with_data(scenario: () => {
-    rehearse()
+    rehearse_with_a_line_out()
     before = everything()
     set_disk_fault(:error_after(1))
-    for panel, request in [change_requests[each(0..5)][..], "STATUS\n", "SCENES\n"] {
+    for panel, request in [change_requests[each(0..7)][..], "STATUS\n", "SCENES\n", "DISABLED\n"] {
       reply = write_bytes("panel-{panel}", request, 1s)
       expect reply.bytes().is_empty() and reply.is_closed()
     }
 
     expect ask("TAKE projector=-\n") == "ERR not-saved\n"
+    expect ask("DISABLE core-hall-1\nENABLE hall-core-2\n") == "ERR not-saved\n".repeat(2)
 
     set_disk_fault(:ok)
     expect everything() == before and receive("watcher") == ""
@@ -860,16 +936,16 @@ fn answer_to(connection: Str, text: Str) -> Text {
 }
 
 test "whatever fails, a change happens wholly or not at all, and what panels were told holds" {
-  change = change_requests[each(0..5)]
+  change = change_requests[each(0..7)]
   var expected_reply = "", after = ""
   with_server(() => {
-    rehearse()
+    rehearse_with_a_line_out()
     expected_reply = ask(change)
     after = everything()
   })
 
   with_data(scenario: () => {
-    rehearse()
+    rehearse_with_a_line_out()
     before = everything()
     (reply, report) =
       simulate(() => tasks.all(() => answer_to("a", change), () => answer_to("watcher", "")))

@@ -137,9 +137,12 @@ fn State.prepare_switch(self, group: Group) -> Update {
 }
 
 pub fn State.needs_saving(self, update: Update) -> Bool {
-  claim if not result { update is :routes(_, same) and same == @revision }
+  claim if not result {
+    update is :routes(kept, same) and same == @revision and kept.disabled == @switcher.disabled
+  }
 
-  not (update is :routes(_, revision) and revision == @revision)
+  :routes(after, revision) = update else return true
+  revision != @revision or after.disabled != @switcher.disabled
 }
 
 pub fn State.begin_saving(edit self, update: Update) {

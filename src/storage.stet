@@ -1,5 +1,5 @@
-// The data folder. One file has the routes and the revision, and each scene has its own, so a
-// change replaces or removes exactly one file, by a rename.
+// The data folder. One file has the routes, the revision and the links that are out of service, and
+// each scene has its own, so a change replaces or removes exactly one file, by a rename.
 import bytes { Bytes }
 import codec
 import crc
@@ -22,13 +22,19 @@ fn scene_in(file: Str) -> Name? {
 }
 
 // Routes share most of their connections, so each is saved once, and the routes are traced again.
-data SavedRoutes { revision: Int, screens: List<Text>, connections: List<Crosspoint> }
+data SavedRoutes {
+  revision: Int,
+  screens: List<Text>,
+  connections: List<Crosspoint>,
+  disabled: List<Text> = [],  // Older folders don't have this.
+}
+
 data SavedScene { members: List<(Text, Text?)> }
 
 SavedRoutes is Bytes { is_saved = true }
 SavedScene is Bytes { is_saved = true }
 
-pub data Contents { matrix: Matrix, revision: Int, scenes: Map<Text, Scene> }
+pub data Contents { matrix: Matrix, disabled: Set<Text>, revision: Int, scenes: Map<Text, Scene> }
 
 // No other server can open the folder while this value lasts.
 pub type Folder { path: Path, lock: io.Lock }
@@ -58,7 +64,9 @@ pub fn Folder.load(self) -> Contents? {
 
   saved = @read<SavedRoutes>(routes_file)
   matrix = saved.trace() else fail @damaged(routes_file)
-  Contents { matrix, revision: saved.revision, scenes }
+  disabled = Set.of(saved.disabled)
+  if not matrix.leaves_free(disabled) { fail @damaged(routes_file) }
+  Contents { matrix, disabled, revision: saved.revision, scenes }
 }
 
 fn Folder.read<T: Bytes<bytes.Anywhere> + Owned>(self, file: Str) -> T {
@@ -105,7 +113,8 @@ pub fn Folder.write(self, update: Update) {
   match update {
     :routes(switcher, revision) => {
       (screens, connections) = (switcher.matrix.routes.keys(), switcher.matrix.crosspoints.values())
-      @replace(routes_file, bytes.encode(SavedRoutes { revision, screens, connections }))
+      disabled = switcher.disabled.keys()
+      @replace(routes_file, bytes.encode(SavedRoutes { revision, screens, connections, disabled }))
     }
     :scene(name, some(scene)) => {
       members = scene.map((destination, source) => (destination, source))

@@ -23,7 +23,12 @@ pub fn Switcher.new(take plant: Plant) -> Switcher {
 }
 
 // Carries on from an earlier run, whose plant may have been different.
-pub fn Switcher.resume(take plant: Plant, saved: Matrix) -> Switcher {
+pub fn Switcher.resume(
+  take plant: Plant,
+  saved: Matrix,
+  saved_disabled: Set<Text> = Set(),
+) -> Switcher {
+  require saved.leaves_free(saved_disabled)
   claim identical(result.plant.value, old plant)
 
   // **A changed plant.** A screen keeps its very route if that still works, and else it has none.
@@ -41,8 +46,9 @@ pub fn Switcher.resume(take plant: Plant, saved: Matrix) -> Switcher {
     (screen, route) => fits(plant, route) and joins(route, route[0].source, screen)
   )
   matrix = Matrix.of(kept) else panic("routes that were set together don't clash")
-  network = Frozen.of(Network(plant))
-  Switcher { plant: Frozen.of(plant), matrix: Frozen.of(matrix), network }
+  disabled = Frozen.of(saved_disabled.filter(link => plant.links.has(link)))
+  network = Frozen.of(Network(plant, disabled))
+  Switcher { plant: Frozen.of(plant), matrix: Frozen.of(matrix), disabled, network }
 }
 
 pub fn Switcher.switch(edit self, group: Group) -> Changes {
