@@ -983,6 +983,50 @@ test "whatever fails while panels change things at once, each change that got OK
   })
 }
 
+test "whatever fails while DISABLE and TAKE race for a line, they never both get it" {
+  with_data(scenario: () => {
+    requests = ["DISABLE core-hall-1", "TAKE projector=signage", "DISABLE hall-to-sdi"]
+    replies = simulate(() => tasks.map(requests, request => answer_to(request, "{request}\n")))
+    now = everything()
+    traces = ["DISABLED core-hall-1", "CONNECTED core core-hall-1", "DISABLED hall-to-sdi"]
+    expect not (now.contains(traces[0]) and now.contains(traces[1]))
+    for at, trace in traces {
+      if replies[at] != "" { expect now.contains(trace) != replies[at].starts_with("ERR") }
+    }
+
+    power_loss()
+    start([])
+    expect everything() == now
+  })
+}
+
+test "whatever fails while a start drops a screen and forgets a link, both are for good" {
+  with_data(scenario: () => {
+    begin_repairs()
+    kill()
+    write_file("plant.json", samples.conference_json.replace("hall-core-", "spare-"))
+    simulate(() => start([]))
+    expected = "OK 2\nDISABLED annex-to-hdmi\nOK 2\n"
+    expect ask("STATUS\nDISABLED\n") == expected
+    expect restart_on(samples.conference()) == "" and ask("STATUS\nDISABLED\n") == expected
+  })
+}
+
+test "the server doesn't start if it can't save that a link is forgotten" {
+  with_data(scenario: () => {
+    begin_repairs()
+    kill()
+    write_file("plant.json", samples.conference_json.replace("hall-core-1", "hall-core-3"))
+    set_disk_fault(:full)
+    expect run_command(with_folder).exit_code == 1
+
+    // With nothing to forget, there's nothing to write.
+    write_file("plant.json", samples.conference_json)
+    start([])
+    expect ask("DISABLED\n") == under_repair
+  })
+}
+
 test "whatever fails while a screen is being dropped, the revision goes up just once" {
   with_data(scenario: () => {
     rehearse()

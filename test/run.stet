@@ -1,4 +1,4 @@
-// Tries the built server on the largest plant, with the longest line, many panels and 256 scenes.
+// Tries the built server on the largest plants, with the longest line, many panels and 256 scenes.
 // It runs in an empty folder, with the program's path in PROGRAM and a free port in PORT.
 import exec
 import io
@@ -10,6 +10,7 @@ import /src/plant { Description, Destination, Name, Source, TieLine }
 
 const frame_count = 64
 const screen_count = 4_096 - 2 * frame_count
+const most_tie_lines = 4_096 - 2
 const max_line_size = 270_336
 
 fn name(kind: Str, number: Int) -> Name { "{kind}{number.zero_pad(32 - kind.size)}" }
@@ -121,6 +122,38 @@ fn try_restored_scenes(port: net.Port) {
   check(panel, "FORGET {name("scene", 255)}", 1, "OK 23")
 }
 
+// The same ring, with one camera, one screen on the last frame, and as many tie lines as can be.
+fn ring_of_lines() -> Description {
+  plant = ring()
+  tie_lines = List.filled_by(most_tie_lines, n => {
+    TieLine { ..plant.tie_lines[n % frame_count], name: name("tie", n) }
+  })
+
+  Description {
+    ..plant,
+    sources: [plant.sources[0]],
+    destinations: [plant.destinations[63]],
+    tie_lines,
+  }
+}
+
+fn disable_every_line(port: net.Port) {
+  panel = net.connect("127.0.0.1", port)
+  for n in 0..most_tie_lines { check(panel, "DISABLE {name("tie", n)}", 1, "OK 0") }
+}
+
+fn enable_one_path(port: net.Port) {
+  panel = net.connect("127.0.0.1", port)
+  check(panel, "DISABLED", most_tie_lines + 1, "OK 0")
+  request = "TAKE {name("screen", 63)}={name("cam", 0)}"
+  for n in 0..63 {
+    check(panel, request, 1, "ERR no-path {name("screen", 63)}")
+    check(panel, "ENABLE {name("tie", n)}", 1, "OK 0")
+  }
+
+  check(panel, request, frame_count + 1, "OK 1")
+}
+
 // Returns how long the server took to start.
 fn with_server<E>(port: net.Port, options: [Str], work: fn() fails E) -> ignorable Duration {
   program = Env.get("PROGRAM") else panic("PROGRAM isn't set")
@@ -159,4 +192,10 @@ fn main() {
   Log.line("starting took {startup}, and a TAKE {takes[0]}, or {takes[1]} with saving")
   if startup >= 5s { panic("starting took too long") }
   if takes[1] - takes[0] >= 50ms { panic("saving adds too much to a TAKE") }
+
+  io.save("plant.json", json.encode(ring_of_lines()))
+  with_server(port, [], () => {
+    disable_every_line(port)
+    enable_one_path(port)
+  })
 }
