@@ -6,7 +6,7 @@ import ./matrix { Changes }
 import ./plant { Plant }
 import ./routing { Group, Refusal }
 import ./scenes { Choices, Scene, max_scenes }
-import ./switcher { Switcher, delivers, leaves_others_alone }
+import ./switcher { Switcher, changes_only, delivers, leaves_others_alone }
 
 // How many changed connections a watching panel may fall behind by.
 const max_backlog = 50_000
@@ -90,6 +90,14 @@ pub fn State.prepare(self, change: Change) -> Update {
       and (members is none) == (change is :forget(_))
   }
 
+  // DISABLE and ENABLE update only the link that they name.
+  claim if succeeds and change is :disable(link) | :enable(link) {
+    result is :routes(after, revision)
+      and revision == @revision
+      and after.disabled.has(link) == (change is :disable(_))
+      and changes_only(link, @switcher, after)
+  }
+
   match change {
     :switch(group) => @prepare_switch(group)
     :recall(name) => @prepare_switch(@scene(name))
@@ -129,6 +137,7 @@ fn State.prepare_switch(self, group: Group) -> Update {
       and revision == @revision + (if has_same_connections(after, @switcher) { 0 } else { 1 })
       and delivers(@switcher.plant, after.matrix, group)
       and leaves_others_alone(@switcher.matrix, after.matrix, group)
+      and identical(after.disabled, @switcher.disabled)
   }
 
   var after = @switcher

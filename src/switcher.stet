@@ -16,6 +16,8 @@ pub type Switcher {
 }
   // Every picture travels over real cables, in formats that they and its screen accept.
   claim all_work(@plant, @matrix)
+  // **Out of service.** Only links are, and nothing is sent into them.
+  claim every link in @disabled { @plant.links.has(link) and not @matrix.crosspoints.has(link) }
 
 pub fn Switcher.new(take plant: Plant) -> Switcher {
   network = Frozen.of(Network(plant))
@@ -42,6 +44,11 @@ pub fn Switcher.resume(
 
   claim every screen, _ in result.matrix.routes { saved.routes.has(screen) }
 
+  // A name stays out of service just if it's still a link's.
+  claim every name: Text {
+    result.disabled.has(name) == (saved_disabled.has(name) and result.plant.links.has(name))
+  }
+
   kept = saved.routes.filter(
     (screen, route) => fits(plant, route) and joins(route, route[0].source, screen)
   )
@@ -62,6 +69,7 @@ pub fn Switcher.switch(edit self, group: Group) -> Changes {
   // **No interruptions.**
   claim leaves_others_alone(old @matrix, @matrix, group)
   claim identical(@plant, old @plant)
+  claim identical(@disabled, old @disabled)
 
   claim if succeeds { result == @matrix.changes_since(old @matrix) }
 
@@ -79,6 +87,10 @@ pub fn Switcher.switch(edit self, group: Group) -> Changes {
 
 // Takes a link out of service. One that's in use is refused, since no screen was named to be moved.
 pub fn Switcher.disable(edit self, link: Str) {
+  claim succeeds == (@plant.links.has(link) and not @matrix.crosspoints.has(link))
+  claim if fails { identical(self, old self) }
+  claim if succeeds { @disabled.has(link) and changes_only(link, old self, self) }
+
   if not @plant.links.has(link) { fail Refusal.unknown_link(link) }
   if @matrix.crosspoints.has(link) { fail Refusal.in_use(link) }
   if @disabled.has(link) { return }
@@ -88,11 +100,35 @@ pub fn Switcher.disable(edit self, link: Str) {
 }
 
 pub fn Switcher.enable(edit self, link: Str) {
+  claim succeeds == @plant.links.has(link)
+  claim if fails { identical(self, old self) }
+  claim if succeeds {
+    not @disabled.has(link) and changes_only(link, old self, self)
+  }
+
   if not @plant.links.has(link) { fail Refusal.unknown_link(link) }
   if not @disabled.has(link) { return }
 
   @disabled.edit_value(links => { _ = links.swap_remove(link) })
   @network = Frozen.of(Network(@plant, @disabled))
+}
+
+// No connection changes, and no other link goes into or out of service.
+pub spec fn changes_only(link: Str, before: Switcher, after: Switcher) -> Bool {
+  identical(after.plant, before.plant)
+    and identical(after.matrix, before.matrix)
+    and every other: Text {
+      other == link or after.disabled.has(other) == before.disabled.has(other)
+    }
+}
+
+// **Safe to unplug.** At any time, no screen's picture goes into or comes out of a link that's out
+// of service.
+pub proof fn unplugging_harms_no_screen(switcher: Switcher, link: Text) {
+  require switcher.disabled.has(link)
+  claim every _, route in switcher.matrix.routes {
+    every step in route { step.input != link and step.output != link }
+  }
 }
 
 // **The routes are true.** At any time, a screen shows the source of its route, or is dark if it
