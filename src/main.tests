@@ -1,5 +1,6 @@
 // These tests run the real main on a simulated network and clock.
 import codec
+import crc
 import json
 import tasks
 import server/scenarios {
@@ -1057,6 +1058,18 @@ test "the server doesn't start on a damaged folder, and says which file is at fa
     write_file(file, whole)
     start([])
     expect everything() == before
+  })
+}
+
+test "the server doesn't start on a folder that has a link both in use and out of service" {
+  with_data(scenario: () => {
+    begin_repairs()
+    kill()
+    whole = read_file_bytes(routes_file) else panic("it was saved")
+    body = whole[4..].replace("hall-core-1", "hall-core-2")
+    write_file(routes_file, concat([crc.crc32(0, body).be_bytes(), body]))
+    outcome = run_command(with_folder)
+    expect outcome.exit_code == 1 and outcome.stderr.contains("is damaged")
   })
 }
 
