@@ -85,3 +85,85 @@ It exits with 1, and blames a file that isn't there: `"D/4a.scene": no such file
 - **`too-complex` holds up every panel for longer than README.md's half second.** It took 2 s on bug 2's plant, and over 3 s on larger ones.
 - **A flaky line that's in use can't be disabled,** even with a spare line free, until its screens go dark or get another source. This is the open question in NOTES.md.
 - **Deleted files can go unnoticed.** A scene whose file was deleted is gone with no warning. If there are no scenes, deleting `switcher.routes` makes the server start empty, with everything back in service.
+
+## 2027-01-07, at 863b3b2
+
+This looked where the review above didn't. The code is the same, so its four bugs are still open.
+
+### What was tried
+All of it was on the built server. Only what's listed below went wrong.
+- 2.8 million random TAKEs on 47,000 small plants. A new model judged whether `overbooked` names what's really short, and whether a lone screen gets the preferred one of its equally short paths.
+- Saving, darkening and recalling 52,000 scenes of up to 40 screens, on stars, twin hubs and rings of up to ten frames. Every one was made.
+- On those plants, 223 groups that moved 959 screens, each sent again with a moved screen left in place. None was made that way, though 59 got `too-complex`.
+- 20 odd or faulty plant files, and odd paths for `--data`.
+- The longest lines, half-closed connections, HTTP and telnet openings, both kinds of panel stalling in mid-line, 500 watching panels, bursts of requests, and a shutdown.
+- A request repeated while the server can't tell whether it was saved, and the costliest group that I could build.
+
+### Bugs, worst first
+
+**1. `overbooked` can blame a line that isn't short, and leave out the converter that is.**
+
+Input: this plant, and `TAKE rec1=mac rec2=pc`.
+
+```json
+{ "frames": ["hall", "core"], "formats": ["sdi", "hdmi", "vga"],
+  "sources": [
+    { "name": "mac", "frame": "hall", "format": "hdmi" },
+    { "name": "pc", "frame": "hall", "format": "vga" }],
+  "destinations": [
+    { "name": "rec1", "frame": "core", "accepts": ["sdi"] },
+    { "name": "rec2", "frame": "core", "accepts": ["sdi"] }],
+  "tie_lines": [
+    { "name": "line-1", "from": "hall", "to": "core", "accepts": ["hdmi", "vga"] },
+    { "name": "line-2", "from": "hall", "to": "core", "accepts": ["hdmi", "sdi"] }],
+  "converters": [
+    { "name": "to-sdi", "frame": "core", "accepts": ["hdmi", "vga"], "produces": "sdi" }] }
+```
+
+The right answer is `ERR overbooked to-sdi`, since README.md says that the links named are "where the plant ran short". There's a line for each laptop, and only one converter. With a second converter the group is made, and with a third line it's still refused.
+
+The server answers `ERR overbooked line-1`, which sends the technician to the wrong cable. It names `to-sdi` if the members come in the other order.
+
+Of 60,600 random `overbooked` answers, 1,082 were like this: the group had enough of the links that were named, more of them wouldn't have helped, and more of one other link would.
+
+**2. A screen is sent through two needless converters, to leave a line to a member that doesn't need it. Other requests are then refused.**
+
+Input: this plant, `TAKE rec=cam tv=mac`, and then `TAKE monitor=pc`.
+
+```json
+{ "frames": ["hall", "core"], "formats": ["sdi", "hdmi", "vga"],
+  "sources": [
+    { "name": "cam", "frame": "hall", "format": "sdi" },
+    { "name": "mac", "frame": "hall", "format": "hdmi" },
+    { "name": "pc", "frame": "hall", "format": "vga" }],
+  "destinations": [
+    { "name": "rec", "frame": "core", "accepts": ["sdi"] },
+    { "name": "tv", "frame": "core", "accepts": ["hdmi"] },
+    { "name": "monitor", "frame": "hall", "accepts": ["sdi"] }],
+  "tie_lines": [
+    { "name": "line-1", "from": "hall", "to": "core", "accepts": ["sdi", "hdmi"] },
+    { "name": "line-2", "from": "hall", "to": "core", "accepts": ["sdi", "vga"] }],
+  "converters": [
+    { "name": "to-sdi", "frame": "hall", "accepts": ["hdmi", "vga"], "produces": "sdi" },
+    { "name": "to-hdmi", "frame": "core", "accepts": ["sdi"], "produces": "hdmi" }] }
+```
+
+The right answer puts `cam` on `line-2` and `mac` on `line-1`, with no converter, and then makes the second TAKE. SPEC.md puts in a converter "where needed". NOTES.md gives each screen the path with the fewest links "unless another member needs it", and `rec` doesn't need `line-1`, since `line-2` is as good by every preference. NOTES.md also says that a group's total isn't always the least, but here no member gains anything.
+
+The server puts `cam` on `line-1`, and sends `mac` through `to-sdi`, `line-2` and `to-hdmi`, from HDMI to SDI and back. The second TAKE gets `ERR busy monitor`. Sending the group again changes nothing. From dark, `TAKE tv=mac rec=cam` gets the right answer.
+
+Unlike bug 1 of the review above, this is between two sources, and no link is shared.
+
+**3. A path can take two lines into one frame, when an equally short one doesn't (minor).**
+
+Input: the frames `a` to `d`, with `cam` (SDI) in `a`, `tv` (HDMI) in `b`, and an SDI to HDMI converter in `c`. The tie lines, named for their ends, are `ab`, `bc` and `dc` (SDI), `ad` (SDI and HDMI) and `cb` (HDMI). Send `TAKE tv=cam`.
+
+The right path is `ad`, `dc`, the converter and `cb`, since NOTES.md ranks "no second line to one frame" above "links that accept fewer formats".
+
+The server takes `ab`, `bc`, the converter and `cb`, and so holds both lines into `b`. Of 367,000 lone screens, 58 got such a path, and 3 missed only the preference for fewer formats. None got a longer path than it needed.
+
+### Known gaps, for the owner to decide
+- **A repeated request can get `ERR not-saved`, and yet be in force after a restart.** With `hall-core-1` out of service, I made every sync fail from the second one of `ENABLE hall-core-1`. That connection was closed with no reply, and the same request on a new one got `ERR not-saved`. After a kill and a restart, the line was in service, and the next TAKE used it. It's the first request that took effect, and the ticket keeps this behavior, but a panel that retries would take rule 11 to mean that it hadn't.
+- **Without `--data`, an OK waits for the requests that were sent along with it.** A one-screen TAKE, followed at once by ten RECALLs that got `too-complex`, had its OK after 12 s. Another panel could see the change after 3 s. With `--data`, the OK took 0.2 s.
+- **A refusal can hold up every panel for 7 s,** where README.md gives nearly 4 s. That was `busy`, for 2,030 screens and one that already had its source, on 2,020 tie lines of 16 formats.
+- **Two small things.** One panel's burst of 120,000 small TAKEs got a watching panel `fell-behind`, though that watcher may just have been slow. `--data x/../y`, where there's no `x`, exits with 1 and "access is denied".
