@@ -7,7 +7,7 @@ import server/scenarios {
   checkpoint, close, kill, read_file_bytes, remove_file, set_disk_fault, power_loss, start,
   write_file, run_command, send_sigterm, wait, write_bytes,
 }
-import ./plant { Name }
+import ./plant { Name, Source }
 import ./samples
 
 with scenarios
@@ -146,6 +146,45 @@ test "screens that aren't named don't make room" {
     expect before.ends_with("OK 4\n")
     expect send("desk", "TAKE recorder=cam1 right=laptop\n") == "ERR busy right\n"
     expect send("desk", "STATUS\n") == before
+  })
+}
+
+test "a projector isn't put behind the converter that the recorder needs" {
+  var plant = samples.conference()
+  plant.sources.push(Source { name: "guest", frame: "hall", format: "hdmi" })
+  with_plant(json.encode(plant), () => {
+    revision = each(1, 2)
+    separator = if revision == 1 { " " } else { "\nTAKE " }
+    reply = send("a", "TAKE recorder=lectern{separator}projector=lectern\n")
+    expect reply.ends_with("OK {revision}\n")
+    expect reply.lines().filter(line => not line.starts_with("OK")).sorted().join("\n") == """
+      CONNECTED core recorder hall-core-1 lectern sdi
+      CONNECTED hall hall-core-1 hall-to-sdi lectern sdi
+      CONNECTED hall hall-to-sdi lectern lectern hdmi
+      CONNECTED hall projector lectern lectern hdmi
+      """
+
+    next = send("a", "TAKE recorder=guest\n")
+    expect next.ends_with("OK {revision + 1}\n") and not next.contains("projector")
+  })
+}
+
+test "a projector's picture doesn't go to another frame and back" {
+  var plant = samples.conference()
+  plant.converters[0].frame = "core"
+  plant.tie_lines[0].accepts.push("hdmi")
+  with_plant(json.encode(plant), () => {
+    _ = send("a", "TAKE stage-monitor=lectern projector=lectern\n")
+    expect send("a", "PATH projector\n") == "CONNECTED hall projector lectern lectern hdmi\nOK 1\n"
+    expect in_any_order(send("a", "TAKE stage-monitor=-\n")) == """
+      DISCONNECTED core core-hall-1
+      DISCONNECTED core hall-to-sdi
+      DISCONNECTED hall hall-core-1
+      DISCONNECTED hall stage-monitor
+      OK 2
+      """
+    expect send("a", "DISABLE hall-to-sdi\n") == "OK 2\n"
+    expect send("a", "TAKE stage-monitor=signage\n").ends_with("OK 3\n")
   })
 }
 
