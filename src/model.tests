@@ -113,6 +113,30 @@ pub fn model_before(description: Description, matrix: Matrix, group: Group) -> M
   model
 }
 
+// Whether a screen could do without this link of its route. It may take no link that isn't on the
+// route, and those that it shares with other screens have to stay as they are.
+pub fn could_skip(description: Description, matrix: Matrix, wish: Wish, link: Str) -> Bool {
+  route = matrix.routes[wish.screen.name]
+  var model = Model(description)
+  model.free.tie_lines.retain(line => route.any(step => step.output == line.name))
+  model.free.converters.retain(converter => route.any(step => step.output == converter.name))
+  model.withhold(link)
+
+  var is_past_link = false
+  for Crosspoint { input, source, frame, format, .. } in route[1..] {
+    if input == link { is_past_link = true }
+    is_shared = matrix.routes.any((screen, other) => {
+      screen != wish.screen.name and other.any(step => step.output == input)
+    })
+    if not is_shared { break }
+
+    model.withhold(input)
+    if not is_past_link { model.pictures.push_unique(Picture { source, frame, format }) }
+  }
+
+  model.can_grant([wish])
+}
+
 // What each screen shows, found by following its cables. It expects that each connection is what
 // the panels are told, and that some screen needs it.
 pub fn screens_showing(description: Description, matrix: Matrix) -> Map<Text, Text> {

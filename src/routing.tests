@@ -1,6 +1,8 @@
 // Compares the router with a model that tries every way to cable a group, one link at a time.
 import random
-import ./model { Model, Picture, Wish, is_still_right, model_before, screens_showing, unplug }
+import ./model {
+  Model, Picture, Wish, could_skip, is_still_right, model_before, screens_showing, unplug,
+}
 import ./plant { Description, Name }
 import ./samples
 import ./switcher { Switcher }
@@ -119,6 +121,17 @@ fn Trial.judge_routes(self, after: Matrix) {
   for _, Crosspoint { input, source, frame, format, .. } in after.crosspoints {
     expect feeders.get_or_insert(Picture { source, frame, format }, input) == input
   }
+
+  @judge_skips(after)
+}
+
+// Expects that each new route needs every link that it passes.
+fn Trial.judge_skips(self, after: Matrix) {
+  for wish in @wishes() {
+    route = after.routes[wish.screen.name]
+    if @before.routes.get(wish.screen.name) == route { continue }
+    for step in route[1..] { expect not could_skip(@description, after, wish, step.input) }
+  }
 }
 
 // The same trial, less the members that are to stay. Each that has its source already stays if the
@@ -196,6 +209,61 @@ test "a group is refused only if there's no way to cable it, and the reason is t
 test "the same holds with more frames, where counting doesn't try every zone" {
   set_time_limit(120s)
   compare_on(1_000, random_ring)
+}
+
+// Three frames with many converters, and lines and screens that mostly take several formats. So a
+// picture is often at one frame in several forms, some of which have come a long way.
+fn plant_of_many_formats(edit rng: random.Rng) -> Description {
+  (frames, formats) = ("a b c", "sdi hdmi vga")
+  accepts = "sdi hdmi vga sdi,hdmi hdmi,vga vga,sdi sdi,hdmi,vga"
+  var lines = List<Text>()
+  for n in 0..3 {
+    lines.push("SOURCE {pick(edit rng, frames)} s{n} {pick(edit rng, formats)}")
+  }
+
+  for n in 0..7 {
+    lines.push("DESTINATION {pick(edit rng, frames)} d{n} {pick(edit rng, accepts)}")
+  }
+
+  for n in 0..6 + rng.below(4) {
+    from = pick(edit rng, frames)
+    lines.push(
+      "TIE {from} t{n} {pick(edit rng, accepts)} {pick(edit rng, frames.replace(from, ""))}"
+    )
+  }
+
+  for n in 0..3 + rng.below(4) {
+    produces = pick(edit rng, formats)
+    lines.push("CONVERTER {pick(edit rng, frames)} c{n} {pick(edit rng, accepts)} {produces}")
+  }
+
+  samples.sketch(lines.map(line => line[..]))
+}
+
+test "a new route passes no link that it could skip, however little allowance there is" {
+  set_time_limit(120s)
+  var rng = random.new(9), made = 0
+  for _ in 0..1_000 {
+    description = plant_of_many_formats(edit rng)
+    plant = Plant(description)
+    network = Network(plant)
+    var before = Matrix()
+    for _ in 0..20 {
+      var group = Group()
+      for _ in 0..1 + rng.below(4) {
+        group["d{rng.below(7)}"] = if rng.below(5) == 0 { none } else { "s{rng.below(3)}" }
+      }
+
+      work_limit = if rng.below(2) == 0 { rng.below(100) } else { planner.max_work }
+      routes = propose(plant, network, before, group, work_limit) catch _ { continue }
+      after = Matrix.of(routes) else panic("two sources were given one link")
+      Trial { description, before, group }.judge_routes(after)
+      before = after
+      made += 1
+    }
+  }
+
+  expect made >= 5_000
 }
 
 // Changes some devices under their old names, removes or adds some links, and reorders everything.
@@ -569,6 +637,7 @@ test "whatever was set one screen at a time can be set as one group" {
 
     expect screens_showing(description, switcher.matrix)
       == Map.of(trial.wishes(), wish => (Text(wish.screen.name), wish.source))
+    trial.judge_skips(switcher.matrix)
     trial.judge_lengths(switcher.matrix)
   }
 
