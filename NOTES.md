@@ -19,12 +19,14 @@
 13. Whatever was done to the plant, the server starts with only connections that are right for it, and drops no screen whose route is still right.
 14. A tie line or a converter that's out of service carries nothing, so I can unplug it once DISABLE gets OK.
 15. TAKE and RECALL answer as they would on a plant without what's out of service. While nothing is, it makes no difference to any answer that something once was.
+16. A new route passes no line or converter that it could skip without taking another link or changing another screen's route. No screen is moved to mend a route that it already has.
 
 ## Other rules that a user would notice
 - A group may use the lines and converters that its own screens give up, so two screens can swap sources on a full plant.
 - The order of a group's members may affect which lines they get, and which screens stay. It doesn't affect whether they fit, unless the answer is `too-complex`.
 - Each screen gets the path that adds the fewest lines and converters, unless another member needs it. The group's total isn't always the least possible.
 - Among equally short paths, the server prefers links that carried the source already, then no second line to one frame, then no conversion, and then links that accept fewer formats. On a path that adds more than 12 links, many of a later preference may outweigh one of an earlier.
+- If a source is at a screen's frame already in several formats that it accepts, the screen gets the one that has passed the fewest links.
 - A connection is reported when its picture changes, even if it's joined to the same input as before.
 - A TAKE that changes nothing gets OK, with no report and no new revision.
 - If several members can't be made, a `no-path` is reported before a `busy`.

@@ -15,7 +15,9 @@ fn bottleneck(network: Network, room: [Size], demands: [Demand]) -> List<TrunkId
     crossings[leg.trunk] = Crossing(network, [leg.from], [leg.to])
   }
 
-  needs = demands.map(demand => Crossing(network, demand.starts, demand.goals.map(goal => goal[0])))
+  needs = demands.map(
+    demand => Crossing(network, demand.starts.keys(), demand.goals.map(goal => goal[0]))
+  )
 
   for second in 0..network.frame_count() {
     for first in reverse 0..second + 1 {

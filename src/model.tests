@@ -128,10 +128,13 @@ pub fn could_skip(description: Description, matrix: Matrix, wish: Wish, link: St
     is_shared = matrix.routes.any((screen, other) => {
       screen != wish.screen.name and other.any(step => step.output == input)
     })
+
     if not is_shared { break }
 
     model.withhold(input)
-    if not is_past_link { model.pictures.push_unique(Picture { source, frame, format }) }
+    if not is_past_link {
+      model.pictures.push_unique(Picture { source, frame, format })
+    }
   }
 
   model.can_grant([wish])

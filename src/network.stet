@@ -11,7 +11,7 @@ pub type LegId = Size
 
 // A trunk is a bundle of links that can stand in for each other. Planning by trunks saves trying
 // each of its links in turn.
-pub data Trunk { links: List<Text>, converts: Bool, format_count: Size }
+pub data Trunk { links: List<Text>, legs: List<LegId>, converts: Bool, format_count: Size }
   where format_count <= max_formats
 
 // A leg is an edge of the graph: one format through one trunk. It takes one of the trunk's links.
@@ -49,7 +49,8 @@ pub fn Network.new(plant: Plant, disabled: Set<Text> = Set()) -> Network {
 fn Network.add_trunk(edit self, link: Link, names: [Text]) {
   trunk = @trunks.size
   converts = link.kind is :converter(_)
-  @trunks.push(Trunk { links: names, converts, format_count: link.accepts.size })
+  legs = List.filled_by(link.accepts.size, at => LegId(@legs.size + at))
+  @trunks.push(Trunk { links: names, legs, converts, format_count: link.accepts.size })
   for name in names { @trunk_ids[name] = trunk }
 
   for format in link.accepts {

@@ -1,5 +1,5 @@
 // Chooses the legs over which each source reaches its screens, within the links that are free.
-part bottlenecks, prices, staying, tolls, untangling
+part bottlenecks, branches, prices, shortening, skipping, staying, tolls, untangling
 
 import graph
 import random
@@ -29,7 +29,7 @@ pub proof fn fewest_links_come_first() {
 
 // What is asked of one source.
 pub data Demand {
-  starts: List<Spot>,               // where its picture is already
+  starts: Map<Spot, Int>,           // where its picture is already, and over how many links
   goals: List<List<Spot>>,          // for each screen, the spots at its frame that would do
   recent_legs: Set<LegId> = Set(),  // legs that are free for this plan, but carried it until now
 }
@@ -65,6 +65,27 @@ pub fn plan(
   if outcome is some(dead_end) { fail NoPlan.overbooked([dead_end.trunk]) }
   planner.drop_detours()
   planner.trees
+}
+
+// Takes a plan that fits, and returns one in which the incumbents stay if they can, and no other
+// screen passes a link that it could skip.
+pub fn finish(
+  network: Network,
+  room: [Size],
+  demands: [Demand],
+  take trees: List<Tree>,
+  incumbents: [Incumbent],
+  work_limit: Int,
+) -> List<Tree> {
+  var planner = Planner(network, room, demands, work_limit * tidying_percent / 100)
+  for demand, tree in trees { planner.replace_tree(demand, tree) }
+
+  kept = planner.keep_in_place(incumbents, work_limit * settling_percent / 100)
+  planner.shorten_routes(work_limit * shortening_percent / 100)
+
+  List.filled_by(demands.size, demand => {
+    Tree { legs: kept[demand] + planner.trees[demand].legs, ends: planner.trees[demand].ends }
+  })
 }
 
 type Planner {
@@ -107,14 +128,15 @@ fn Planner.goals_of(self, demand: Size) -> List<Size> {
   List.filled_by(@demands[demand].goals.size, goal => Size(goal))
 }
 
-// Gives a demand a new tree, by adding the cheapest branch to each of its goals in turn.
+// Gives a demand a new tree, by adding the cheapest way to each of its goals in turn.
 fn Planner.grow_tree(edit self, demand: Size) { @grow_tree_in_order(demand, @goals_of(demand)) }
 
 fn Planner.grow_tree_in_order(edit self, demand: Size, goals: [Size]) {
   @trees[demand].ends = List.filled(goals.size, Spot(0))
-  var reached = Set.of(@demands[demand].starts)
+  var reached = Set.of(@demands[demand].starts.keys())
   for goal in goals {
-    (legs, end) = @cheapest_branch(demand, goal, reached) else fail NoPlan.unreachable
+    Way { legs, end } =
+      @cheapest_way(demand, @demands[demand].goals[goal], reached) else fail NoPlan.unreachable
     for leg in legs {
       reached.add(@network.legs[leg].to)
       @add_load(leg, 1)
@@ -125,21 +147,19 @@ fn Planner.grow_tree_in_order(edit self, demand: Size, goals: [Size]) {
   }
 }
 
-fn Planner.cheapest_branch(
-  edit self,
-  demand: Size,
-  goal: Size,
-  reached: Set<Spot>,
-) -> (List<LegId>, Spot)? {
+// Legs that lead from a spot that has the picture, through spots that don't, to `end`.
+data Way { legs: List<LegId> = [], end: Spot }
+
+fn Planner.cheapest_way(edit self, demand: Size, targets: [Spot], reached: Set<Spot>) -> Way? {
   @work_left -= work_per_search + reached.size
   reached_frames = Set.of(reached.map(spot => @network.frame_number(spot)))
 
   // allow(slow-guard): starting the search visits each of these spots anyway.
   @search.start(reached.map(spot => graph.Step { to: spot, cost: 0 }))
   while @search.next() is some((spot, _)) {
-    if @demands[demand].goals[goal].has(spot) {
+    if targets.has(spot) {
       path = @search.paths.path(spot) else panic("the search has reached this spot")
-      return (path.edges.map(leg => LegId(leg)), spot)
+      return Way { legs: path.edges.map(leg => LegId(leg)), end: spot }
     }
 
     @work_left -= @network.legs_from[spot].size

@@ -7,7 +7,7 @@ import ./samples
 fn links_taken(links: [Str], starts: [Str], goals: [Str]) -> Text {
   network = Network(Plant(samples.sketch(links)))
   demand = Demand {
-    starts: starts.flat_map(start => spots(network, start)),
+    starts: origins(starts.flat_map(start => spots(network, start))),
     goals: goals.map(goal => spots(network, goal)),
   }
 
@@ -23,6 +23,9 @@ fn spots(network: Network, frame_and_formats: Str) -> List<Spot> {
   words = frame_and_formats.words().list()
   words[1..].map(format => network.spot(words[0], format))
 }
+
+// Starts at which the picture has passed no link.
+fn origins(starts: [Spot]) -> Map<Spot, Int> { Map.of(starts, spot => (spot, 0)) }
 
 test "links that can stand in for each other form one trunk" {
   links = ["TIE a one sdi,hdmi b", "TIE a narrow sdi b", "TIE a two hdmi,sdi b", "TIE b back sdi a"]
@@ -102,7 +105,7 @@ test "the shorter of two long paths is taken, even if the other carried the sour
     .filter(leg => network.trunks[network.legs[leg].trunk].links[0].starts_with("old"))
 
   demand = Demand {
-    starts: spots(network, "a v0"),
+    starts: origins(spots(network, "a v0")),
     goals: [spots(network, "b v1")],
     recent_legs: Set.of(old_legs),
   }
@@ -115,7 +118,7 @@ test "a source gives up its best path for one that has no other, unless the work
   links = ["TIE a direct sdi,hdmi b", "TIE a ac sdi c", "TIE c cb sdi b"]
   network = Network(Plant(samples.sketch(links)))
   demands = ["sdi", "hdmi"].map(format => {
-    Demand { starts: [network.spot("a", format)], goals: [[network.spot("b", format)]] }
+    Demand { starts: origins([network.spot("a", format)]), goals: [[network.spot("b", format)]] }
   })
 
   expect plan(network, [1, 1, 1], demands).map(tree => tree.legs.size) == [2, 1]
@@ -134,7 +137,7 @@ test "a detour doesn't outlast the tolls, even if the source's cheapest tree wou
 
   // The first screen would take `ab` in a format that the second can't use.
   goals = ["b sdi hdmi", "b hdmi", "c sdi"].map(goal => spots(network, goal))
-  demands = [Demand { starts: spots(network, "a sdi"), goals }]
+  demands = [Demand { starts: origins(spots(network, "a sdi")), goals }]
   room = List.filled(links.size, Size(1))
   room_without_ac = network.trunks.map(trunk => Size(if trunk.links.has("ac") { 0 } else { 1 }))
   detour = plan(network, room_without_ac, demands)[0]
@@ -159,7 +162,7 @@ test "too many sources for the lines into or out of a frame are refused without 
   is_inward = each(true, false)
   demands = List.filled_by(13, n => {
     (start, end) = if is_inward { (others[n % 3], a) } else { (a, others[n % 3]) }
-    Demand { starts: [start], goals: [[end]] }
+    Demand { starts: origins([start]), goals: [[end]] }
   })
 
   room = List.filled(12, Size(4))
@@ -184,8 +187,8 @@ test "counting tells apart the first and last frames of the largest plant" {
   description.frames = List.filled_by(plant.max_frames, n => Name("f{n}"))
   network = Network(Plant(description))
   (near, far) = (network.spot("f0", "sdi"), network.spot(last, "sdi"))
-  outward = Demand { starts: [near], goals: [[far]] }
-  back = Demand { starts: [far], goals: [[near]] }
+  outward = Demand { starts: origins([near]), goals: [[far]] }
+  back = Demand { starts: origins([far]), goals: [[near]] }
 
   expect bottleneck(network, [1, 2], [outward, back, back]) is none
   expect bottleneck(network, [1, 2], [outward, outward, back]) == [0]
@@ -238,7 +241,7 @@ test "counting by bits agrees with counting by lists, wherever the frames are am
 
     network = Network(Plant(description))
     demands = needs.map(need => Demand {
-      starts: need.from.map(frame => network.spot("f{frame}", "sdi")),
+      starts: origins(need.from.map(frame => network.spot("f{frame}", "sdi"))),
       goals: need.to.map(frame => [network.spot("f{frame}", "sdi")]),
     })
 
@@ -283,7 +286,7 @@ test "an allowance that's only just enough gives the same trees as the whole of 
     room = network.trunks.map(trunk => Size(trunk.links.size))
     demands = List.filled_by(12, _ => {
       format = if rng.below(2) == 0 { "sdi" } else { "hdmi" }
-      starts = spots(network, "f{rng.below(5)} {format}")
+      starts = origins(spots(network, "f{rng.below(5)} {format}"))
       Demand { starts, goals: [spots(network, "f{rng.below(5)} {format}")] }
     })
 
@@ -305,7 +308,7 @@ test "prices never rule out a plan that exists, and rule out nearly all that don
     demands = List.filled_by(8, _ => {
       format = if rng.below(2) == 0 { "sdi" } else { "hdmi" }
       goals = List.filled_by(1 + rng.below(3), _ => spots(network, "f{rng.below(5)} {format}"))
-      Demand { starts: spots(network, "f{rng.below(5)} {format}"), goals }
+      Demand { starts: origins(spots(network, "f{rng.below(5)} {format}")), goals }
     })
 
     var planner = Planner(network, room, demands, max_work)

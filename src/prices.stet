@@ -62,7 +62,7 @@ fn Planner.charge(
   legs_to: [List<LegId>],
   edit bill: Bill,
 ) -> Int? {
-  starts = Set.of(@demands[demand].starts)
+  starts = @demands[demand].starts
   @work_left -= work_per_search + starts.size
   var nearer = Map<Spot, Int>()  // the cost of going on to the goal, from spots before any start
 

@@ -180,7 +180,7 @@ fn plan_trees(
 
   room = network.trunks.map(trunk => Size(trunk.links.count(link => not taken.has(link))))
   demands = feeds.map((_, feed) => Demand {
-    starts: feed.arrivals.keys(),
+    starts: Map.of_pairs(feed.arrivals.map((spot, route) => (spot, Int(route.size)))),
     goals: feed.destinations.map(name => {
       destination = plant.destinations[name]
       destination.accepts.map(format => network.spot(destination.frame, format))
@@ -197,7 +197,7 @@ fn plan_trees(
     }
   }
 
-  planner.keep_in_place(network, room, demands, trees, incumbents, work_limit)
+  planner.finish(network, room, demands, trees, incumbents, work_limit)
 }
 
 // The links of these trunks that some member could use. Counting goes by frames alone, so it may
@@ -238,7 +238,7 @@ fn check_each_member(
       alone.goals = [demand.goals[goal]]
       if has_plan(network, room, alone, share) { continue }
 
-      afresh = Demand { starts: [feed.origin], goals: [demand.goals[goal]] }
+      afresh = Demand { starts: Map.of_pairs([(feed.origin, 0)]), goals: [demand.goals[goal]] }
       if not has_plan(network, idle_room, afresh, share) { fail Refusal.no_path(destination) }
 
       if first_busy is none { first_busy = destination }

@@ -14,35 +14,35 @@ const shares_per_allowance = 3  // One hard screen mustn't use up what the later
 // A goal that its demand's recent legs, or its starts, already bring to the spot `end`.
 pub data Incumbent { demand: Size, goal: Size, end: Spot }
 
-// Takes a plan that fits, and returns one in which each incumbent, in order, keeps its legs if it
-// can while the earlier ones that stay keep theirs. One that isn't settled in time may be moved.
-pub fn keep_in_place(
-  network: Network,
-  room: [Size],
-  demands: [Demand],
-  take trees: List<Tree>,
-  incumbents: [Incumbent],
-  work_limit: Int,
-) -> List<Tree> {
-  if incumbents.is_empty() { return trees }
+// Lets each incumbent, in order, keep its legs if it can while the earlier ones that stay keep
+// theirs. One that isn't settled in time may be moved. Returns the legs that each demand has set
+// aside.
+fn Planner.keep_in_place(edit self, incumbents: [Incumbent], work: Int) -> List<List<LegId>> {
+  var kept = List.filled(@demands.size, List<LegId>()), allowance = work
+  if incumbents.is_empty() { return kept }
 
-  var planner = Planner(network, room, demands, work_limit * tidying_percent / 100)
-  for demand, tree in trees { planner.replace_tree(demand, tree) }
-
-  var kept = List.filled(demands.size, List<LegId>())
-  var allowance = work_limit * settling_percent / 100
-  for incumbent in incumbents {
-    legs = planner.legs_to_keep(incumbent)
-    if planner.try_to_keep(incumbent, legs, edit allowance) { kept[incumbent.demand].extend(legs) }
-  }
+  for incumbent in incumbents { @keep(incumbent, edit kept, edit allowance) }
 
   // The screens that move may now have shorter paths, such as by branching off those that stay.
-  planner.banned.clear()
-  planner.regrow_all_without_tolls()
-  planner.drop_detours()
-  List.filled_by(demands.size, demand => {
-    Tree { legs: kept[demand] + planner.trees[demand].legs, ends: planner.trees[demand].ends }
-  })
+  @banned.clear()
+  @regrow_all_without_tolls()
+  @drop_detours()
+
+  // One that wasn't settled may be back on its legs by now, and mustn't be moved to shorten a
+  // route.
+  allowance = 0
+  for incumbent in incumbents { @keep(incumbent, edit kept, edit allowance) }
+  kept
+}
+
+fn Planner.keep(
+  edit self,
+  incumbent: Incumbent,
+  edit kept: List<List<LegId>>,
+  edit allowance: Int,
+) {
+  legs = @legs_to_keep(incumbent)
+  if @try_to_keep(incumbent, legs, edit allowance) { kept[incumbent.demand].extend(legs) }
 }
 
 // The part of an incumbent's path that isn't set aside yet, in order.
@@ -50,12 +50,11 @@ fn Planner.legs_to_keep(self, incumbent: Incumbent) -> List<LegId> {
   demand = @demands[incumbent.demand]
   if demand.starts.has(incumbent.end) { return [] }
 
-  starts = Set.of(demand.starts)
   leg_to = Map.of(demand.recent_legs.keys(), leg => (@network.legs[leg].to, leg))
   var legs = List<LegId>(), spot = incumbent.end
 
   // allow(may-not-terminate): a source's routes form a tree, so this goes back toward its origin.
-  while not starts.has(spot) {
+  while not demand.starts.has(spot) {
     legs.push(leg_to[spot])
     spot = @network.legs[leg_to[spot]].from
   }
@@ -76,17 +75,20 @@ fn Planner.try_to_keep(
   @trees[demand].ends[goal] = end
   if legs.is_empty() { return true }
 
-  start_count = @demands[demand].starts.size
   for leg in legs {
-    @demands[demand].starts.push(@network.legs[leg].to)
+    edit starts = @demands[demand].starts
+    starts[@network.legs[leg].to] = starts[@network.legs[leg].from] + 1
     @add_room(leg, -1)
   }
 
   @trim_tree(demand)
   if @shortfall == 0 or @refit(edit allowance) { return true }
 
-  for leg in legs { @add_room(leg, 1) }
-  @demands[demand].starts.truncate(start_count)
+  for leg in legs {
+    @demands[demand].starts.swap_remove(@network.legs[leg].to)
+    @add_room(leg, 1)
+  }
+
   @demands[demand].goals[goal] = previous_goal
   @replace_tree(demand, previous_tree)
   false
@@ -101,7 +103,7 @@ fn Planner.add_room(edit self, leg: LegId, change: Int) {
 
 // Drops the legs of a tree that lead to one of its starts, or to none of its ends.
 fn Planner.trim_tree(edit self, demand: Size) {
-  starts = Set.of(@demands[demand].starts)
+  starts = @demands[demand].starts
   var needed = Set.of(@trees[demand].ends), legs = List<LegId>()
   for leg in reverse @trees[demand].legs {
     Leg { from, to, .. } = @network.legs[leg]
