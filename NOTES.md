@@ -1,7 +1,7 @@
 # Notes
 
 ## Open questions
-- **What should DISABLE do to a tie line or converter that's carrying a picture?** The ticket doesn't say. It can't go on carrying it (rule 14), and DISABLE names no screen, so none may be moved or made dark (rule 2). So it's refused with `ERR in-use name`, even if a spare line is free. The cost is that its screens first have to be made dark or given another source, and then taken again.
+None.
 
 ## Rules that must always hold
 1. A tie line or a converter carries exactly one source, or is free. It's free as soon as no screen needs it.
@@ -36,6 +36,7 @@
 - On a plant with no destinations, `SAVE name` stores a scene with no members, and recalling it gets OK.
 - A TAKE, RECALL, DISABLE or ENABLE that changes nothing has nothing to save, so it gets OK even on a full disk.
 - While the server can't tell whether a change was saved, every DISABLE and ENABLE gets `ERR not-saved`, even one that asks for what's already so, and DISABLED has its connection closed.
+- DISABLE of a link that's in use is refused even if a spare line is free.
 - A word that couldn't be a device's name gets `bad-arguments` from DISABLE and ENABLE, and not `unknown-link`.
 - On an edited plant, a name stays out of service as long as any tie line or converter has it, even one of the other kind or between other frames.
 - A data folder counts as unreadable if one of its files is damaged, or if it has scenes and no routes. Files that aren't the server's are ignored.
