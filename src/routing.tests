@@ -644,6 +644,58 @@ test "whatever was set one screen at a time can be set as one group" {
   expect refusals.size == 0
 }
 
+// Each frame has a source, three converters, ten screens, and a line to each of the next six.
+fn ring_of_six(size: Int) -> Description {
+  formats: List<Text> = ["sdi", "hdmi", "vga"]
+  var lines = List.filled_by(10 * size, n => "DESTINATION f{n % size} d{n} {formats[n % 3]}")
+  for n in 0..size {
+    lines.push("SOURCE f{n} s{n} {formats[n % 3]}")
+    for hop in 1..=6 {
+      lines.push("TIE f{n} t{n}-{hop} sdi,hdmi,vga f{(n + hop) % size}")
+    }
+
+    for at, format in formats {
+      lines.push("CONVERTER f{n} c{n}-{at} {format} {formats[(at + 1) % 3]}")
+    }
+  }
+
+  frames = List.filled_by(size, n => Name("f{n}"))
+  Description { ..samples.sketch(lines.map(line => line[..])), frames }
+}
+
+// Tries up to three random sources on each of these screens in turn, and returns those that were
+// made.
+fn light_singly(
+  edit rng: random.Rng,
+  description: Description,
+  screens: [Text],
+  edit switcher: Switcher,
+) -> Group {
+  var made = Group()
+  for screen in screens {
+    for _ in 0..3 {
+      source = description.sources[rng.below(description.sources.size)]
+      member: (Text, Text?) = (screen, source.name)
+      _ = switcher.switch(Map.of_pairs([member])) catch _ { continue }
+      made[screen] = source.name
+      break
+    }
+  }
+
+  made
+}
+
+test "a scene that filled a ring of 31 frames can be made again" {
+  set_time_limit(120s)
+  description = ring_of_six(31)
+  var rng = random.new(3), by_hand = Switcher(Plant(description))
+  var at_once = Switcher(Plant(description))
+  scene = light_singly(edit rng, description, by_hand.plant.destinations.keys(), edit by_hand)
+  _ = at_once.switch(scene)
+  expect screens_showing(description, at_once.matrix)
+    == screens_showing(description, by_hand.matrix)
+}
+
 // This is too large for the model, so each move is tried against the plain search for a group.
 // The scenes get a tenth of the allowance, to show that they're well within it.
 test "in a scene of 40 screens on ten frames, no screen that's moved could have stayed" {
