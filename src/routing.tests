@@ -696,6 +696,62 @@ test "a scene that filled a ring of 31 frames can be made again" {
     == screens_showing(description, by_hand.matrix)
 }
 
+fn made_by(
+  plant: Plant,
+  network: Network,
+  before: Matrix,
+  group: Group,
+  work_limit: Int,
+) -> Matrix {
+  routes = propose(plant, network, before, group, work_limit)
+  Matrix.of(routes) else panic("two sources were given one link")
+}
+
+// The search gets almost no allowance, which stands for a group that's far too large for it.
+test "a group is made if its members would be, sent singly in its order once its screens are dark" {
+  set_time_limit(120s)
+  var rng = random.new(10), with_lit_members = 0
+  for round in 0..300 {
+    description = match round % 3 {
+      0 => random_venue(edit rng)
+      1 => plant_of_many_formats(edit rng)
+      else => ring_of_six(7)
+    }
+
+    var switcher = Switcher(Plant(description)), screens = switcher.plant.destinations.keys()
+    (plant, network) = (Plant(description), Network(Plant(description)))
+    rng.shuffle(edit screens)
+    _ = light_singly(edit rng, description, screens[..rng.below(screens.size)], edit switcher)
+    before = switcher.matrix.value
+
+    rng.shuffle(edit screens)
+    var group = Group()
+    for screen in screens[rng.below(screens.size / 2)..] { group[screen] = none }
+
+    // Each member asks for what it has or for another source, and is left dark if that's refused.
+    work_limit = rng.below(100)
+    var singly = made_by(plant, network, before, group, work_limit)
+    for screen in group.keys() {
+      other = Text(description.sources[rng.below(description.sources.size)].name)
+      present = before.crosspoints.get(screen).map(it => it.source)
+      source = if rng.below(2) == 0 { present else other } else { other }
+      member: (Text, Text?) = (screen, source)
+      singly = made_by(plant, network, singly, Map.of_pairs([member]), work_limit) catch _ {
+        continue
+      }
+
+      group[screen] = source
+      if present == source { with_lit_members += 1 }
+    }
+
+    after = made_by(plant, network, before, group, work_limit)
+    expect screens_showing(description, after) == screens_showing(description, singly)
+    Trial { description, before, group }.judge_skips(after)
+  }
+
+  expect with_lit_members >= 1_000
+}
+
 // This is too large for the model, so each move is tried against the plain search for a group.
 // The scenes get a tenth of the allowance, to show that they're well within it.
 test "in a scene of 40 screens on ten frames, no screen that's moved could have stayed" {
