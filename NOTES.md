@@ -20,6 +20,7 @@ None.
 14. A tie line or a converter that's out of service carries nothing, so I can unplug it once DISABLE gets OK.
 15. TAKE and RECALL answer as they would on a plant without what's out of service. While nothing is, it makes no difference to any answer that something once was.
 16. A new route passes no line or converter that it could skip without taking another link or changing another screen's route. No screen is moved to mend a route that it already has.
+17. My group is never refused if making its screens dark, and then sending its members singly in its order, would make them all.
 
 ## Other rules that a user would notice
 - A group may use the lines and converters that its own screens give up, so two screens can swap sources on a full plant.

@@ -1,5 +1,5 @@
 // Chooses the legs over which each source reaches its screens, within the links that are free.
-part bottlenecks, branches, prices, shortening, skipping, staying, tolls, untangling
+part bottlenecks, branches, prices, shortening, singly, skipping, staying, tolls, untangling
 
 import graph
 import random
@@ -33,6 +33,8 @@ pub data Demand {
   goals: List<List<Spot>>,          // for each screen, the spots at its frame that would do
   recent_legs: Set<LegId> = Set(),  // legs that are free for this plan, but carried it until now
 }
+
+fn Demand.start_after(edit self, leg: Leg) { @starts[leg.to] = @starts[leg.from] + 1 }
 
 // How one Demand is met. Each leg leads on from a start or from an earlier leg, and `ends` has the
 // spot that was reached for each goal.

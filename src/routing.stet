@@ -2,7 +2,7 @@
 // particular links. The switcher checks what it proposes.
 import ./matrix { Crosspoint, Matrix, Route }
 import ./network { LegId, Network, Spot, TrunkId }
-import ./planner { Demand, Incumbent, Tree }
+import ./planner { Demand, Incumbent, Member, Tree }
 import ./plant { Plant }
 
 // The source that each destination is to show, or none to make it dark.
@@ -81,13 +81,19 @@ fn reroute(
     for step in route { taken.add(step.output) }
   }
 
+  // The routes that stay come first, so that ties fall as they would if the group's screens were
+  // dark.
   var feeds = feeds_for(plant, network, group)
-  for _, route in matrix.routes {
-    if edit feeds.get(route[0].source) is some(feed) { feed.survey(network, route, taken) }
+  for is_named in [false, true] {
+    for destination, route in matrix.routes {
+      if group.has(destination) != is_named { continue }
+      if edit feeds.get(route[0].source) is some(feed) { feed.survey(network, route, taken) }
+    }
   }
 
-  incumbents = incumbents_of(network, matrix, group, feeds)
-  trees = plan_trees(plant, network, feeds, incumbents, taken, work_limit)
+  members = members_of(group, feeds)
+  incumbents = incumbents_of(network, matrix, members, feeds)
+  trees = plan_trees(plant, network, feeds, members, incumbents, taken, work_limit)
 
   // Links that can go on as they are get set aside first, so that no other source is given them.
   for at, tree in trees {
@@ -124,24 +130,32 @@ fn feeds_for(plant: Plant, network: Network, group: Group) -> Map<Text, Feed> {
   feeds
 }
 
-// The members that have their sources already, in the order that the group names them.
-fn incumbents_of(
-  network: Network,
-  matrix: Matrix,
-  group: Group,
-  feeds: Map<Text, Feed>,
-) -> List<Incumbent> {
-  var by_screen = Map<Text, Incumbent>()
+// The members that are to get a picture, in the order that the group names them.
+fn members_of(group: Group, feeds: Map<Text, Feed>) -> List<Member> {
+  var by_screen = Map<Text, Member>()
   for demand in 0..feeds.size {
-    feed = feeds.value_at(demand)
-    for goal, screen in feed.destinations {
-      if matrix.crosspoints.get(screen) is some(last) and last.source == feed.source {
-        by_screen[screen] = Incumbent { demand, goal, end: network.spot(last.frame, last.format) }
-      }
+    for goal, screen in feeds.value_at(demand).destinations {
+      by_screen[screen] = Member { demand, goal }
     }
   }
 
   group.filter_map((screen, _) => by_screen.get(screen))
+}
+
+// The members that have their sources already.
+fn incumbents_of(
+  network: Network,
+  matrix: Matrix,
+  members: [Member],
+  feeds: Map<Text, Feed>,
+) -> List<Incumbent> {
+  members.filter_map(member => {
+    Member { demand, goal } = member
+    feed = feeds.value_at(demand)
+    last = try matrix.crosspoints.get(feed.destinations[goal])
+    if last.source != feed.source { return none }
+    Incumbent { demand, goal, end: network.spot(last.frame, last.format) }
+  })
 }
 
 // Notes what one of this source's present routes offers. `taken` has the outputs that stay in use.
@@ -168,6 +182,7 @@ fn plan_trees(
   plant: Plant,
   network: Network,
   feeds: Map<Text, Feed>,
+  members: [Member],
   incumbents: [Incumbent],
   taken: Set<Text>,
   work_limit: Int,
@@ -189,11 +204,16 @@ fn plan_trees(
   })
 
   trees = planner.plan(network, room, demands, work_limit) catch failure {
-    check_each_member(network, feeds, room, demands, work_limit)
-    fail match failure {
-      :overbooked(trunks) => Refusal.overbooked(links_to_blame(network, feeds, demands, trunks))
-      :gave_up => Refusal.too_complex
-      :unreachable => panic("a screen that can't be reached fails alone too")
+    if failure is :gave_up
+        and planner.plan_singly(network, room, demands, members, work_limit) is some(found) {
+      found
+    } else {
+      check_each_member(network, feeds, room, demands, work_limit)
+      fail match failure {
+        :overbooked(trunks) => Refusal.overbooked(links_to_blame(network, feeds, demands, trunks))
+        :gave_up => Refusal.too_complex
+        :unreachable => panic("a screen that can't be reached fails alone too")
+      }
     }
   }
 

@@ -76,8 +76,7 @@ fn Planner.try_to_keep(
   if legs.is_empty() { return true }
 
   for leg in legs {
-    edit starts = @demands[demand].starts
-    starts[@network.legs[leg].to] = starts[@network.legs[leg].from] + 1
+    @demands[demand].start_after(@network.legs[leg])
     @add_room(leg, -1)
   }
 
