@@ -65,6 +65,11 @@ fn Planner.cut(edit self, branch: Branch) {
   @trees[branch.demand].legs.retain(leg => not cut_legs.has(leg))
 }
 
+fn Planner.cheapest_way_for(edit self, cut_branch: Branch) -> Way? {
+  reached = Set.of(@depths_of(cut_branch.demand).keys())
+  @cheapest_way(cut_branch.demand, @targets_of(cut_branch), reached)
+}
+
 // Puts a way in the place of a branch that was cut.
 fn Planner.graft(edit self, branch: Branch, way: Way) {
   Tree { legs, ends } = @trees[branch.demand]

@@ -707,6 +707,22 @@ fn made_by(
   Matrix.of(routes) else panic("two sources were given one link")
 }
 
+test "scenes that were lit in a shuffled order are made too, with a fifth of the allowance" {
+  set_time_limit(120s)
+  description = ring_of_six(31)
+  plant = Plant(description)
+  var rng = random.new(11)
+  for _ in 0..6 {
+    var by_hand = Switcher(plant), screens = plant.destinations.keys()
+    rng.shuffle(edit screens)
+    lit = light_singly(edit rng, description, screens, edit by_hand)
+    scene: Group = Map.of(plant.destinations.keys(), screen => (screen, lit.get(screen) else none))
+    after = made_by(plant, Network(plant), Matrix(), scene, planner.max_work / 5)
+    expect screens_showing(description, after) == screens_showing(description, by_hand.matrix)
+    Trial { description, before: Matrix(), group: scene }.judge_skips(after)
+  }
+}
+
 // The search gets almost no allowance, which stands for a group that's far too large for it.
 test "a group is made if its members would be, sent singly in its order once its screens are dark" {
   set_time_limit(120s)

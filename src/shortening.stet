@@ -34,8 +34,7 @@ fn Planner.shorten_branch(edit self, demand: Size, end: Spot) {
 // Gives a branch that was cut its cheapest way. Returns false if that's too long or doesn't fit,
 // and the caller then has to put the tree back.
 fn Planner.lay_again(edit self, branch: Branch, max_links: Int) -> Bool {
-  reached = Set.of(@depths_of(branch.demand).keys())
-  way = @cheapest_way(branch.demand, @targets_of(branch), reached) else return false
+  way = @cheapest_way_for(branch) else return false
   if way.legs.size > max_links { return false }
 
   @graft(branch, way)

@@ -6,13 +6,19 @@
 part of planner
 
 const overbooking_factor = 4  // How many tolls a link costs if its trunk is full already.
+const branch_tolls_percent = 25
+const turns_per_new_tree = 100
 
 // Returns once no trunk is overbooked, and fails if the work runs out first.
 fn Planner.fit_by_tolls(edit self) {
   claim never fails NoPlan.overbooked(_)
 
   @work_left = @work_limit
-  @raise_tolls()
+  @raise_tolls() catch :gave_up {
+    @work_left = @work_limit * branch_tolls_percent / 100
+    @raise_tolls_on_branches()
+  }
+
   @regrow_all_without_tolls()
 }
 
@@ -35,12 +41,56 @@ fn Planner.raise_tolls(edit self) {
       if not @trees[demand].legs.any(leg => @is_overbooked(leg)) { continue }
       if @work_left <= 0 { fail NoPlan.gave_up }
 
-      // One screen's cheapest path may be in the way of another's, so they take turns to go first.
-      var goals = @goals_of(demand)
-      rng.shuffle(edit goals)
-      @replace_tree(demand, Tree {})
-      @grow_tree_in_order(demand, goals)
+      @regrow_in_any_order(demand, edit rng)
     }
+  }
+}
+
+// One screen's cheapest path may be in the way of another's, so they take turns to go first.
+fn Planner.regrow_in_any_order(edit self, demand: Size, edit rng: random.Rng) {
+  var goals = @goals_of(demand)
+  rng.shuffle(edit goals)
+  @replace_tree(demand, Tree {})
+  @grow_tree_in_order(demand, goals)
+}
+
+// Where sources have many screens, a new tree overbooks about as many trunks as it leaves. So this
+// moves only the branches that are in the way, and its tolls never fall. A source still gets a new
+// tree now and then, since moving a branch can't change the format at a fork.
+fn Planner.raise_tolls_on_branches(edit self) {
+  claim never fails NoPlan.overbooked(_)
+
+  @tolls = List.filled(@room.size, 1)
+  var rng = random.new(0)
+
+  // allow(may-not-terminate): each round spends work, and fails once that has run out.
+  while @shortfall > 0 {
+    @work_left -= @room.size + @trees.sum(tree => tree.legs.size)
+    for trunk, load in @loads {
+      if load > @room[trunk] { @tolls[trunk] += 1 }
+    }
+
+    for demand in 0..@demands.size {
+      if not @trees[demand].legs.any(leg => @is_overbooked(leg)) { continue }
+      if @work_left <= 0 { fail NoPlan.gave_up }
+
+      if rng.below(turns_per_new_tree) == 0 {
+        @regrow_in_any_order(demand, edit rng)
+      } else {
+        @move_branches(demand, edit rng)
+      }
+    }
+  }
+}
+
+fn Planner.move_branches(edit self, demand: Size, edit rng: random.Rng) {
+  var in_the_way = @branches_of(demand).filter(it => it.legs.any(leg => @is_overbooked(leg)))
+  rng.shuffle(edit in_the_way)
+  for Branch { end, .. } in in_the_way {
+    if @work_left <= 0 { return }
+    branch = @branch_to(demand, end) else continue
+    @cut(branch)
+    @graft(branch, @cheapest_way_for(branch) else panic("the way that it had is still allowed"))
   }
 }
 
