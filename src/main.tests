@@ -1,6 +1,7 @@
 // These tests run the real main on a simulated network and clock.
 import codec
 import crc
+import io
 import json
 import tasks
 import server/scenarios {
@@ -1137,5 +1138,72 @@ test "a plant with a mistake, or a drop that can't be saved, leaves the folder a
 
     set_disk_fault(:ok)
     expect restart_on(samples.conference()) == "" and everything() == before
+  })
+}
+
+// ## A folder that's replaced while the server runs
+
+// By name, the contents of each.
+type Files = Map<Text, List<u8>>
+
+fn back_up() -> Files {
+  scenarios.main_host().run_function(() => {
+    Map.of(io.list_names("show/data"), name => (name, io.read("show/data/{name}"))) catch _ {
+      panic("the folder can't be read")
+    }
+  })
+}
+
+type Swap = new_folder | emptied_first | copied_over
+
+fn put_in_place(files: Files, swap: Swap) {
+  for name, _ in back_up() {
+    if swap is :emptied_first { remove_file("show/data/{name}") }
+  }
+
+  if swap is :new_folder {
+    move_folder("show/data", "show/old")
+    scenarios.main_host().run_function(() => {
+      io.make_folders("show/data") catch _ { panic("the folder can't be made") }
+    })
+  }
+
+  for name, contents in files { write_file("show/data/{name}", contents) }
+}
+
+fn move_folder(from: Path, to: Path) {
+  scenarios.main_host().run_function(() => {
+    io.rename(from, to) catch _ { panic("the folder can't be moved") }
+  })
+}
+
+test "once a copy is in the folder's place, only a server that started on the copy saves there" {
+  with_data(scenario: () => {
+    projector = "CONNECTED hall projector stage-cam stage-cam sdi\n"
+    expect ask("TAKE projector=stage-cam\n") == "{projector}OK 1\n"
+    put_in_place(back_up(), :new_folder)
+    second = scenarios.start_command(with_folder.replace("8090", "8091"))
+    wait(1s)
+
+    since = checkpoint()
+    expect ask("DISABLE core-annex-1\n") == "ERR not-saved\n"
+    expect since.was_logged("has been moved or replaced")
+    scenarios.connect_to("b", 8091)
+    taken = send("b", "TAKE overflow-left=signage\n")
+    expect taken.ends_with("OK 2\n")
+
+    second.signal(:kill)
+    kill()
+    start([])
+    expect ask("STATUS\nDISABLED\n") == "{projector}{taken}OK 2\n"
+  })
+}
+
+test "a scene isn't saved into an older backup, or into an empty folder" {
+  with_data(scenario: () => {
+    backup = if each(true, false) { back_up() } else { Files() }
+    expect ask("TAKE projector=stage-cam\n").ends_with("OK 1\n")
+    put_in_place(backup, each(Swap.new_folder, Swap.emptied_first))
+    expect ask("SAVE b\nSCENES\n") == "ERR not-saved\nOK 1\n"
   })
 }
