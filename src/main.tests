@@ -1207,3 +1207,35 @@ test "a scene isn't saved into an older backup, or into an empty folder" {
     expect ask("SAVE b\nSCENES\n") == "ERR not-saved\nOK 1\n"
   })
 }
+
+test "whatever is put in the folder's place, and however, a change gets OK only if a start has it all" {
+  set_time_limit(120s)
+  with_data(scenario: () => {
+    rehearse_with_a_line_out()
+    backup = match each(0..3) {
+      0 => back_up()
+      1 => back_up().filter((name, _) => name.ends_with(".routes"))
+      else => Files()
+    }
+
+    if change_requests.get(each(0..8)) is some(earlier) { _ = ask(earlier) }
+    before = everything()
+    put_in_place(backup, each(Swap.all))
+    swapped = back_up()
+
+    // The last two may have nothing to save.
+    requests = change_requests + ["DISABLE core-hall-1\n", "RECALL keynote\n"]
+    since = checkpoint()
+    reply = ask(requests[each(0..9)])
+    told = everything()
+    if reply == "ERR not-saved\n" {
+      expect since.was_logged("couldn't save a change: ") and since.was_logged("show/data")
+      expect told == before and back_up() == swapped
+    } else if reply != "ERR unknown-scene annex\n" {
+      expect reply.contains("OK ")
+      kill()
+      start([])
+      expect everything() == told
+    }
+  })
+}
