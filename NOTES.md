@@ -21,6 +21,7 @@ None.
 15. TAKE and RECALL answer as they would on a plant without what's out of service. While nothing is, it makes no difference to any answer that something once was.
 16. A new route passes no line or converter that it could skip without taking another link or changing another screen's route. No screen is moved to mend a route that it already has.
 17. My group is never refused if making its screens dark, and then sending its members singly in its order, would make them all.
+18. With `--data`, an OK means that the next start will have the change, with all else that panels were told. That holds even if the folder has been moved, replaced, emptied or restored, apart from the limit in README.md.
 
 ## Other rules that a user would notice
 - A group may use the lines and converters that its own screens give up, so two screens can swap sources on a full plant.
@@ -35,10 +36,11 @@ None.
 - A blank line is ignored, and a line that never gets its ending isn't run.
 - A SAVE with a mistake is told of that, and not of `too-many-scenes`.
 - On a plant with no destinations, `SAVE name` stores a scene with no members, and recalling it gets OK.
-- A TAKE, RECALL, DISABLE or ENABLE that changes nothing has nothing to save, so it gets OK even on a full disk.
+- A TAKE, RECALL, DISABLE or ENABLE that changes nothing has nothing to save, so it gets OK even on a full disk. It does get `ERR not-saved` if the folder or its files have been swapped.
 - While the server can't tell whether a change was saved, every DISABLE and ENABLE gets `ERR not-saved`, even one that asks for what's already so, and DISABLED has its connection closed.
 - DISABLE of a link that's in use is refused even if a spare line is free.
 - A word that couldn't be a device's name gets `bad-arguments` from DISABLE and ENABLE, and not `unknown-link`.
 - On an edited plant, a name stays out of service as long as any tie line or converter has it, even one of the other kind or between other frames.
+- After a swap, panels can still look things up. If the folder itself is still in place, and the only file that's wrong is the one that a change writes anew, that change is saved.
 - A data folder counts as unreadable if one of its files is damaged, or if it has scenes and no routes. Files that aren't the server's are ignored.
 - The server also exits with 1 if it can't set up a new data folder, or can't save that screens were dropped or that a missing link is no longer out of service. It prints `dropped` only once that's saved.

@@ -72,7 +72,13 @@ fn save(data: Folder?, update: Update) {
   }
 
   folder = data else return
-  if not shared_state.read(Shared, state => state.needs_saving(update)) { return }
+  if not shared_state.read(Shared, state => state.needs_saving(update)) {
+    // Its OK would still say that the next start will have what was asked for.
+    return folder.check() catch e {
+      Log.line("couldn't save a change: {e}")
+      fail Refusal.not_saved
+    }
+  }
 
   // This comes first, so that the next request takes the update back if this one is stopped.
   shared_state.change(Shared, (state, _) => state.begin_saving(update))

@@ -10,7 +10,7 @@ import server/listener
 import ./keeper { Turns }
 import ./plant { Description, Plant }
 import ./state { Shared }
-import ./storage { Folder }
+import ./storage { FileList, Folder, KnownFiles }
 import ./talk
 
 data Options is cli.Cli {
@@ -27,7 +27,9 @@ fn main() {
 
   folder: Folder? = if data is some(name) { Folder.open(name.path()) } else { none }
 
-  with Shared = state.share(keeper.restore(plant, folder)), Turns = semaphore.Semaphore.new(1) {
+  with KnownFiles = FileList(),
+      Shared = state.share(keeper.restore(plant, folder)),
+      Turns = semaphore.Semaphore.new(1) {
     has_listened = listener.serve(
       address.host,
       address.port,

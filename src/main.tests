@@ -1182,13 +1182,13 @@ test "once a copy is in the folder's place, only a server that started on the co
     projector = "CONNECTED hall projector stage-cam stage-cam sdi\n"
     expect ask("TAKE projector=stage-cam\n") == "{projector}OK 1\n"
     put_in_place(back_up(), :new_folder)
-    second = scenarios.start_command(with_folder.replace("8090", "8091"))
+    second = scenarios.start_command(with_folder.replace("8090", "9000"))
     wait(1s)
 
     since = checkpoint()
     expect ask("DISABLE core-annex-1\n") == "ERR not-saved\n"
     expect since.was_logged("has been moved or replaced")
-    scenarios.connect_to("b", 8091)
+    scenarios.connect_to("b", 9000)
     taken = send("b", "TAKE overflow-left=signage\n")
     expect taken.ends_with("OK 2\n")
 
@@ -1208,8 +1208,25 @@ test "a scene isn't saved into an older backup, or into an empty folder" {
   })
 }
 
+// STATUS has no set order, and a group that changes nothing may change it.
+fn with_status_sorted(replies: Str) -> Text {
+  (connections, rest) = replies.cut_text("OK ")
+  "{in_any_order(connections)}\nOK {rest else panic("STATUS wasn't answered")}"
+}
+
 test "whatever is put in the folder's place, and however, a change gets OK only if a start has it all" {
   set_time_limit(120s)
+
+  // The last two may have nothing to save.
+  requests = change_requests + ["DISABLE core-hall-1\n", "RECALL keynote\n"]
+  (since_backup, request) = (requests[each(0..8)], requests[each(0..9)])
+  var usual_reply = ""
+  with_server(() => {
+    rehearse_with_a_line_out()
+    _ = ask(since_backup)
+    usual_reply = ask(request)
+  })
+
   with_data(scenario: () => {
     rehearse_with_a_line_out()
     backup = match each(0..3) {
@@ -1218,24 +1235,41 @@ test "whatever is put in the folder's place, and however, a change gets OK only 
       else => Files()
     }
 
-    if change_requests.get(each(0..8)) is some(earlier) { _ = ask(earlier) }
+    _ = ask(since_backup)
     before = everything()
     put_in_place(backup, each(Swap.all))
     swapped = back_up()
 
-    // The last two may have nothing to save.
-    requests = change_requests + ["DISABLE core-hall-1\n", "RECALL keynote\n"]
     since = checkpoint()
-    reply = ask(requests[each(0..9)])
+    reply = ask(request)
     told = everything()
     if reply == "ERR not-saved\n" {
       expect since.was_logged("couldn't save a change: ") and since.was_logged("show/data")
       expect told == before and back_up() == swapped
-    } else if reply != "ERR unknown-scene annex\n" {
-      expect reply.contains("OK ")
-      kill()
-      start([])
-      expect everything() == told
+      return
     }
+
+    expect reply == usual_reply
+    if reply.starts_with("ERR") { return }
+    kill()
+    start([])
+    expect with_status_sorted(everything()) == with_status_sorted(told)
+  })
+}
+
+test "a swap during a slow save is noticed, and saving goes on once the folder is back" {
+  with_data(scenario: () => {
+    set_disk_fault(:slow(300ms))
+    expect write_bytes("a", "TAKE projector=lectern\n", 100ms).bytes().is_empty()
+    set_disk_fault(:ok)
+    put_in_place(back_up(), :new_folder)
+    expect receive("a") == "ERR not-saved\n"
+
+    move_folder("show/data", "show/copy")
+    expect ask("SAVE new\nSTATUS\n") == "ERR not-saved\nOK 0\n"
+    move_folder("show/old", "show/data")
+    expect ask("SAVE new\n") == "OK 0\n"
+    start([])
+    expect ask("STATUS\nSCENES\n") == "OK 0\nSCENE new\nOK 0\n"
   })
 }

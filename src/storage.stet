@@ -4,6 +4,7 @@ import bytes { Bytes }
 import codec
 import crc
 import error
+import file_details
 import io
 import ./matrix { Crosspoint, Matrix, Route }
 import ./plant { Name }
@@ -36,7 +37,24 @@ SavedScene is Bytes { is_saved = true }
 
 pub data Contents { matrix: Matrix, disabled: Set<Text>, revision: Int, scenes: Map<Text, Scene> }
 
-// No other server can open the folder while this value lasts.
+// Tells one version of a file from another, without reading all of it.
+pub data Fingerprint { size: Int, checksum: u32? }
+
+// The files that the folder should have, as this server last read or wrote them.
+pub type FileList { fingerprints: Map<Text, Fingerprint> = Map() }
+
+pub shared port KnownFiles = FileList { all, set }
+
+pub fn FileList.new() -> FileList { FileList {} }
+
+fn FileList.all(self) -> Map<Text, Fingerprint> { @fingerprints }
+
+fn FileList.set(edit self, file: Str, fingerprint: Fingerprint?) {
+  if fingerprint is some(it) { @fingerprints[file] = it } else { @fingerprints.swap_remove(file) }
+}
+
+// No other server can open the folder while this value lasts. But the lock stays with the folder if
+// that's moved, and keeps nobody from changing its files.
 pub type Folder { path: Path, lock: io.Lock }
 
 pub fn Folder.open(path: Path) -> Folder {
@@ -71,6 +89,7 @@ pub fn Folder.load(self) -> Contents? {
 
 fn Folder.read<T: Bytes<bytes.Anywhere> + Owned>(self, file: Str) -> T {
   sealed = io.read("{@path}/{file}")
+  KnownFiles.set(file, fingerprint_of(sealed))
   body = unseal(sealed) else fail @damaged(file)
   bytes.try_decode<T>(body) else fail @damaged(file)
 }
@@ -105,6 +124,40 @@ fn unseal(sealed: [u8]) -> [u8]? {
   if checksum == crc.crc32(0, sealed[4..]) { sealed[4..] } else { none }
 }
 
+fn fingerprint_of(sealed: [u8]) -> Fingerprint {
+  Fingerprint { size: sealed.size, checksum: sealed.be32(0) }
+}
+
+// ## Noticing a swap
+
+// Fails unless a start would find just the files that this server knows of. One that's about to be
+// replaced or removed doesn't matter, and may be in doubt from an earlier try.
+pub fn Folder.check(self, except: Str? = none) {
+  @check_lock()
+  known = KnownFiles.all()
+  for file in io.list_names(@path) {
+    is_loaded = file == routes_file or scene_in(file) is not none
+    if is_loaded and file != except and not known.has(file) {
+      fail @changed("it has {file}, which this server didn't put there")
+    }
+  }
+
+  for file, expected in known {
+    if file == except { continue }
+    opened = io.open("{@path}/{file}")
+    found = Fingerprint { size: opened.size(), checksum: opened.read_exact(0, 4)?.be32(0) }
+    if found != expected { fail @changed("its {file} isn't the one that this server saved") }
+  }
+}
+
+fn Folder.check_lock(self) {
+  locked = file_details.metadata_of(@lock.file)
+  if file_details.metadata(@path, follow: true) is some(there) and there.is_same_file(locked) { return }
+  fail @changed("it has been moved or replaced")
+}
+
+fn Folder.changed(self, how: Str) -> io.Error { io.Error { path: "{@path} ({how})", reason: :changed } }
+
 // ## Writing
 
 // When this returns, the update would survive a power cut. If it fails with `may_be_partly_done`, a
@@ -126,21 +179,27 @@ pub fn Folder.write(self, update: Update) {
 
 // The file may be missing, if a save that never got that far is being undone. The folder may not.
 fn Folder.remove(self, file: Str) {
+  @check(except: file)
   io.sync(@path)  // This also finds a failing disk while the file can still be left as it was.
   if io.list_names(@path).has(file) { @rename(file, draft_file) }
+  KnownFiles.set(file, none)
 }
 
 // io.save does much the same, but can't say whether a sync failed before or after its rename.
 fn Folder.replace(self, file: Str, body: [u8]) {
+  @check(except: file)
+  sealed = seal(body)
   io.remove("{@path}/{draft_file}", durable: false)
   draft = io.create_new("{@path}/{draft_file}", replacing: "{@path}/{file}")
-  draft.add(seal(body))
+  draft.add(sealed)
   draft.sync()
   draft.close()
   @rename(draft_file, file)
+  KnownFiles.set(file, fingerprint_of(sealed))
 }
 
 fn Folder.rename(self, from: Str, to: Str) {
+  @check_lock()  // The sync before this may have taken long.
   io.rename("{@path}/{from}", "{@path}/{to}", durable: false) catch e {
     fail io.Error { ..e, may_be_partly_done: e.reason is :other | :busy }
   }
