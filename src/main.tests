@@ -1199,6 +1199,18 @@ test "once a copy is in the folder's place, only a server that started on the co
   })
 }
 
+test "a file that the server would never write stops neither a change nor a start" {
+  with_data(scenario: () => {
+    write_file(
+      "show/data/{each("4A.scene", "4a.SCENE", "2e.scene", ".scene", "notes.txt")}",
+      "hello",
+    )
+    expect ask("SAVE new\n") == "OK 0\n"
+    start([])
+    expect ask("SCENES\n") == "SCENE new\nOK 0\n"
+  })
+}
+
 test "a scene isn't saved into an older backup, or into an empty folder" {
   with_data(scenario: () => {
     backup = if each(true, false) { back_up() } else { Files() }
