@@ -18,8 +18,9 @@ const draft_file = "switcher.draft"  // This is never read.
 fn scene_file(name: Str) -> Text { "{codec.hex(name)}.scene" }
 
 fn scene_in(file: Str) -> Name? {
-  name = try codec.from_hex(try file.strip_suffix(".scene"))
-  Name.of(try name.utf8())
+  decoded = try codec.from_hex(try file.strip_suffix(".scene"))
+  name = try Name.of(try decoded.utf8())
+  if scene_file(name) == file { name } else { none }  // Hex in capitals isn't the server's.
 }
 
 // Routes share most of their connections, so each is saved once, and the routes are traced again.
