@@ -189,6 +189,37 @@ test "a projector's picture doesn't go to another frame and back" {
   })
 }
 
+fn with_hall_and_core(devices: [Str], scenario: fn()) {
+  plant = Description { ..samples.sketch(devices), frames: ["hall", "core"] }
+  with_plant(json.encode(plant), scenario)
+}
+
+test "a camera leaves the only HDMI line to the laptop, which then needs no converter" {
+  devices = [
+    "SOURCE hall cam sdi",
+    "SOURCE hall mac hdmi",
+    "SOURCE hall pc vga",
+    "DESTINATION core rec sdi",
+    "DESTINATION core tv hdmi",
+    "DESTINATION hall monitor sdi",
+    "TIE hall line-1 sdi,hdmi core",
+    "TIE hall line-2 sdi,vga core",
+    "CONVERTER hall to-sdi hdmi,vga sdi",
+    "CONVERTER core to-hdmi sdi hdmi",
+  ]
+  with_hall_and_core(devices, () => {
+    expect in_any_order(send("a", "TAKE {each("rec=cam tv=mac", "tv=mac rec=cam")}\n")) == """
+      CONNECTED core rec line-2 cam sdi
+      CONNECTED core tv line-1 mac hdmi
+      CONNECTED hall line-1 mac mac hdmi
+      CONNECTED hall line-2 cam cam sdi
+      OK 1
+      """
+    expect send("a", "TAKE monitor=pc\n")
+      == "CONNECTED hall to-sdi pc pc vga\nCONNECTED hall monitor to-sdi pc sdi\nOK 2\n"
+  })
+}
+
 test "a VGA line isn't blamed when SDI cameras are short of lines" {
   with_plant(json.encode(samples.hall_and_foyer()), () => {
     expect send("a", "TAKE desk1=cam1 desk2=cam2 desk3=cam3\n") == "ERR overbooked up\n"
