@@ -82,6 +82,29 @@ fn Model.reaches_under(self, link_count: Int, picture: Picture, screen: Destinat
   })
 }
 
+// Whether each wish in turn can be granted by adding no more than its number of links.
+pub fn Model.can_grant_within(self, wishes: [(Wish, Int)]) -> Bool {
+  (wish, link_count) = wishes.first() else return true
+  @pictures.any(it => it.source == wish.source and @can_grant_within_from(it, link_count, wishes))
+}
+
+fn Model.can_grant_within_from(
+  self,
+  picture: Picture,
+  link_count: Int,
+  wishes: [(Wish, Int)],
+) -> Bool {
+  if link_count < 0 { return false }
+  screen = wishes[0].0.screen
+  if screen.frame == picture.frame and screen.accepts.has(picture.format) {
+    return @can_grant_within(wishes[1..])
+  }
+
+  @ways_on(picture).any(((link, next)) => {
+    not @pictures.has(next) and @using(link, next).can_grant_within_from(next, link_count - 1, wishes)
+  })
+}
+
 // Whether a wish's source can reach this link, and what comes out can go on to the wish's screen.
 pub fn Model.could_use(self, link: Str, wish: Wish) -> Bool {
   arriving = @spread(@pictures.filter(picture => picture.source == wish.source))

@@ -164,6 +164,40 @@ fn Trial.judge_lengths(self, after: Matrix) {
   }
 }
 
+// The members that are fed from one input, as one wish that would suit them all.
+data Party { wish: Wish, screens: Group }
+
+fn Trial.parties(self, after: Matrix) -> List<Party> {
+  var by_input = Map<Text, Party>()
+  for wish in @wishes() {
+    input = after.crosspoints[wish.screen.name].input
+    edit party = by_input.get_or_insert(input, Party { wish, screens: Group() })
+    party.wish.screen.accepts.retain(format => wish.screen.accepts.has(format))
+    party.screens[wish.screen.name] = wish.source
+  }
+
+  by_input.values()
+}
+
+// Expects that no member could take a path that's as short, and so let another take a shorter one.
+fn Trial.judge_pairs(self, after: Matrix) {
+  parties = @parties(after)
+  for mover in parties {
+    for gainer in parties {
+      if gainer == mover { continue }
+      both = @group.filter((screen, _) => mover.screens.has(screen) or gainer.screens.has(screen))
+      model = model_before(@description, after, both)
+      moved = after.routes[mover.wish.screen.name].map(step => step.input)
+      held = moved.count(link => model.is_free(link))
+      added = after.routes[gainer.wish.screen.name].count(step => {
+        model.is_free(step.input) and not moved.has(step.input)
+      })
+
+      expect not model.can_grant_within([(mover.wish, held), (gainer.wish, added - 1)])
+    }
+  }
+}
+
 // Expects that the members that are to stay did, and that the others got short paths. Returns the
 // trial without those that stayed.
 fn Trial.judge_moves(self, after: Matrix) -> Trial {
@@ -173,6 +207,7 @@ fn Trial.judge_moves(self, after: Matrix) -> Trial {
   }
 
   moving.judge_lengths(after)
+  moving.judge_pairs(after)
   moving
 }
 
@@ -264,6 +299,58 @@ test "a new route passes no link that it could skip, however little allowance th
   }
 
   expect made >= 5_000
+}
+
+// Two to four frames with lines of every kind, and converters enough that most groups fit somehow.
+fn plant_with_choices(edit rng: random.Rng) -> Description {
+  frames = pick(edit rng, "a,b a,b,c a,b,c,d").replace(",", " ")
+  (formats, accepts) = ("sdi hdmi vga", "sdi hdmi sdi,hdmi hdmi,vga vga,sdi sdi,hdmi,vga")
+  var lines = List<Text>()
+  for n in 0..3 { lines.push("SOURCE a s{n} {pick(edit rng, formats)}") }
+  for n in 0..5 {
+    frame = pick(edit rng, frames.replace("a", ""))
+    lines.push("DESTINATION {frame} d{n} {pick(edit rng, "{formats} sdi,hdmi")}")
+  }
+
+  for n in 0..5 + rng.below(5) {
+    from = pick(edit rng, "a a {frames}")
+    lines.push(
+      "TIE {from} t{n} {pick(edit rng, accepts)} {pick(edit rng, frames.replace(from, ""))}"
+    )
+  }
+
+  for n in 0..4 + rng.below(4) {
+    produces = pick(edit rng, formats)
+    lines.push("CONVERTER {pick(edit rng, frames)} c{n} {pick(edit rng, accepts)} {produces}")
+  }
+
+  samples.sketch(lines.map(line => line[..]))
+}
+
+test "no member goes a long way that it needn't if another took a path that's just as short" {
+  set_time_limit(120s)
+  var rng = random.new(12), made = 0
+  for _ in 0..1_000 {
+    description = plant_with_choices(edit rng)
+    plant = Plant(description)
+    network = Network(plant)
+    for _ in 0..10 {
+      var group = Group()
+      for _ in 0..2 + rng.below(4) { group["d{rng.below(5)}"] = "s{rng.below(3)}" }
+
+      trial = Trial { description, before: Matrix(), group }
+      after = made_by(plant, network, trial.before, group, planner.max_work) catch refusal {
+        _ = trial.judge_refusal(refusal)
+        continue
+      }
+
+      trial.judge_routes(after)
+      _ = trial.judge_moves(after)
+      made += 1
+    }
+  }
+
+  expect made >= 3_000
 }
 
 // Changes some devices under their old names, removes or adds some links, and reorders everything.
