@@ -147,17 +147,24 @@ pub fn Folder.check(self, except: Str? = none) {
     if file == except { continue }
     opened = io.open("{@path}/{file}")
     found = Fingerprint { size: opened.size(), checksum: opened.read_exact(0, 4)?.be32(0) }
-    if found != expected { fail @changed("its {file} isn't the one that this server saved") }
+    if found != expected {
+      fail @changed("its {file} isn't the one that this server saved")
+    }
   }
 }
 
 fn Folder.check_lock(self) {
   locked = file_details.metadata_of(@lock.file)
-  if file_details.metadata(@path, follow: true) is some(there) and there.is_same_file(locked) { return }
+  if file_details.metadata(@path, follow: true) is some(there) and there.is_same_file(locked) {
+    return
+  }
+
   fail @changed("it has been moved or replaced")
 }
 
-fn Folder.changed(self, how: Str) -> io.Error { io.Error { path: "{@path} ({how})", reason: :changed } }
+fn Folder.changed(self, how: Str) -> io.Error {
+  io.Error { path: "{@path} ({how})", reason: :changed }
+}
 
 // ## Writing
 
