@@ -22,12 +22,14 @@ None.
 16. A new route passes no line or converter that it could skip without taking another link or changing another screen's route. No screen is moved to mend a route that it already has.
 17. My group is never refused if making its screens dark, and then sending its members singly in its order, would make them all.
 18. With `--data`, an OK means that the next start will have the change, with all else that panels were told. That holds even if the folder has been moved, replaced, emptied or restored, apart from the limit in README.md.
+19. If moving one member to an equally short path would let another take a shorter one, that's done, within the limit that README.md gives for large groups. A screen that stays on its cables isn't moved for this.
 
 ## Other rules that a user would notice
 - A group may use the lines and converters that its own screens give up, so two screens can swap sources on a full plant.
 - The order of a group's members may affect which lines they get, and which screens stay. It doesn't affect whether they fit, unless the answer is `too-complex`.
-- Each screen gets the path that adds the fewest lines and converters, unless another member needs it. The group's total isn't always the least possible.
-- Among equally short paths, the server prefers links that carried the source already, then no second line to one frame, then no conversion, and then links that accept fewer formats. On a path that adds more than 12 links, many of a later preference may outweigh one of an earlier.
+- Each screen gets the path that adds the fewest lines and converters, unless another member needs it. The group's total isn't always the least possible: no member takes a longer path just to shorten another's, and two aren't moved at once to shorten a third's.
+- A path's length is the number of links that it adds, so one that shares a converter or a line with another member is shorter for it. Members that are fed from one input move together.
+- Among equally short paths, the server prefers links that carried the source already, then no second line to one frame, then no conversion, and then links that accept fewer formats. These give way to rules 16 and 19. On a path that adds more than 12 links, many of a later preference may outweigh one of an earlier.
 - If a source is at a screen's frame already in several formats that it accepts, the screen gets the one that has passed the fewest links.
 - A connection is reported when its picture changes, even if it's joined to the same input as before.
 - A TAKE that changes nothing gets OK, with no report and no new revision.

@@ -101,7 +101,8 @@ fn Model.can_grant_within_from(
   }
 
   @ways_on(picture).any(((link, next)) => {
-    not @pictures.has(next) and @using(link, next).can_grant_within_from(next, link_count - 1, wishes)
+    not @pictures.has(next)
+      and @using(link, next).can_grant_within_from(next, link_count - 1, wishes)
   })
 }
 

@@ -24,6 +24,7 @@ pub type Network {
   pub readonly trunks: List<Trunk> = [],
   pub readonly legs: List<Leg> = [],
   pub readonly legs_from: List<List<LegId>>,  // by spot
+  pub readonly legs_to: List<List<LegId>>,    // by spot
 }
   claim @frames.size <= max_frames
 
@@ -35,10 +36,12 @@ pub fn Network.new(plant: Plant, disabled: Set<Text> = Set()) -> Network {
     alike.get_or_insert(Link { ..link, accepts: link.accepts.sorted() }, []).push(name)
   }
 
+  no_legs = List.filled(plant.frames.size * plant.formats.size, List<LegId>())
   var network = Network {
     frames: Set.of(plant.frames),
     formats: Set.of(plant.formats),
-    legs_from: List.filled(plant.frames.size * plant.formats.size, List<LegId>()),
+    legs_from: no_legs,
+    legs_to: no_legs,
   }
 
   for link, names in alike { network.add_trunk(link, names) }
@@ -61,6 +64,7 @@ fn Network.add_trunk(edit self, link: Link, names: [Text]) {
     }
 
     @legs_from[from].push(@legs.size)
+    @legs_to[to].push(@legs.size)
     @legs.push(Leg { trunk, from, to })
   }
 }

@@ -1,5 +1,14 @@
 // Chooses the legs over which each source reaches its screens, within the links that are free.
-part bottlenecks, branches, prices, shortening, singly, skipping, staying, tolls, untangling
+part bottlenecks
+part branches
+part prices
+part shortening
+part singly
+part skipping
+part staying
+part tolls
+part trading
+part untangling
 
 import graph
 import random

@@ -3,6 +3,14 @@ part of planner
 
 const shortening_percent = 15  // of the planner's work limit
 
+// The ways to shorten a branch, cheapest first. One of a single link can only gain by ending at a
+// spot that its own tree has been moved to pass.
+table Remedy  | min_links: Int {
+  alone       | 2
+  with_others | 2
+  within_tree | 1
+}
+
 // Other than skipping links, this stops when the work runs out.
 fn Planner.shorten_routes(edit self, work: Int) {
   @banned.clear()
@@ -13,9 +21,16 @@ fn Planner.shorten_routes(edit self, work: Int) {
     for demand in 0..@demands.size { @skip_needless_links(demand) }
 
     link_count = @loads.sum()
-    for demand in 0..@demands.size {
-      for branch in @branches_of(demand) {
-        if branch.legs.size > 1 and @work_left > 0 { @shorten_branch(demand, branch.end) }
+    for remedy in Remedy.all {
+      for demand in 0..@demands.size {
+        for Branch { legs, end, .. } in @branches_of(demand) {
+          if @work_left <= 0 or legs.size < remedy.min_links { continue }
+          match remedy {
+            :alone => @shorten_branch(demand, end)
+            :with_others => @trade_with_others(demand, end)
+            :within_tree => @trade_within_tree(demand, end)
+          }
+        }
       }
     }
 

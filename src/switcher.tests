@@ -196,6 +196,56 @@ test "a screen doesn't go the long way round a line that the group leaves free i
   expect switcher.path("d1") == "s1 ab"
 }
 
+test "two rooms share one converter beside the source, where each could have had its own" {
+  var switcher = sketch([
+    "SOURCE a laptop hdmi",
+    "DESTINATION b left sdi",
+    "DESTINATION c right sdi",
+    "TIE a ab sdi,hdmi b",
+    "TIE a ac sdi,hdmi c",
+    "CONVERTER a shared hdmi,vga sdi",
+    "CONVERTER b own-b hdmi sdi",
+    "CONVERTER c own-c hdmi sdi",
+  ])
+  expect switcher.ask("left=laptop right=laptop") == "ab ac left right shared"
+}
+
+// Each room has an SDI screen and an HDMI one. Either of its lines would do for the first, and only
+// one of them for the second, unless that's converted twice.
+fn rooms_with_one_hdmi_line(count: Int) -> Switcher {
+  var devices = List<Text>()
+  for n in 0..count {
+    devices.extend([
+      "SOURCE f0 cam{n} sdi",
+      "SOURCE f0 mac{n} hdmi",
+      "DESTINATION f{n + 1} rec{n} sdi",
+      "DESTINATION f{n + 1} tv{n} hdmi",
+      "TIE f0 wide{n} sdi,hdmi f{n + 1}",
+      "TIE f0 other{n} sdi,vga f{n + 1}",
+      "CONVERTER f0 to-sdi{n} hdmi sdi",
+      "CONVERTER f{n + 1} to-hdmi{n} sdi hdmi",
+    ])
+  }
+
+  frames = List.filled_by(count + 1, n => plant.Name("f{n}"))
+  Switcher(Plant(plant.Description { ..samples.sketch(devices.map(it => it[..])), frames }))
+}
+
+test "in each of 63 rooms at once, the recorder makes way for the TV" {
+  var switcher = rooms_with_one_hdmi_line(63)
+  switcher.ask(List.filled_by(63, n => "rec{n}=cam{n} tv{n}=mac{n}").join(" "))
+  for n in 0..63 { expect switcher.path("tv{n}") == "mac{n} wide{n}" }
+}
+
+test "a screen that has its source already isn't moved to shorten another's path" {
+  var switcher = rooms_with_one_hdmi_line(1)
+  switcher.ask("rec0=cam0")
+  expect switcher.ask("rec0=cam0 tv0=mac0") == "other0 to-hdmi0 to-sdi0 tv0"
+
+  // Nor is its own path mended, once that could be.
+  expect switcher.ask("rec0=- tv0=mac0") == "rec0 wide0"
+}
+
 test "nine screens that were set one at a time can be set again as a group" {
   plant = [
     "SOURCE a s0 sdi",
