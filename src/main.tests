@@ -220,6 +220,39 @@ test "a camera leaves the only HDMI line to the laptop, which then needs no conv
   })
 }
 
+test "two laptops with two lines and one converter are short of a converter" {
+  devices = [
+    "SOURCE hall mac hdmi",
+    "SOURCE hall pc vga",
+    "DESTINATION core rec1 sdi",
+    "DESTINATION core rec2 sdi",
+    "TIE hall line-1 hdmi,vga core",
+    "TIE hall line-2 hdmi,sdi core",
+    "CONVERTER core to-sdi hdmi,vga sdi",
+  ]
+  with_hall_and_core(devices, () => {
+    expect send("a", "TAKE rec1=mac rec2=pc\nTAKE rec2=pc rec1=mac\n")
+      == "ERR overbooked to-sdi\n".repeat(2)
+  })
+}
+
+test "three cameras are short of both SDI lines, though the lines aren't alike" {
+  devices = [
+    "SOURCE hall cam1 sdi",
+    "SOURCE hall cam2 sdi",
+    "SOURCE hall cam3 sdi",
+    "DESTINATION core left sdi",
+    "DESTINATION core middle sdi",
+    "DESTINATION core right sdi",
+    "TIE hall line-1 sdi core",
+    "TIE hall line-2 sdi,hdmi core",
+    "TIE hall line-3 vga core",
+  ]
+  with_hall_and_core(devices, () => {
+    expect send("a", "TAKE left=cam1 middle=cam2 right=cam3\n") == "ERR overbooked line-1 line-2\n"
+  })
+}
+
 test "a VGA line isn't blamed when SDI cameras are short of lines" {
   with_plant(json.encode(samples.hall_and_foyer()), () => {
     expect send("a", "TAKE desk1=cam1 desk2=cam2 desk3=cam3\n") == "ERR overbooked up\n"
