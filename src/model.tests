@@ -106,6 +106,27 @@ fn Model.can_grant_within_from(
   })
 }
 
+// Whether the wishes couldn't be granted even if every other free link could carry any number of
+// pictures.
+pub fn Model.has_too_few(self, scarce: [Text], wishes: [Wish]) -> Bool {
+  var plenty = copy self
+  for link in scarce { plenty.withhold(link) }
+
+  pictures = plenty.spread(@pictures.filter(it => wishes.any(wish => wish.source == it.source)))
+  waiting = wishes.first_where(wish => not pictures.any(picture => wish.is_met_by(picture)))
+    else return false
+  pictures.filter(picture => picture.source == waiting.source).all(picture => {
+    @ways_on(picture).all(((link, next)) => {
+      pictures.has(next)
+        or Model { pictures, free: @free }.using(link, next).has_too_few(scarce, wishes)
+    })
+  })
+}
+
+fn Wish.is_met_by(self, picture: Picture) -> Bool {
+  picture.source == @source and picture.frame == @screen.frame and @screen.accepts.has(picture.format)
+}
+
 // Whether a wish's source can reach this link, and what comes out can go on to the wish's screen.
 pub fn Model.could_use(self, link: Str, wish: Wish) -> Bool {
   arriving = @spread(@pictures.filter(picture => picture.source == wish.source))

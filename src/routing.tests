@@ -82,7 +82,7 @@ fn Trial.wishes(self) -> List<Wish> {
 }
 
 // Expects that the reason is true, and that no member has a worse one. Returns its name.
-fn Trial.judge_refusal(self, refusal: Refusal) -> Text {
+fn Trial.judge_refusal(self, refusal: Refusal, had_allowance: Bool = true) -> Text {
   (model, wishes) = (@model(), @wishes())
   pathless = wishes.filter(wish => not Model(@description).can_grant([wish]))
   blocked = wishes.filter(wish => not model.can_grant([wish]))
@@ -102,10 +102,29 @@ fn Trial.judge_refusal(self, refusal: Refusal) -> Text {
         expect wishes.any(wish => Model(@description).could_use(link, wish))
       }
 
+      expect model.has_too_few(links, wishes)
+      if had_allowance { @judge_blame(links.count(link => model.is_free(link))) }
       "overbooked"
     }
     else => panic("a small group of known names has no other refusal")
   }
+}
+
+// Expects that no smaller number of the free links is too few by itself.
+fn Trial.judge_blame(self, count: Int) {
+  (model, wishes) = (@model(), @wishes())
+  links = Plant(@description).links.keys().filter(link => {
+    model.is_free(link) and wishes.any(wish => model.could_use(link, wish))
+  })
+
+  for fewer in choices_of(links, count - 1) { expect not model.has_too_few(fewer, wishes) }
+}
+
+// Each way to choose `count` of these names.
+fn choices_of(names: [Text], count: Int) -> List<List<Text>> {
+  if count == 0 { return [List<Text>()] }
+  if names.is_empty() { return [] }
+  choices_of(names[1..], count - 1).map(rest => rest + [names[0]]) + choices_of(names[1..], count)
 }
 
 fn Trial.judge_routes(self, after: Matrix) {
@@ -548,7 +567,7 @@ test "a search that runs out of work says so, and gives no reason that isn't tru
         if refusal is :too_complex {
           given_up.increment(trial.model().can_grant(trial.wishes()))
         } else {
-          _ = trial.judge_refusal(refusal)
+          _ = trial.judge_refusal(refusal, had_allowance: false)
         }
 
         continue
