@@ -10,7 +10,7 @@ None.
 4. After an OK, each screen that I named shows the source that I asked for, over cables that exist, in a format that it accepts.
 5. I'm never told that there's no path, or no room, when there is. I may be told `too-complex` for a group that fits, which is acceptable as rarely as README.md gives it.
 6. Every changed connection is reported, once and in order, so a panel that follows the reports knows what the frames are doing.
-7. Every line or converter that `overbooked` names is one that some member could use.
+7. Every line or converter that `overbooked` names is one that some member could use, and together they're really too few: the group would still be refused if every other link that it may use could carry any number of pictures. A large group needn't get the fewest possible.
 8. A named screen that has its source already is moved only if the group can't be made with it, and the earlier ones that stay, left in place, unless the allowance ran out. It's acceptable that it does so, rarely, for a scene of 40 screens.
 9. Trying to keep screens in place never costs me a group that would have been made.
 10. With `--data`, whatever any panel has been told survives a restart on the same plant: cables, scenes, revision and just which links are out of service. A group or a scene is never half saved.
@@ -35,6 +35,7 @@ None.
 - A TAKE that changes nothing gets OK, with no report and no new revision.
 - If several members can't be made, a `no-path` is reported before a `busy`.
 - Whether a member could use a line is judged link by link, by frames and formats. So a way to it and on from it counts even if it doubles back, or passes another line twice.
+- The links that a group may use are those in service that no unnamed screen holds, and `overbooked` names the fewest of those. It also names links in use that are just like one of them, with the same frames and formats, but no other link that's in use.
 - A blank line is ignored, and a line that never gets its ending isn't run.
 - A SAVE with a mistake is told of that, and not of `too-many-scenes`.
 - On a plant with no destinations, `SAVE name` stores a scene with no members, and recalling it gets OK.

@@ -124,7 +124,9 @@ pub fn Model.has_too_few(self, scarce: [Text], wishes: [Wish]) -> Bool {
 }
 
 fn Wish.is_met_by(self, picture: Picture) -> Bool {
-  picture.source == @source and picture.frame == @screen.frame and @screen.accepts.has(picture.format)
+  picture.source == @source
+    and picture.frame == @screen.frame
+    and @screen.accepts.has(picture.format)
 }
 
 // Whether a wish's source can reach this link, and what comes out can go on to the wish's screen.

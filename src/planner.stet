@@ -1,14 +1,6 @@
 // Chooses the legs over which each source reaches its screens, within the links that are free.
-part bottlenecks
-part branches
-part prices
-part shortening
-part singly
-part skipping
-part staying
-part tolls
-part trading
-part untangling
+part blame, bottlenecks, branches, prices, shortening
+part singly, skipping, staying, tolls, trading, untangling
 
 import graph
 import random
@@ -49,6 +41,7 @@ fn Demand.start_after(edit self, leg: Leg) { @starts[leg.to] = @starts[leg.from]
 // spot that was reached for each goal.
 pub data Tree { legs: List<LegId> = [], ends: List<Spot> = [] }
 
+// The `overbooked` trunks are too few, as blame.stet defines that.
 pub type NoPlan = unreachable | overbooked(List<TrunkId>) | gave_up
 
 // Returns a Tree for each demand. `room` has the number of free links in each trunk.
@@ -73,7 +66,7 @@ pub fn plan(
     none
   }
 
-  if outcome is some(dead_end) { fail NoPlan.overbooked([dead_end.trunk]) }
+  if outcome is some(dead_end) { fail NoPlan.overbooked(dead_end.trunks.keys()) }
   planner.drop_detours()
   planner.trees
 }

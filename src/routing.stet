@@ -13,7 +13,7 @@ pub type Refusal =
   | unknown_source(Text)
   | no_path(destination: Text)     // not even if every link were free
   | busy(destination: Text)        // unnamed screens hold links that it needs
-  | overbooked(links: List<Text>)  // the members can't all fit, and they compete for these links
+  | overbooked(links: List<Text>)  // the members can't all fit, since these links are too few
   | too_complex                    // the search gave up, so a way may or may not exist
   | unknown_scene(Text)
   | too_many_scenes
@@ -44,10 +44,13 @@ pub fn propose(
   changing = group.filter(
     (destination, wanted) => wanted is none or matrix.crosspoints.get(destination)?.source != wanted
   )
-  reroute(plant, network, matrix, changing, work_limit) catch refusal {
-    if changing.size == group.size { fail refusal }
-    reroute(plant, network, matrix, group, work_limit)
+  if changing.size < group.size {
+    job = Job(plant, network, matrix, changing)
+    trees: List<Tree>? = job.plan_trees(work_limit) catch _ { none }
+    if trees is some(found) { return job.into_routes(found) }
   }
+
+  reroute(plant, network, matrix, group, work_limit)
 }
 
 pub fn check_names(plant: Plant, group: Group) {
@@ -68,6 +71,18 @@ type Feed {
   recent_links: Map<LegId, Text> = Map(),  // the links that carried it only for the group's screens
 }
 
+// A group in the planner's terms.
+type Job {
+  network: read Network,
+  routes: Map<Text, Route>,  // of the screens that aren't in the group
+  taken: Set<Text>,          // the outputs on those routes
+  room: List<Size>,
+  feeds: Map<Text, Feed>,
+  demands: List<Demand>,  // one for each feed
+  members: List<Member>,
+  incumbents: List<Incumbent>,
+}
+
 fn reroute(
   plant: Plant,
   network: Network,
@@ -75,7 +90,27 @@ fn reroute(
   group: Group,
   work_limit: Int,
 ) -> Map<Text, Route> {
-  var routes = matrix.routes.filter((destination, _) => not group.has(destination))
+  // **Giving up isn't "no room".** A group is only called overbooked if no search ran out of work.
+  claim if fails Refusal.overbooked(_) { planner.plan never failed planner.NoPlan.gave_up }
+
+  // **Keeping screens in place costs no group.** Only the search for a plan can refuse one.
+  claim if fails { planner.plan failed _ }
+
+  job = Job(plant, network, matrix, group)
+  trees = job.plan_trees(work_limit) catch failure {
+    check_each_member(network, job.feeds, job.room, job.demands, work_limit)
+    fail match failure {
+      :overbooked(trunks) => Refusal.overbooked(job.links_to_blame(trunks, work_limit))
+      :gave_up => Refusal.too_complex
+      :unreachable => panic("a screen that can't be reached fails alone too")
+    }
+  }
+
+  job.into_routes(trees)
+}
+
+fn Job.new(plant: Plant, network: Network, matrix: Matrix, group: Group) -> Job {
+  routes = matrix.routes.filter((destination, _) => not group.has(destination))
   var taken = Set<Text>()
   for _, route in routes {
     for step in route { taken.add(step.output) }
@@ -91,31 +126,43 @@ fn reroute(
     }
   }
 
+  room = network.trunks.map(trunk => Size(trunk.links.count(link => not taken.has(link))))
+  demands = feeds.map((_, feed) => Demand {
+    starts: Map.of_pairs(feed.arrivals.map((spot, route) => (spot, Int(route.size)))),
+    goals: feed.destinations.map(name => {
+      destination = plant.destinations[name]
+      destination.accepts.map(format => network.spot(destination.frame, format))
+    }),
+    recent_legs: Set.of(feed.recent_links.keys()),
+  })
+
   members = members_of(group, feeds)
   incumbents = incumbents_of(network, matrix, members, feeds)
-  trees = plan_trees(plant, network, feeds, members, incumbents, taken, work_limit)
+  Job { network, routes, taken, room, feeds, demands, members, incumbents }
+}
 
+fn Job.into_routes(take self, trees: [Tree]) -> Map<Text, Route> {
   // Links that can go on as they are get set aside first, so that no other source is given them.
   for at, tree in trees {
     for leg in tree.legs {
-      if feeds.value_at(at).recent_links.get(leg) is some(link) { taken.add(link) }
+      if @feeds.value_at(at).recent_links.get(leg) is some(link) { @taken.add(link) }
     }
   }
 
   for at, tree in trees {
-    edit feed = feeds.value_at(at)
+    edit feed = @feeds.value_at(at)
     for leg in tree.legs {
-      link = feed.recent_links.get(leg) else take_free_link(network, leg, edit taken)
-      route = feed.route_into(network, network.legs[leg].from, link)
-      feed.arrivals[network.legs[leg].to] = route
+      link = feed.recent_links.get(leg) else take_free_link(@network, leg, edit @taken)
+      route = feed.route_into(@network, @network.legs[leg].from, link)
+      feed.arrivals[@network.legs[leg].to] = route
     }
 
     for goal, destination in feed.destinations {
-      routes[destination] = feed.route_into(network, tree.ends[goal], destination)
+      @routes[destination] = feed.route_into(@network, tree.ends[goal], destination)
     }
   }
 
-  routes
+  @routes
 }
 
 fn feeds_for(plant: Plant, network: Network, group: Group) -> Map<Text, Feed> {
@@ -178,65 +225,31 @@ fn Feed.route_into(self, network: Network, spot: Spot, output: Str) -> Route {
   arrival + [Frozen.of(Crosspoint { frame, output, input, source: @source, format })]
 }
 
-fn plan_trees(
-  plant: Plant,
-  network: Network,
-  feeds: Map<Text, Feed>,
-  members: [Member],
-  incumbents: [Incumbent],
-  taken: Set<Text>,
-  work_limit: Int,
-) -> List<Tree> {
-  // **Giving up isn't "no room".** A group is only called overbooked if no search ran out of work.
-  claim if fails Refusal.overbooked(_) { planner.plan never failed planner.NoPlan.gave_up }
-
-  // **Keeping screens in place costs no group.** Only the search for a plan can refuse one.
+fn Job.plan_trees(self, work_limit: Int) -> List<Tree> {
+  claim if fails planner.NoPlan.overbooked(_) { planner.plan never failed planner.NoPlan.gave_up }
   claim if fails { planner.plan failed _ }
 
-  room = network.trunks.map(trunk => Size(trunk.links.count(link => not taken.has(link))))
-  demands = feeds.map((_, feed) => Demand {
-    starts: Map.of_pairs(feed.arrivals.map((spot, route) => (spot, Int(route.size)))),
-    goals: feed.destinations.map(name => {
-      destination = plant.destinations[name]
-      destination.accepts.map(format => network.spot(destination.frame, format))
-    }),
-    recent_legs: Set.of(feed.recent_links.keys()),
-  })
-
-  trees = planner.plan(network, room, demands, work_limit) catch failure {
-    if failure is :gave_up
-        and planner.plan_singly(network, room, demands, members, work_limit) is some(found) {
-      found
-    } else {
-      check_each_member(network, feeds, room, demands, work_limit)
-      fail match failure {
-        :overbooked(trunks) => Refusal.overbooked(links_to_blame(network, feeds, demands, trunks))
-        :gave_up => Refusal.too_complex
-        :unreachable => panic("a screen that can't be reached fails alone too")
-      }
-    }
+  trees = planner.plan(@network, @room, @demands, work_limit) catch :gave_up {
+    planner.plan_singly(@network, @room, @demands, @members, work_limit)
+      else fail planner.NoPlan.gave_up
   }
 
-  planner.finish(network, room, demands, trees, incumbents, work_limit)
+  planner.finish(@network, @room, @demands, trees, @incumbents, work_limit)
 }
 
-// The links of these trunks that some member could use. Counting goes by frames alone, so it may
-// have included lines that are for other formats, or that lead nowhere useful. There's always one
-// left, since the members' first trees crossed one of the trunks.
-fn links_to_blame(
-  network: Network,
-  feeds: Map<Text, Feed>,
-  demands: [Demand],
-  trunks: [TrunkId],
-) -> List<Text> {
+// Links that are too few, and that some member could use. Counting goes by frames alone, so the
+// `suspects` may include lines that are for other formats, or that lead nowhere useful.
+fn Job.links_to_blame(self, suspects: [TrunkId], work_limit: Int) -> List<Text> {
   var goals_by_origin = Map<Spot, List<Spot>>()
-  for at, demand in demands {
-    edit goals = goals_by_origin.get_or_insert(feeds.value_at(at).origin, [])
+  for at, demand in @demands {
+    edit goals = goals_by_origin.get_or_insert(@feeds.value_at(at).origin, [])
     for goal in demand.goals { goals.extend(goal) }
   }
 
-  is_usable = network.usable_trunks(goals_by_origin)
-  trunks.filter(trunk => is_usable[trunk]).flat_map(trunk => network.trunks[trunk].links)
+  is_usable = @network.usable_trunks(goals_by_origin)
+  room = List.filled_by(@room.size, trunk => Size(if is_usable[trunk] { @room[trunk] } else { 0 }))
+  trunks = planner.narrow_blame(@network, room, @demands, suspects, work_limit)
+  trunks.flat_map(trunk => @network.trunks[trunk].links)
 }
 
 // Refuses a member that wouldn't fit even alone. One that could never work comes first.

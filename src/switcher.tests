@@ -237,6 +237,13 @@ test "in each of 63 rooms at once, the recorder makes way for the TV" {
   for n in 0..63 { expect switcher.path("tv{n}") == "mac{n} wide{n}" }
 }
 
+test "in a large group, only the room that's short is blamed" {
+  var switcher = rooms_with_one_hdmi_line(63)
+  switcher.disable("other40")
+  members = List.filled_by(63, n => "rec{n}=mac{n} tv{n}=mac{if n == 40 { 0 } else { n }}")
+  expect switcher.ask(members.join(" ")) fails Refusal.overbooked(["wide40"])
+}
+
 test "a screen that has its source already isn't moved to shorten another's path" {
   var switcher = rooms_with_one_hdmi_line(1)
   switcher.ask("rec0=cam0")

@@ -15,8 +15,9 @@ const work_per_conflict = 2_000  // This also limits how deep the search recurse
 // One source's use of one leg.
 data Booking { demand: Size, leg: LegId }
 
-// No plan exists while the `causes` stay banned or pinned as they are.
-data DeadEnd { causes: Set<Booking>, trunk: TrunkId }
+// No plan exists while the `causes` stay banned or pinned as they are, and the `trunks` have no
+// more room. More room in the other trunks that have some wouldn't help.
+data DeadEnd { causes: Set<Booking>, trunks: Set<TrunkId> = Set() }
 
 // Returns none once no trunk is overbooked. At a dead end, it leaves the trees as it found them.
 fn Planner.untangle(edit self) -> DeadEnd? {
@@ -28,19 +29,19 @@ fn Planner.untangle(edit self) -> DeadEnd? {
 
   pinned_here = @pinned.filter(booking => @network.legs[booking.leg].trunk == trunk)
   movable = @movable_bookings(trunk)
-  var dead_end = DeadEnd { causes: pinned_here, trunk }, tried = Set<Booking>()
+  var dead_end = DeadEnd { causes: pinned_here, trunks: Set.of([trunk]) }, tried = Set<Booking>()
   for booking in movable[..@room[trunk] + 1 - pinned_here.size] {
     // allow(may-not-terminate): each level spends work, and `ban` fails once that has run out.
     deeper = try @untangle_without(booking)
-    if not deeper.causes.has(booking) {
-      // The trouble lies elsewhere, so moving the other bookings wouldn't help either.
-      if not deeper.causes.has_any(tried) { dead_end.causes.clear() }
-      dead_end = DeadEnd { ..deeper, causes: dead_end.causes.union(deeper.causes) }
-      break
-    }
+    is_elsewhere = not deeper.causes.has(booking)
+    if is_elsewhere and not deeper.causes.has_any(tried) { dead_end = DeadEnd { causes: Set() } }
+    dead_end.causes.add_all(deeper.causes)
+    dead_end.trunks.add_all(deeper.trunks)
+
+    // If the trouble lies elsewhere, moving the other bookings wouldn't help either.
+    if is_elsewhere { break }
 
     // Any plan has to keep this booking, so the later tries needn't move it again.
-    dead_end.causes.add_all(deeper.causes)
     @pinned.add(booking)
     tried.add(booking)
   }
@@ -58,8 +59,7 @@ fn Planner.untangle_without(edit self, booking: Booking) -> DeadEnd? {
   dead_end = if @ban(booking) {
     try @untangle()
   } else {
-    causes = @banned.filter(ban => ban.demand == booking.demand)
-    DeadEnd { causes, trunk: @network.legs[booking.leg].trunk }
+    DeadEnd { causes: @banned.filter(ban => ban.demand == booking.demand) }
   }
 
   @lift_ban(booking, previous)
