@@ -71,6 +71,9 @@ fn save(data: Folder?, update: Update) {
       or any Folder.write(_, written) returned _ { identical(written, update) }
   }
 
+  // **The right folder.** Even a change with nothing to save has to pass the check.
+  claim if succeeds and data is not none { Folder.check returned _ }
+
   folder = data else return
   if not shared_state.read(Shared, state => state.needs_saving(update)) {
     // Its OK would still say that the next start will have what was asked for.

@@ -94,7 +94,9 @@ fn reroute(
   claim if fails Refusal.overbooked(_) { planner.plan never failed planner.NoPlan.gave_up }
 
   // **Keeping screens in place costs no group.** Only the search for a plan can refuse one.
-  claim if fails { planner.plan failed _ }
+  claim if fails {
+    planner.plan failed _ and planner.plan_singly never returned some(_)
+  }
 
   job = Job(plant, network, matrix, group)
   trees = job.plan_trees(work_limit) catch failure {
@@ -227,7 +229,12 @@ fn Feed.route_into(self, network: Network, spot: Spot, output: Str) -> Route {
 
 fn Job.plan_trees(self, work_limit: Int) -> List<Tree> {
   claim if fails planner.NoPlan.overbooked(_) { planner.plan never failed planner.NoPlan.gave_up }
-  claim if fails { planner.plan failed _ }
+  claim if fails {
+    planner.plan failed _ and planner.plan_singly never returned some(_)
+  }
+
+  // A group is only given up on if its members don't fit one at a time either.
+  claim if fails planner.NoPlan.gave_up { last planner.plan_singly returned none }
 
   trees = planner.plan(@network, @room, @demands, work_limit) catch :gave_up {
     planner.plan_singly(@network, @room, @demands, @members, work_limit)

@@ -48,6 +48,8 @@ fn Planner.raise_tolls(edit self) {
 
 // One screen's cheapest path may be in the way of another's, so they take turns to go first.
 fn Planner.regrow_in_any_order(edit self, demand: Size, edit rng: random.Rng) {
+  claim never fails NoPlan.overbooked(_)
+
   var goals = @goals_of(demand)
   rng.shuffle(edit goals)
   @replace_tree(demand, Tree {})
