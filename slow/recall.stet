@@ -1,5 +1,5 @@
 // Lights a ring of frames one screen at a time, saves that, makes it dark and recalls it. It prints
-// the rates and waits that README.md gives, and takes about ten minutes.
+// the rates and waits that README.md gives, and takes about 15 minutes.
 //
 // Run it in an empty folder, with the built server's path in PROGRAM and a free port in PORT.
 import exec
