@@ -84,6 +84,25 @@ test "a refused request is told why, and changes nothing" {
   })
 }
 
+test "of several mistakes, the first in the wording is told, and then the first unknown name" {
+  with_server(() => {
+    for (request, reason) in [
+      ("TAKE projector=lectern projector", "bad-arguments"),
+      ("SAVE s projector=lectern projector", "named-twice projector"),
+      ("TAKE projector=lectern projector=", "named-twice projector"),
+      ("SAVE s projector projector=", "named-twice projector"),
+      ("TAKE projector recorder=- recorder=-", "bad-arguments"),
+      ("TAKE attic=lectern projector", "bad-arguments"),
+      ("SAVE s attic projector=ghost", "unknown-destination attic"),
+      ("SAVE s projector=ghost attic", "unknown-source ghost"),
+    ] {
+      expect send("a", "{request}\n") == "ERR {reason}\n"
+    }
+
+    expect send("a", "SCENES\n") == "OK 0\n"
+  })
+}
+
 // Leaves `recorder` on `up` and `down`, `left` on `dual1` and `middle` on `dual2`, at revision 4.
 // `direct` and `plain` are free.
 const opening_takes = """
@@ -220,6 +239,29 @@ test "a camera leaves the only HDMI line to the laptop, which then needs no conv
   })
 }
 
+test "a path may take two lines into a frame that its source wasn't in before" {
+  plant = samples.sketch([
+    "SOURCE a cam sdi",
+    "DESTINATION b tv hdmi",
+    "CONVERTER c k sdi hdmi",
+    "TIE a ab sdi b",
+    "TIE b bc sdi c",
+    "TIE d dc sdi c",
+    "TIE a ad sdi,hdmi d",
+    "TIE c cb hdmi b",
+  ])
+  with_plant(json.encode(plant), () => {
+    expect send("a", "TAKE tv=cam\n") == """
+      CONNECTED a ab cam cam sdi
+      CONNECTED b bc ab cam sdi
+      CONNECTED c k bc cam sdi
+      CONNECTED c cb k cam hdmi
+      CONNECTED b tv cb cam hdmi
+      OK 1\n
+      """
+  })
+}
+
 test "two laptops with two lines and one converter are short of a converter" {
   devices = [
     "SOURCE hall mac hdmi",
@@ -314,6 +356,28 @@ test "a watching panel gets the present connections, and then each change as it 
       OK 3\n
       """
     expect receive("desk") == ""
+  })
+}
+
+test "a second WATCH doubles no report, and a new picture on the same input is reported" {
+  with_server(() => {
+    expect send("a", "WATCH\n") == "OK 0\n"
+    _ = send("b", "TAKE recorder=stage-cam\n")
+    expect send("a", "WATCH\n") == """
+      * CONNECTED hall hall-core-1 stage-cam stage-cam sdi
+      * CONNECTED core recorder hall-core-1 stage-cam sdi
+      * REVISION 1
+      CONNECTED hall hall-core-1 stage-cam stage-cam sdi
+      CONNECTED core recorder hall-core-1 stage-cam sdi
+      OK 1\n
+      """
+
+    _ = send("b", "TAKE recorder=crowd-cam\n")
+    expect receive("a") == """
+      * CONNECTED hall hall-core-1 crowd-cam crowd-cam sdi
+      * CONNECTED core recorder hall-core-1 crowd-cam sdi
+      * REVISION 2\n
+      """
   })
 }
 
@@ -787,6 +851,18 @@ test "after a restart the cables, the scenes and the revision are as they were" 
     expect send("late", "WATCH\n") == status
     _ = ask("TAKE projector=-\n")
     expect receive("late") == "* DISCONNECTED hall projector\n* REVISION 4\n"
+  })
+}
+
+test "scenes whose names differ only in case are saved and forgotten apart" {
+  with_data(scenario: () => {
+    expect ask("SAVE talk projector=lectern\nSAVE Talk projector=stage-cam\n") == "OK 0\nOK 0\n"
+    kill()
+    start([])
+    expect ask("SCENES\nFORGET Talk\n") == "SCENE Talk\nSCENE talk\nOK 0\nOK 0\n"
+    kill()
+    start([])
+    expect ask("SCENES\nSCENE talk\n") == "SCENE talk\nOK 0\nMEMBER projector lectern\nOK 0\n"
   })
 }
 
@@ -1281,6 +1357,43 @@ test "a scene isn't saved into an older backup, or into an empty folder" {
     expect ask("TAKE projector=stage-cam\n").ends_with("OK 1\n")
     put_in_place(backup, each(Swap.new_folder, Swap.emptied_first))
     expect ask("SAVE b\nSCENES\n") == "ERR not-saved\nOK 1\n"
+  })
+}
+
+test "once the routes file is deleted, nothing is saved until a change writes that file anew" {
+  with_data(scenario: () => {
+    status = ask("TAKE projector=stage-cam\n")
+    remove_file(routes_file)
+    expect ask("SAVE b\nTAKE projector=stage-cam\n") == "ERR not-saved\n".repeat(2)
+    expect ask("DISABLE hall-core-1\nSAVE b\n") == "OK 1\n".repeat(2)
+
+    kill()
+    start([])
+    expect status == "CONNECTED hall projector stage-cam stage-cam sdi\nOK 1\n"
+    expect ask("STATUS\nDISABLED\nSCENES\n")
+      == "{status}DISABLED hall-core-1\nOK 1\nSCENE b\nOK 1\n"
+  })
+}
+
+test "a backup that's restored as README.md says brings back just what it had" {
+  with_data(scenario: () => {
+    _ = ask("TAKE projector=stage-cam\n")
+    send_sigterm()
+    backup = back_up()
+    start([])
+    expect ask("DISABLE hall-core-1\nSAVE b\nTAKE projector=-\n")
+      == "OK 1\nOK 1\nDISCONNECTED hall projector\nOK 2\n"
+
+    send_sigterm()
+    put_in_place(backup, :new_folder)
+    start([])
+    expect ask("DISABLED\nSCENES\n") == "OK 1\n".repeat(2)
+    expect ask("STATUS\n") == "CONNECTED hall projector stage-cam stage-cam sdi\nOK 1\n"
+    expect ask("TAKE recorder=stage-cam\n") == """
+      CONNECTED hall hall-core-1 stage-cam stage-cam sdi
+      CONNECTED core recorder hall-core-1 stage-cam sdi
+      OK 2\n
+      """
   })
 }
 
