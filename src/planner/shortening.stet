@@ -45,13 +45,3 @@ fn Planner.shorten_branch(edit self, demand: Size, end: Spot) {
   @cut(branch)
   if not @lay_again(branch, branch.legs.size - 1) { @replace_tree(demand, previous) }
 }
-
-// Gives a branch that was cut its cheapest way. Returns false if that's too long or doesn't fit,
-// and the caller then has to put the tree back.
-fn Planner.lay_again(edit self, branch: Branch, max_links: Int) -> Bool {
-  way = @cheapest_way_for(branch) else return false
-  if way.legs.size > max_links { return false }
-
-  @graft(branch, way)
-  @shortfall == 0
-}

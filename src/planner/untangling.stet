@@ -9,11 +9,7 @@ part of planner
 // counted in legs looked at, and not in time, so that a request always gets the same answer. Each
 // stage of the search has this much.
 pub const max_work = 30_000_000
-const work_per_search = 20
 const work_per_conflict = 2_000  // This also limits how deep the search recurses.
-
-// One source's use of one leg.
-data Booking { demand: Size, leg: LegId }
 
 // No plan exists while the `causes` stay banned or pinned as they are, and the `trunks` have no
 // more room. More room in the other trunks that have some wouldn't help.
@@ -66,37 +62,6 @@ fn Planner.untangle_without(edit self, booking: Booking) -> DeadEnd? {
   dead_end
 }
 
-// A source may have gone the long way round to avoid another that has since moved too. So once the
-// plan fits, each source takes the best tree that's left for it, until none has a better one.
-fn Planner.drop_detours(edit self) {
-  @work_left = @work_limit  // Fitting the plan may have taken all that there was.
-
-  // allow(may-not-terminate): trees only change while there's work left, and growing one spends it.
-  loop {
-    before = copy @trees
-    for booking in @banned.keys() {
-      @banned.swap_remove(booking)
-      if not @regrow(booking.demand) { @banned.add(booking) }
-    }
-
-    for demand in 0..@demands.size { _ = @regrow(demand) }
-    if @trees == before { return }
-  }
-}
-
-// Gives a source a new tree if that fits, and otherwise returns false.
-fn Planner.regrow(edit self, demand: Size) -> Bool {
-  if @work_left <= 0 { return false }
-
-  previous = copy @trees[demand]
-  @replace_tree(demand, Tree {})
-  @grow_tree(demand) catch _ { panic("the tree that it had is still allowed") }
-  if @shortfall == 0 { return true }
-
-  @replace_tree(demand, previous)
-  false
-}
-
 fn Planner.overbooked_trunk(self) -> TrunkId? {
   for trunk, load in @loads {
     if load > @room[trunk] { return trunk }
@@ -146,9 +111,4 @@ fn Planner.ban(edit self, booking: Booking) -> Bool {
 fn Planner.lift_ban(edit self, booking: Booking, take previous: Tree) {
   @banned.swap_remove(booking)
   @replace_tree(booking.demand, previous)
-}
-
-fn Planner.replace_tree(edit self, demand: Size, take tree: Tree) {
-  for leg in tree.legs { @add_load(leg, 1) }
-  for leg in replace(edit @trees[demand], tree).legs { @add_load(leg, -1) }
 }

@@ -96,39 +96,9 @@ fn Planner.move_branches(edit self, demand: Size, edit rng: random.Rng) {
   }
 }
 
-fn Planner.regrow_all_without_tolls(edit self) {
-  @tolls.clear()
-  @work_left = @work_limit
-  for demand in 0..@demands.size { @regrow_without_tolls(demand) }
-}
-
 // What a leg costs while there are tolls, or none if its trunk has no room at all.
 fn Planner.toll(self, leg: LegId) -> Int? {
   trunk = @network.legs[leg].trunk
   if @room[trunk] == 0 { return none }
   @tolls[trunk] * if @loads[trunk] >= @room[trunk] { overbooking_factor } else { 1 }
-}
-
-// Tolls send a source the long way round links that end up free. So it's given a tree by the usual
-// costs, and banned from each leg that then overbooks a trunk, unless its tree that fitted had it.
-fn Planner.regrow_without_tolls(edit self, demand: Size) {
-  fitted = copy @trees[demand]
-
-  // allow(may-not-terminate): growing a tree spends work.
-  while @work_left > 0 {
-    @replace_tree(demand, Tree {})
-    @grow_tree(demand) catch _ { panic("the tree that fitted is still allowed") }
-    if @shortfall == 0 { return }
-
-    leg = @trees[demand].legs.first_where(leg => @is_overbooked(leg) and not fitted.legs.has(leg))
-      else panic("only a new leg can overbook a trunk")
-    @banned.add(Booking { demand, leg })
-  }
-
-  @replace_tree(demand, fitted)
-}
-
-fn Planner.is_overbooked(self, leg: LegId) -> Bool {
-  trunk = @network.legs[leg].trunk
-  @loads[trunk] > @room[trunk]
 }

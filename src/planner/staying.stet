@@ -11,9 +11,6 @@ const tidying_percent = 10
 const first_try_work = 10_000
 const shares_per_allowance = 3  // One hard screen mustn't use up what the later ones need.
 
-// A goal that its demand's recent legs, or its starts, already bring to the spot `end`.
-pub data Incumbent { demand: Size, goal: Size, end: Spot }
-
 // Lets each incumbent, in order, keep its legs if it can while the earlier ones that stay keep
 // theirs. One that isn't settled in time may be moved. Returns the legs that each demand has set
 // aside.
@@ -91,28 +88,6 @@ fn Planner.try_to_keep(
   @demands[demand].goals[goal] = previous_goal
   @replace_tree(demand, previous_tree)
   false
-}
-
-fn Planner.add_room(edit self, leg: LegId, change: Int) {
-  trunk = @network.legs[leg].trunk
-  @shortfall -= max(@loads[trunk] - @room[trunk], 0)
-  @room[trunk] += change
-  @shortfall += max(@loads[trunk] - @room[trunk], 0)
-}
-
-// Drops the legs of a tree that lead to one of its starts, or to none of its ends.
-fn Planner.trim_tree(edit self, demand: Size) {
-  starts = @demands[demand].starts
-  var needed = Set.of(@trees[demand].ends), legs = List<LegId>()
-  for leg in reverse @trees[demand].legs {
-    Leg { from, to, .. } = @network.legs[leg]
-    if needed.has(to) and not starts.has(to) {
-      legs.push(leg)
-      needed.add(from)
-    }
-  }
-
-  @replace_tree(demand, Tree { legs: legs.reversed(), ends: @trees[demand].ends })
 }
 
 // Makes the plan fit again, within a share of the allowance, or else leaves the trees as they were

@@ -47,17 +47,6 @@ fn Planner.targets_of(self, branch: Branch) -> List<Spot> {
   goals[branch.goals[0]].filter(spot => branch.goals.all(goal => goals[goal].has(spot)))
 }
 
-// Each spot that a source's picture reaches, and how many links it has passed to get there.
-fn Planner.depths_of(self, demand: Size) -> Map<Spot, Int> {
-  var depths = copy @demands[demand].starts
-  for leg in @trees[demand].legs {
-    Leg { from, to, .. } = @network.legs[leg]
-    if depths.get(from) is some(depth) { depths[to] = depth + 1 }
-  }
-
-  depths
-}
-
 // Takes a branch out of its tree. What lies beyond it has no picture until `graft` is called.
 fn Planner.cut(edit self, branch: Branch) {
   for leg in branch.legs { @add_load(leg, -1) }
@@ -84,4 +73,14 @@ fn Planner.graft(edit self, branch: Branch, way: Way) {
   for goal in branch.goals { tree.ends[goal] = way.end }
   @replace_tree(branch.demand, tree)
   @trim_tree(branch.demand)
+}
+
+// Gives a branch that was cut its cheapest way. Returns false if that's too long or doesn't fit,
+// and the caller then has to put the tree back.
+fn Planner.lay_again(edit self, branch: Branch, max_links: Int) -> Bool {
+  way = @cheapest_way_for(branch) else return false
+  if way.legs.size > max_links { return false }
+
+  @graft(branch, way)
+  @shortfall == 0
 }

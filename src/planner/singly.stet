@@ -2,9 +2,6 @@
 // fit, but it does for a scene that was set that way, however hard the search finds it.
 part of planner
 
-// One screen of a group, as one of a demand's goals.
-pub data Member { demand: Size, goal: Size }
-
 // Each member has to get the very path that it would get alone, or a later one might not fit. So
 // it's planned by the same steps, and with the whole allowance. Returns none if one is refused.
 pub fn plan_singly(
