@@ -134,7 +134,7 @@ fn Planner.settle_by(edit self, method: Method) -> Bool? {
   match method {
     :untangling => (@untangle() catch _ { return none }) is none
     :tolls => {
-      @raise_tolls() catch failure {
+      @raise_tolls(:whole_trees) catch failure {
         return if failure is :unreachable { false } else { none }
       }
 

@@ -1,6 +1,5 @@
 // Fits a plan that untangling gave up on. Each overbooked trunk raises its toll, and the sources on
-// it choose their trees again, until those with the cheapest way round have left it. A trunk with
-// links to spare lowers its toll again, or sources would shun it for good.
+// it choose their ways again, until those with the cheapest way round have left it.
 //
 // That usually finds a plan quickly if there is one, but it can never show that there's none.
 part of planner
@@ -9,39 +8,51 @@ const overbooking_factor = 4  // How many tolls a link costs if its trunk is ful
 const branch_tolls_percent = 25
 const turns_per_new_tree = 100
 
+// What a source moves when it's on an overbooked trunk.
+// - With `whole_trees`, a trunk with links to spare lowers its toll again, or sources would shun it
+//   for good.
+// - Where sources have many screens, a new tree overbooks about as many trunks as it leaves. So
+//   `branches` moves only those that are in the way, and its tolls never fall. A source still gets
+//   a new tree now and then, since moving a branch can't change the format at a fork.
+type Moving = whole_trees | branches
+
 // Returns once no trunk is overbooked, and fails if the work runs out first.
 fn Planner.fit_by_tolls(edit self) {
   claim never fails NoPlan.overbooked(_)
 
   @work_left = @work_limit
-  @raise_tolls() catch :gave_up {
+  @raise_tolls(:whole_trees) catch :gave_up {
     @work_left = @work_limit * branch_tolls_percent / 100
-    @raise_tolls_on_branches()
+    @raise_tolls(:branches)
   }
 
   @regrow_all_without_tolls()
 }
 
-fn Planner.raise_tolls(edit self) {
+fn Planner.raise_tolls(edit self, moving: Moving) {
   claim never fails NoPlan.overbooked(_)
 
   @banned.clear()
   @tolls = List.filled(@room.size, 1)
   var rng = random.new(0)  // The seed is fixed, so that a request always gets the same answer.
 
-  // allow(may-not-terminate): each round regrows a tree, and fails once the work has run out.
+  // allow(may-not-terminate): each round spends work, and fails once that has run out.
   while @shortfall > 0 {
     @work_left -= @room.size + @trees.sum(tree => tree.legs.size)
     for trunk, load in @loads {
       if load > @room[trunk] { @tolls[trunk] += 1 }
-      if load < @room[trunk] and @tolls[trunk] > 1 { @tolls[trunk] -= 1 }
+      if moving is :whole_trees and load < @room[trunk] and @tolls[trunk] > 1 { @tolls[trunk] -= 1 }
     }
 
     for demand in 0..@demands.size {
       if not @trees[demand].legs.any(leg => @is_overbooked(leg)) { continue }
       if @work_left <= 0 { fail NoPlan.gave_up }
 
-      @regrow_in_any_order(demand, edit rng)
+      if moving is :whole_trees or rng.below(turns_per_new_tree) == 0 {
+        @regrow_in_any_order(demand, edit rng)
+      } else {
+        @move_branches(demand, edit rng)
+      }
     }
   }
 }
@@ -54,35 +65,6 @@ fn Planner.regrow_in_any_order(edit self, demand: Size, edit rng: random.Rng) {
   rng.shuffle(edit goals)
   @replace_tree(demand, Tree {})
   @grow_tree_in_order(demand, goals)
-}
-
-// Where sources have many screens, a new tree overbooks about as many trunks as it leaves. So this
-// moves only the branches that are in the way, and its tolls never fall. A source still gets a new
-// tree now and then, since moving a branch can't change the format at a fork.
-fn Planner.raise_tolls_on_branches(edit self) {
-  claim never fails NoPlan.overbooked(_)
-
-  @tolls = List.filled(@room.size, 1)
-  var rng = random.new(0)
-
-  // allow(may-not-terminate): each round spends work, and fails once that has run out.
-  while @shortfall > 0 {
-    @work_left -= @room.size + @trees.sum(tree => tree.legs.size)
-    for trunk, load in @loads {
-      if load > @room[trunk] { @tolls[trunk] += 1 }
-    }
-
-    for demand in 0..@demands.size {
-      if not @trees[demand].legs.any(leg => @is_overbooked(leg)) { continue }
-      if @work_left <= 0 { fail NoPlan.gave_up }
-
-      if rng.below(turns_per_new_tree) == 0 {
-        @regrow_in_any_order(demand, edit rng)
-      } else {
-        @move_branches(demand, edit rng)
-      }
-    }
-  }
 }
 
 fn Planner.move_branches(edit self, demand: Size, edit rng: random.Rng) {
