@@ -39,22 +39,21 @@ pub fn plan(
   work_limit: Int = max_work,
 ) -> List<Tree> {
   // **Giving up isn't "no room".** Tolls may still find a plan, but they can't rule one out.
-  claim if fails NoPlan.overbooked(_) { Planner.untangle never failed NoPlan.gave_up }
+  claim if fails NoPlan.overbooked(_) { Planner.untangle_from never failed NoPlan.gave_up }
 
   var planner = Planner(network, room, demands, work_limit)
-  for demand in 0..demands.size { planner.grow_tree(demand) }
+  for demand in 0..demands.size { planner.grow_tree(demand, :usual) }
 
   if planner.shortfall == 0 { return planner.trees }
   if bottleneck(network, room, demands) is some(trunks) { fail NoPlan.overbooked(trunks) }
 
   planner.work_left = work_limit  // The first pass doesn't count, so size alone is never too much.
-  outcome = planner.untangle() catch :gave_up {
-    planner.fit_by_tolls()
-    none
+  outcome = planner.untangle() catch :gave_up { Untangled.fits(planner.fit_by_tolls()) }
+  match outcome {
+    :too_few(trunks) => fail NoPlan.overbooked(trunks)
+    :fits(banned) => planner.drop_detours(banned)
   }
 
-  if outcome is some(dead_end) { fail NoPlan.overbooked(dead_end.trunks.keys()) }
-  planner.drop_detours()
   planner.trees
 }
 

@@ -145,7 +145,7 @@ test "a detour doesn't outlast the tolls, even if the source's cheapest tree wou
 
   var planner = Planner(network, room, demands, max_work)
   planner.replace_tree(0, detour)
-  planner.fit_by_tolls()
+  _ = planner.fit_by_tolls()
   expect link_names(network, planner.trees[0]) == "up ab ac"
 }
 
@@ -269,13 +269,13 @@ fn random_network(edit rng: random.Rng) -> Network {
 fn work_to_untangle(network: Network, room: [Size], demands: [Demand]) -> Int? {
   var planner = Planner(network, room, demands, max_work)
   for demand in 0..demands.size {
-    planner.grow_tree(demand) catch _ { return none }
+    planner.grow_tree(demand, :usual) catch _ { return none }
   }
 
   if planner.shortfall == 0 or bottleneck(network, room, demands) is not none { return none }
 
   planner.work_left = max_work
-  if (planner.untangle() catch _ { return none }) is not none { return none }
+  if (planner.untangle() catch _ { return none }) is :too_few(_) { return none }
   max_work - planner.work_left
 }
 

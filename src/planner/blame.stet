@@ -88,7 +88,7 @@ fn Inquiry.judge(edit self, scarce: [TrunkId]) -> Verdict {
 fn Planner.verdict(edit self, real_room: [Size]) -> Verdict {
   for demand in 0..@demands.size {
     if @work_left <= 0 { return :unknown }
-    @grow_tree(demand)
+    @grow_tree(demand, :usual)
   }
 
   if @shortfall > 0 {
@@ -99,7 +99,7 @@ fn Planner.verdict(edit self, real_room: [Size]) -> Verdict {
     }
   }
 
-  if @untangle() is some(dead_end) { return :too_few(dead_end.trunks.keys()) }
+  if @untangle() is :too_few(trunks) { return :too_few(trunks) }
   trunks = List.filled_by(@room.size, trunk => TrunkId(trunk))
   :enough(trunks.filter(trunk => @loads[trunk] > real_room[trunk]))
 }

@@ -54,9 +54,9 @@ fn Planner.cut(edit self, branch: Branch) {
   @trees[branch.demand].legs.retain(leg => not cut_legs.has(leg))
 }
 
-fn Planner.cheapest_way_for(edit self, cut_branch: Branch) -> Way? {
+fn Planner.cheapest_way_for(edit self, cut_branch: Branch, costs: Costs) -> Way? {
   reached = Set.of(@depths_of(cut_branch.demand).keys())
-  @cheapest_way(cut_branch.demand, @targets_of(cut_branch), reached)
+  @cheapest_way(cut_branch.demand, @targets_of(cut_branch), reached, costs)
 }
 
 // Puts a way in the place of a branch that was cut.
@@ -78,7 +78,7 @@ fn Planner.graft(edit self, branch: Branch, way: Way) {
 // Gives a branch that was cut its cheapest way. Returns false if that's too long or doesn't fit,
 // and the caller then has to put the tree back.
 fn Planner.lay_again(edit self, branch: Branch, max_links: Int) -> Bool {
-  way = @cheapest_way_for(branch) else return false
+  way = @cheapest_way_for(branch, :usual) else return false
   if way.legs.size > max_links { return false }
 
   @graft(branch, way)

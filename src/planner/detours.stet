@@ -1,26 +1,31 @@
 // Gives whole sources cheaper trees, in a plan that fits but was bent to make it so.
 part of planner
 
-fn Planner.regrow_all_without_tolls(edit self) {
-  @tolls.clear()
+// Returns the bans that it took to keep the plan fitting.
+fn Planner.regrow_all_without_tolls(edit self) -> Bans {
   @work_left = @work_limit
-  for demand in 0..@demands.size { @regrow_without_tolls(demand) }
+  var banned = Bans()
+  for demand in 0..@demands.size { @regrow_without_tolls(demand, edit banned) }
+  banned
 }
 
 // Tolls send a source the long way round links that end up free. So it's given a tree by the usual
 // costs, and banned from each leg that then overbooks a trunk, unless its tree that fitted had it.
-fn Planner.regrow_without_tolls(edit self, demand: Size) {
+fn Planner.regrow_without_tolls(edit self, demand: Size, edit banned: Bans) {
   fitted = copy @trees[demand]
 
   // allow(may-not-terminate): growing a tree spends work.
   while @work_left > 0 {
     @replace_tree(demand, Tree {})
-    @grow_tree(demand) catch _ { panic("the tree that fitted is still allowed") }
+    @grow_tree(demand, :usual_except(banned)) catch _ {
+      panic("the tree that fitted is still allowed")
+    }
+
     if @shortfall == 0 { return }
 
     leg = @trees[demand].legs.first_where(leg => @is_overbooked(leg) and not fitted.legs.has(leg))
       else panic("only a new leg can overbook a trunk")
-    @banned.add(Booking { demand, leg })
+    banned.add(Booking { demand, leg })
   }
 
   @replace_tree(demand, fitted)
@@ -28,29 +33,33 @@ fn Planner.regrow_without_tolls(edit self, demand: Size) {
 
 // A source may have gone the long way round to avoid another that has since moved too. So once the
 // plan fits, each source takes the best tree that's left for it, until none has a better one.
-fn Planner.drop_detours(edit self) {
+// Each of the bans that made it fit is lifted if the plan still fits without it.
+fn Planner.drop_detours(edit self, take banned: Bans) {
   @work_left = @work_limit  // Fitting the plan may have taken all that there was.
 
   // allow(may-not-terminate): trees only change while there's work left, and growing one spends it.
   loop {
     before = copy @trees
-    for booking in @banned.keys() {
-      @banned.swap_remove(booking)
-      if not @regrow(booking.demand) { @banned.add(booking) }
+    for booking in banned.keys() {
+      banned.swap_remove(booking)
+      if not @regrow(booking.demand, banned) { banned.add(booking) }
     }
 
-    for demand in 0..@demands.size { _ = @regrow(demand) }
+    for demand in 0..@demands.size { _ = @regrow(demand, banned) }
     if @trees == before { return }
   }
 }
 
 // Gives a source a new tree if that fits, and otherwise returns false.
-fn Planner.regrow(edit self, demand: Size) -> Bool {
+fn Planner.regrow(edit self, demand: Size, banned: Bans) -> Bool {
   if @work_left <= 0 { return false }
 
   previous = copy @trees[demand]
   @replace_tree(demand, Tree {})
-  @grow_tree(demand) catch _ { panic("the tree that it had is still allowed") }
+  @grow_tree(demand, :usual_except(banned)) catch _ {
+    panic("the tree that it had is still allowed")
+  }
+
   if @shortfall == 0 { return true }
 
   @replace_tree(demand, previous)

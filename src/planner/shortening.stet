@@ -13,7 +13,6 @@ table Remedy  | min_links: Int {
 
 // Other than skipping links, this stops when the work runs out.
 fn Planner.shorten_routes(edit self, work: Int) {
-  @banned.clear()
   @work_left = work
 
   // allow(may-not-terminate): each round but the last frees a link.

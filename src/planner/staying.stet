@@ -21,9 +21,8 @@ fn Planner.keep_in_place(edit self, incumbents: [Incumbent], work: Int) -> List<
   for incumbent in incumbents { @keep(incumbent, edit kept, edit allowance) }
 
   // The screens that move may now have shorter paths, such as by branching off those that stay.
-  @banned.clear()
-  @regrow_all_without_tolls()
-  @drop_detours()
+  banned = @regrow_all_without_tolls()
+  @drop_detours(banned)
 
   // One that wasn't settled may be back on its legs by now, and mustn't be moved to shorten a
   // route.
@@ -128,11 +127,8 @@ table Method | weight: Int {
 
 // Returns true once the trees fit, false if no trees could, and none if the work runs out.
 fn Planner.settle_by(edit self, method: Method) -> Bool? {
-  @banned.clear()
-  @pinned.clear()
-  @tolls.clear()
   match method {
-    :untangling => (@untangle() catch _ { return none }) is none
+    :untangling => (@untangle() catch _ { return none }) is :fits(_)
     :tolls => {
       @raise_tolls(:whole_trees) catch failure {
         return if failure is :unreachable { false } else { none }

@@ -4,7 +4,6 @@
 // That usually finds a plan quickly if there is one, but it can never show that there's none.
 part of planner
 
-const overbooking_factor = 4  // How many tolls a link costs if its trunk is full already.
 const branch_tolls_percent = 25
 const turns_per_new_tree = 100
 
@@ -16,8 +15,9 @@ const turns_per_new_tree = 100
 //   a new tree now and then, since moving a branch can't change the format at a fork.
 type Moving = whole_trees | branches
 
-// Returns once no trunk is overbooked, and fails if the work runs out first.
-fn Planner.fit_by_tolls(edit self) {
+// Fails if the work runs out while a trunk is overbooked. Otherwise it returns the bans that keep
+// the plan fitting at the usual costs.
+fn Planner.fit_by_tolls(edit self) -> Bans {
   claim never fails NoPlan.overbooked(_)
 
   @work_left = @work_limit
@@ -32,16 +32,15 @@ fn Planner.fit_by_tolls(edit self) {
 fn Planner.raise_tolls(edit self, moving: Moving) {
   claim never fails NoPlan.overbooked(_)
 
-  @banned.clear()
-  @tolls = List.filled(@room.size, 1)
+  var tolls = List.filled(@room.size, 1)
   var rng = random.new(0)  // The seed is fixed, so that a request always gets the same answer.
 
   // allow(may-not-terminate): each round spends work, and fails once that has run out.
   while @shortfall > 0 {
     @work_left -= @room.size + @trees.sum(tree => tree.legs.size)
     for trunk, load in @loads {
-      if load > @room[trunk] { @tolls[trunk] += 1 }
-      if moving is :whole_trees and load < @room[trunk] and @tolls[trunk] > 1 { @tolls[trunk] -= 1 }
+      if load > @room[trunk] { tolls[trunk] += 1 }
+      if moving is :whole_trees and load < @room[trunk] and tolls[trunk] > 1 { tolls[trunk] -= 1 }
     }
 
     for demand in 0..@demands.size {
@@ -49,38 +48,32 @@ fn Planner.raise_tolls(edit self, moving: Moving) {
       if @work_left <= 0 { fail NoPlan.gave_up }
 
       if moving is :whole_trees or rng.below(turns_per_new_tree) == 0 {
-        @regrow_in_any_order(demand, edit rng)
+        @regrow_in_any_order(demand, tolls, edit rng)
       } else {
-        @move_branches(demand, edit rng)
+        @move_branches(demand, tolls, edit rng)
       }
     }
   }
 }
 
 // One screen's cheapest path may be in the way of another's, so they take turns to go first.
-fn Planner.regrow_in_any_order(edit self, demand: Size, edit rng: random.Rng) {
+fn Planner.regrow_in_any_order(edit self, demand: Size, tolls: [Int], edit rng: random.Rng) {
   claim never fails NoPlan.overbooked(_)
 
   var goals = @goals_of(demand)
   rng.shuffle(edit goals)
   @replace_tree(demand, Tree {})
-  @grow_tree_in_order(demand, goals)
+  @grow_tree_in_order(demand, goals, :tolls(tolls))
 }
 
-fn Planner.move_branches(edit self, demand: Size, edit rng: random.Rng) {
+fn Planner.move_branches(edit self, demand: Size, tolls: [Int], edit rng: random.Rng) {
   var in_the_way = @branches_of(demand).filter(it => it.legs.any(leg => @is_overbooked(leg)))
   rng.shuffle(edit in_the_way)
   for Branch { end, .. } in in_the_way {
     if @work_left <= 0 { return }
     branch = @branch_to(demand, end) else continue
     @cut(branch)
-    @graft(branch, @cheapest_way_for(branch) else panic("the way that it had is still allowed"))
+    way = @cheapest_way_for(branch, :tolls(tolls))
+    @graft(branch, way else panic("the way that it had is still allowed"))
   }
-}
-
-// What a leg costs while there are tolls, or none if its trunk has no room at all.
-fn Planner.toll(self, leg: LegId) -> Int? {
-  trunk = @network.legs[leg].trunk
-  if @room[trunk] == 0 { return none }
-  @tolls[trunk] * if @loads[trunk] >= @room[trunk] { overbooking_factor } else { 1 }
 }

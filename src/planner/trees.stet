@@ -9,9 +9,6 @@ type Planner {
   trees: List<Tree>,
   loads: List<Int>,    // how many of each trunk's links the trees take
   shortfall: Int = 0,  // by how many links the loads exceed the room, over all trunks
-  banned: Set<Booking> = Set(),
-  pinned: Set<Booking> = Set(),  // bookings that any plan needs, given the bans
-  tolls: List<Int> = [],         // by trunk, and only while they stand in for the costs
   work_left: Int = 0,
   search: graph.Search,
 }
@@ -67,14 +64,16 @@ fn Planner.depths_of(self, demand: Size) -> Map<Spot, Int> {
 }
 
 // Gives a demand a new tree, by adding the cheapest way to each of its goals in turn.
-fn Planner.grow_tree(edit self, demand: Size) { @grow_tree_in_order(demand, @goals_of(demand)) }
+fn Planner.grow_tree(edit self, demand: Size, costs: Costs) {
+  @grow_tree_in_order(demand, @goals_of(demand), costs)
+}
 
-fn Planner.grow_tree_in_order(edit self, demand: Size, goals: [Size]) {
+fn Planner.grow_tree_in_order(edit self, demand: Size, goals: [Size], costs: Costs) {
   @trees[demand].ends = List.filled(goals.size, Spot(0))
   var reached = Set.of(@demands[demand].starts.keys())
   for goal in goals {
-    Way { legs, end } =
-      @cheapest_way(demand, @demands[demand].goals[goal], reached) else fail NoPlan.unreachable
+    Way { legs, end } = @cheapest_way(demand, @demands[demand].goals[goal], reached, costs)
+      else fail NoPlan.unreachable
     for leg in legs {
       reached.add(@network.legs[leg].to)
       @add_load(leg, 1)

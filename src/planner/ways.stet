@@ -2,8 +2,9 @@
 part of planner
 
 const work_per_search = 20
+const overbooking_factor = 4  // How many tolls a link costs if its trunk is full already.
 
-// What a leg costs. Each of these only breaks ties in those above it, as far as the search's 32
+// The usual costs. Each of these only breaks ties in those above it, as far as the search's 32
 // bits allow: see `fewest_links_come_first`.
 const overbooking_cost = 4_200_000_000
 const link_cost = 36_000_000
@@ -27,10 +28,25 @@ pub proof fn fewest_links_come_first() {
 // One source's use of one leg.
 data Booking { demand: Size, leg: LegId }
 
+// The bookings that a plan has to do without.
+type Bans = Set<Booking>
+
+// What the legs cost in one search for a way.
+type Costs =
+  | usual
+  | usual_except(banned: read Bans)
+  | tolls(by_trunk: [Int])  // These stand in for the usual costs: see tolls.stet.
+
 // Legs that lead from a spot that has the picture, through spots that don't, to `end`.
 data Way { legs: List<LegId> = [], end: Spot }
 
-fn Planner.cheapest_way(edit self, demand: Size, targets: [Spot], reached: Set<Spot>) -> Way? {
+fn Planner.cheapest_way(
+  edit self,
+  demand: Size,
+  targets: [Spot],
+  reached: Set<Spot>,
+  costs: Costs,
+) -> Way? {
   @work_left -= work_per_search + reached.size
   reached_frames = Set.of(reached.map(spot => @network.frame_number(spot)))
 
@@ -44,8 +60,7 @@ fn Planner.cheapest_way(edit self, demand: Size, targets: [Spot], reached: Set<S
 
     @work_left -= @network.legs_from[spot].size
     for leg in @network.legs_from[spot] {
-      price = if @tolls.is_empty() { @cost(demand, leg, reached_frames) } else { @toll(leg) }
-      cost = price else continue
+      cost = @cost_by(costs, Booking { demand, leg }, reached_frames) else continue
       _ = @search.relax(graph.Step { to: @network.legs[leg].to, cost: u32(cost), edge: u32(leg) })
     }
   }
@@ -53,7 +68,16 @@ fn Planner.cheapest_way(edit self, demand: Size, targets: [Spot], reached: Set<S
   none
 }
 
-// Returns none if the demand can't take this leg at all.
+// Returns none if this booking can't be made at all.
+fn Planner.cost_by(self, costs: Costs, booking: Booking, reached_frames: Set<FrameNumber>) -> Int? {
+  match costs {
+    :usual_except(banned) if banned.has(booking) => none
+    :usual | :usual_except(_) => @cost(booking.demand, booking.leg, reached_frames)
+    :tolls(by_trunk) => @toll(booking.leg, by_trunk)
+  }
+}
+
+// The usual cost of a leg, or none if its trunk has no room at all.
 fn Planner.cost(self, demand: Size, leg_id: LegId, reached_frames: Set<FrameNumber>) -> Int? {
   claim if result is some(cost) {
     cost <= u32.max_value()
@@ -61,7 +85,7 @@ fn Planner.cost(self, demand: Size, leg_id: LegId, reached_frames: Set<FrameNumb
   }
 
   leg = @network.legs[leg_id]
-  if @room[leg.trunk] == 0 or @banned.has(Booking { demand, leg: leg_id }) { return none }
+  if @room[leg.trunk] == 0 { return none }
 
   trunk = @network.trunks[leg.trunk]
   var cost = link_cost + trunk.format_count * cost_per_format
@@ -74,4 +98,11 @@ fn Planner.cost(self, demand: Size, leg_id: LegId, reached_frames: Set<FrameNumb
   }
 
   cost
+}
+
+// A leg's cost by tolls, or none if its trunk has no room at all.
+fn Planner.toll(self, leg: LegId, tolls: [Int]) -> Int? {
+  trunk = @network.legs[leg].trunk
+  if @room[trunk] == 0 { return none }
+  tolls[trunk] * if @loads[trunk] >= @room[trunk] { overbooking_factor } else { 1 }
 }
