@@ -1,5 +1,5 @@
 // Chooses the legs over which each source reaches its screens, within the links that are free.
-part planner/branches, planner/trees, planner/ways
+part planner/allowances, planner/branches, planner/trees, planner/ways
 part planner/blame, planner/bottlenecks, planner/detours, planner/prices, planner/shortening
 part planner/singly, planner/skipping, planner/staying, planner/tolls, planner/trading
 part planner/untangling
@@ -41,17 +41,21 @@ pub fn plan(
   // **Giving up isn't "no room".** Tolls may still find a plan, but they can't rule one out.
   claim if fails NoPlan.overbooked(_) { Planner.untangle_from never failed NoPlan.gave_up }
 
-  var planner = Planner(network, room, demands, work_limit)
-  for demand in 0..demands.size { planner.grow_tree(demand, :usual) }
+  // Nothing looks at what this first pass spends, so size alone is never too much.
+  var planner = Planner(network, room, demands), uncounted = Allowance(0)
+  for demand in 0..demands.size { planner.grow_tree(demand, :usual, edit uncounted) }
 
   if planner.shortfall == 0 { return planner.trees }
   if bottleneck(network, room, demands) is some(trunks) { fail NoPlan.overbooked(trunks) }
 
-  planner.work_left = work_limit  // The first pass doesn't count, so size alone is never too much.
-  outcome = planner.untangle() catch :gave_up { Untangled.fits(planner.fit_by_tolls()) }
+  var work = Stage.untangling.allowance(work_limit)
+  outcome = planner.untangle(edit work) catch :gave_up {
+    Untangled.fits(planner.fit_by_tolls(work_limit))
+  }
+
   match outcome {
     :too_few(trunks) => fail NoPlan.overbooked(trunks)
-    :fits(banned) => planner.drop_detours(banned)
+    :fits(banned) => planner.drop_detours(banned, Stage.tidying_a_fit.allowance(work_limit))
   }
 
   planner.trees
@@ -67,11 +71,11 @@ pub fn finish(
   incumbents: [Incumbent],
   work_limit: Int,
 ) -> List<Tree> {
-  var planner = Planner(network, room, demands, work_limit * tidying_percent / 100)
+  var planner = Planner(network, room, demands)
   for demand, tree in trees { planner.replace_tree(demand, tree) }
 
-  kept = planner.keep_in_place(incumbents, work_limit * settling_percent / 100)
-  planner.shorten_routes(work_limit * shortening_percent / 100)
+  kept = planner.keep_in_place(incumbents, work_limit)
+  planner.shorten_routes(Stage.shortening.allowance(work_limit))
 
   List.filled_by(demands.size, demand => {
     Tree { legs: kept[demand] + planner.trees[demand].legs, ends: planner.trees[demand].ends }

@@ -143,9 +143,9 @@ test "a detour doesn't outlast the tolls, even if the source's cheapest tree wou
   detour = plan(network, room_without_ac, demands)[0]
   expect link_names(network, detour) == "up ab ad dc"
 
-  var planner = Planner(network, room, demands, max_work)
+  var planner = Planner(network, room, demands)
   planner.replace_tree(0, detour)
-  _ = planner.fit_by_tolls()
+  _ = planner.fit_by_tolls(max_work)
   expect link_names(network, planner.trees[0]) == "up ab ac"
 }
 
@@ -267,16 +267,16 @@ fn random_network(edit rng: random.Rng) -> Network {
 
 // The work that it takes to untangle these demands, or none if they needn't or can't be.
 fn work_to_untangle(network: Network, room: [Size], demands: [Demand]) -> Int? {
-  var planner = Planner(network, room, demands, max_work)
+  var planner = Planner(network, room, demands), uncounted = Allowance(0)
   for demand in 0..demands.size {
-    planner.grow_tree(demand, :usual) catch _ { return none }
+    planner.grow_tree(demand, :usual, edit uncounted) catch _ { return none }
   }
 
   if planner.shortfall == 0 or bottleneck(network, room, demands) is not none { return none }
 
-  planner.work_left = max_work
-  if (planner.untangle() catch _ { return none }) is :too_few(_) { return none }
-  max_work - planner.work_left
+  var work = Allowance(max_work)
+  if (planner.untangle(edit work) catch _ { return none }) is :too_few(_) { return none }
+  max_work - work.left
 }
 
 test "an allowance that's only just enough gives the same trees as the whole of it" {
@@ -311,9 +311,8 @@ test "prices never rule out a plan that exists, and rule out nearly all that don
       Demand { starts: origins(spots(network, "f{rng.below(5)} {format}")), goals }
     })
 
-    var planner = Planner(network, room, demands, max_work)
-    planner.work_left = 50_000
-    is_priced_out = planner.is_priced_out()
+    var planner = Planner(network, room, demands), work = Allowance(50_000)
+    is_priced_out = planner.is_priced_out(edit work)
     _ = plan(network, room, demands, work_limit: 200_000) catch failure {
       if failure is :overbooked(_) {
         overbooked += 1

@@ -2,7 +2,6 @@
 // every other trunk with a free link could carry any number of pictures.
 part of planner
 
-const blaming_percent = 25   // of the planner's work limit
 const shares_of_blaming = 4  // One hard question mustn't use up what the others need.
 const any_number = 1 << 32
 const crossings_per_work = 16  // Counting a line is much quicker than looking at a leg.
@@ -17,14 +16,14 @@ pub fn narrow_blame(
   work_limit: Int,
 ) -> List<TrunkId> {
   culprits = suspects.filter(trunk => room[trunk] > 0)
-  allowance = work_limit * blaming_percent / 100
+  work = Stage.blaming.allowance(work_limit)
   var inquiry = Inquiry {
     network,
     room,
     demands,
     culprits,
-    allowance,
-    share: allowance / shares_of_blaming,
+    work,
+    per_question: work.left / shares_of_blaming,
   }
 
   // This goes first because it gets somewhere even if the work runs out.
@@ -43,8 +42,8 @@ type Inquiry {
   room: List<Size>,
   demands: List<Demand>,
   culprits: List<TrunkId>,  // the fewest that are known to be too few
-  allowance: Int,
-  share: Int,  // the most that one question may take
+  work: Allowance,
+  per_question: Int,  // the most work that one question may take
 }
 
 fn Inquiry.free_links(self, trunks: [TrunkId]) -> Int { trunks.sum(trunk => @room[trunk]) }
@@ -58,7 +57,7 @@ fn Inquiry.look_for_fewer(edit self, scarce: [TrunkId], tried_above: Set<TrunkId
     :too_few(trunks) => @culprits = trunks
     :enough(overbooked) => for trunk in overbooked {
       more = scarce + [trunk]
-      if tried.add(trunk) and @allowance > 0 and @free_links(more) < @free_links(@culprits) {
+      if tried.add(trunk) and not @work.is_spent() and @free_links(more) < @free_links(@culprits) {
         // allow(may-not-terminate): each level adds a trunk.
         @look_for_fewer(more, tried)
       }
@@ -73,33 +72,33 @@ type Verdict =
   | unknown
 
 fn Inquiry.judge(edit self, scarce: [TrunkId]) -> Verdict {
-  if @allowance <= 0 { return :unknown }
+  if @work.is_spent() { return :unknown }
 
   var relaxed = @room.map(free => Size(if free > 0 { any_number } else { 0 }))
   for trunk in scarce { relaxed[trunk] = @room[trunk] }
 
-  var planner = Planner(@network, relaxed, @demands, @share)
-  planner.work_left = @share - @room.size - @demands.sum(demand => demand.goals.size)
-  verdict = planner.verdict(@room) catch _ { Verdict.unknown }
-  @allowance -= @share - planner.work_left
+  var planner = Planner(@network, relaxed, @demands), share = Allowance(@per_question)
+  share.spend(@room.size + @demands.sum(demand => demand.goals.size))
+  verdict = planner.verdict(@room, edit share) catch _ { Verdict.unknown }
+  @work.spend(@per_question - share.left)
   verdict
 }
 
-fn Planner.verdict(edit self, real_room: [Size]) -> Verdict {
+fn Planner.verdict(edit self, real_room: [Size], edit work: Allowance) -> Verdict {
   for demand in 0..@demands.size {
-    if @work_left <= 0 { return :unknown }
-    @grow_tree(demand, :usual)
+    if work.is_spent() { return :unknown }
+    @grow_tree(demand, :usual, edit work)
   }
 
   if @shortfall > 0 {
     zone_count = @network.frame_count() * @network.frame_count()
-    @work_left -= zone_count * (@room.size + @demands.size) / crossings_per_work
+    work.spend(zone_count * (@room.size + @demands.size) / crossings_per_work)
     if bottleneck(@network, @room, @demands) is some(trunks) {
       return :too_few(trunks.filter(trunk => @room[trunk] > 0))
     }
   }
 
-  if @untangle() is :too_few(trunks) { return :too_few(trunks) }
+  if @untangle(edit work) is :too_few(trunks) { return :too_few(trunks) }
   trunks = List.filled_by(@room.size, trunk => TrunkId(trunk))
   :enough(trunks.filter(trunk => @loads[trunk] > real_room[trunk]))
 }

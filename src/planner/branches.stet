@@ -35,8 +35,8 @@ fn Planner.branches_of(self, demand: Size) -> List<Branch> {
 }
 
 // Returns none if the tree has changed, so that no branch ends there any more.
-fn Planner.branch_to(edit self, demand: Size, end: Spot) -> Branch? {
-  @work_left -= work_per_part * (@trees[demand].legs.size + @trees[demand].ends.size)
+fn Planner.branch_to(self, demand: Size, end: Spot, edit work: Allowance) -> Branch? {
+  work.spend(work_per_part * (@trees[demand].legs.size + @trees[demand].ends.size))
   @branches_of(demand).first_where(branch => branch.end == end)
 }
 
@@ -54,9 +54,14 @@ fn Planner.cut(edit self, branch: Branch) {
   @trees[branch.demand].legs.retain(leg => not cut_legs.has(leg))
 }
 
-fn Planner.cheapest_way_for(edit self, cut_branch: Branch, costs: Costs) -> Way? {
+fn Planner.cheapest_way_for(
+  edit self,
+  cut_branch: Branch,
+  costs: Costs,
+  edit work: Allowance,
+) -> Way? {
   reached = Set.of(@depths_of(cut_branch.demand).keys())
-  @cheapest_way(cut_branch.demand, @targets_of(cut_branch), reached, costs)
+  @cheapest_way(cut_branch.demand, @targets_of(cut_branch), reached, costs, edit work)
 }
 
 // Puts a way in the place of a branch that was cut.
@@ -77,8 +82,8 @@ fn Planner.graft(edit self, branch: Branch, way: Way) {
 
 // Gives a branch that was cut its cheapest way. Returns false if that's too long or doesn't fit,
 // and the caller then has to put the tree back.
-fn Planner.lay_again(edit self, branch: Branch, max_links: Int) -> Bool {
-  way = @cheapest_way_for(branch, :usual) else return false
+fn Planner.lay_again(edit self, branch: Branch, max_links: Int, edit work: Allowance) -> Bool {
+  way = @cheapest_way_for(branch, :usual, edit work) else return false
   if way.legs.size > max_links { return false }
 
   @graft(branch, way)

@@ -10,8 +10,8 @@ const price_step = 16
 const work_per_priced_leg = 5  // It takes longer than looking at a leg to grow a tree.
 
 // Returns true if it has shown that no plan fits, and false if the work runs out first.
-fn Planner.is_priced_out(edit self) -> Bool {
-  @work_left -= @network.legs.size + @network.legs_from.size
+fn Planner.is_priced_out(edit self, edit work: Allowance) -> Bool {
+  work.spend(@network.legs.size + @network.legs_from.size)
   var legs_to = List.filled(@network.legs_from.size, List<LegId>())
   for id, leg in @network.legs {
     if @room[leg.trunk] > 0 { legs_to[leg.to].push(id) }
@@ -21,20 +21,20 @@ fn Planner.is_priced_out(edit self) -> Bool {
   var rng = random.new(0)
 
   // allow(may-not-terminate): each round spends work.
-  while @work_left > 0 {
+  while not work.is_spent() {
     var total = 0, wanted = List.filled(@room.size, 0)
     for demand in 0..@demands.size {
       var bill = Bill {}, goals = @goals_of(demand)
       rng.shuffle(edit goals)  // Some orders give a higher bill than others.
       for goal in goals {
-        if @work_left <= 0 { return false }
-        total += @charge(demand, goal, prices, legs_to, edit bill) else return true
+        if work.is_spent() { return false }
+        total += @charge(demand, goal, prices, legs_to, edit bill, edit work) else return true
       }
 
       for leg in bill.legs { wanted[@network.legs[leg].trunk] += 1 }
     }
 
-    @work_left -= @room.size
+    work.spend(@room.size)
     for trunk, price in prices { total -= price * @room[trunk] }
     if total > 0 { return true }
 
@@ -61,9 +61,10 @@ fn Planner.charge(
   prices: [Int],
   legs_to: [List<LegId>],
   edit bill: Bill,
+  edit work: Allowance,
 ) -> Int? {
   starts = @demands[demand].starts
-  @work_left -= work_per_search + starts.size
+  work.spend(work_per_search + starts.size)
   var nearer = Map<Spot, Int>()  // the cost of going on to the goal, from spots before any start
 
   // allow(slow-guard): starting the search visits each of these spots anyway.
@@ -83,7 +84,7 @@ fn Planner.charge(
     }
 
     nearer[spot] = cost
-    @work_left -= work_per_priced_leg * (1 + legs_to[spot].size)
+    work.spend(work_per_priced_leg * (1 + legs_to[spot].size))
     for leg in legs_to[spot] {
       unpaid = prices[@network.legs[leg].trunk] - (bill.paid.get(leg) else 0)
       _ = @search.relax(graph.Step {

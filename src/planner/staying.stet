@@ -4,30 +4,27 @@
 // can't be done, the plan goes back to what it was. So there's always a plan that fits.
 part of planner
 
-// With these parts of the planner's work limit, this takes up to about half a second.
-const settling_percent = 60
-const tidying_percent = 10
-
 const first_try_work = 10_000
 const shares_per_allowance = 3  // One hard screen mustn't use up what the later ones need.
 
 // Lets each incumbent, in order, keep its legs if it can while the earlier ones that stay keep
 // theirs. One that isn't settled in time may be moved. Returns the legs that each demand has set
 // aside.
-fn Planner.keep_in_place(edit self, incumbents: [Incumbent], work: Int) -> List<List<LegId>> {
-  var kept = List.filled(@demands.size, List<LegId>()), allowance = work
+fn Planner.keep_in_place(edit self, incumbents: [Incumbent], work_limit: Int) -> List<List<LegId>> {
+  var kept = List.filled(@demands.size, List<LegId>()), work = Stage.staying.allowance(work_limit)
   if incumbents.is_empty() { return kept }
 
-  for incumbent in incumbents { @keep(incumbent, edit kept, edit allowance) }
+  for incumbent in incumbents { @keep(incumbent, edit kept, edit work) }
 
   // The screens that move may now have shorter paths, such as by branching off those that stay.
-  banned = @regrow_all_without_tolls()
-  @drop_detours(banned)
+  tidying = Stage.tidying_the_moved.allowance(work_limit)
+  banned = @regrow_all_without_tolls(tidying)
+  @drop_detours(banned, tidying)
 
   // One that wasn't settled may be back on its legs by now, and mustn't be moved to shorten a
   // route.
-  allowance = 0
-  for incumbent in incumbents { @keep(incumbent, edit kept, edit allowance) }
+  work = Allowance(0)
+  for incumbent in incumbents { @keep(incumbent, edit kept, edit work) }
   kept
 }
 
@@ -35,10 +32,10 @@ fn Planner.keep(
   edit self,
   incumbent: Incumbent,
   edit kept: List<List<LegId>>,
-  edit allowance: Int,
+  edit work: Allowance,
 ) {
   legs = @legs_to_keep(incumbent)
-  if @try_to_keep(incumbent, legs, edit allowance) { kept[incumbent.demand].extend(legs) }
+  if @try_to_keep(incumbent, legs, edit work) { kept[incumbent.demand].extend(legs) }
 }
 
 // The part of an incumbent's path that isn't set aside yet, in order.
@@ -63,7 +60,7 @@ fn Planner.try_to_keep(
   edit self,
   incumbent: Incumbent,
   legs: [LegId],
-  edit allowance: Int,
+  edit work: Allowance,
 ) -> Bool {
   Incumbent { demand, goal, end } = incumbent
   previous_tree = copy @trees[demand]
@@ -77,7 +74,7 @@ fn Planner.try_to_keep(
   }
 
   @trim_tree(demand)
-  if @shortfall == 0 or @refit(edit allowance) { return true }
+  if @shortfall == 0 or @refit(edit work) { return true }
 
   for leg in legs {
     @demands[demand].starts.swap_remove(@network.legs[leg].to)
@@ -91,27 +88,27 @@ fn Planner.try_to_keep(
 
 // Makes the plan fit again, within a share of the allowance, or else leaves the trees as they were
 // and returns false.
-fn Planner.refit(edit self, edit allowance: Int) -> Bool {
-  if allowance <= 0 { return false }
+fn Planner.refit(edit self, edit work: Allowance) -> Bool {
+  if work.is_spent() { return false }
 
   previous = copy @trees
-  reserve = allowance - allowance / shares_per_allowance
-  allowance -= @trees.sum(tree => work_per_search + tree.legs.size + tree.ends.size)
+  reserve = work.left - work.left / shares_per_allowance
+  work.spend(@trees.sum(tree => work_per_search + tree.legs.size + tree.ends.size))
 
   // There's no telling which method will settle it, so they take turns, with more work each time.
-  var work = first_try_work, fits: Bool? = none
+  var per_try = first_try_work, fits: Bool? = none
 
   // allow(may-not-terminate): a method only gives up once it has spent its work.
-  while fits is none and allowance > reserve {
+  while fits is none and work.left > reserve {
     for method in Method.all {
-      granted = min(work * method.weight, allowance - reserve)
+      granted = min(per_try * method.weight, work.left - reserve)
       if fits is not none or granted <= 0 { break }
-      @work_left = granted
-      fits = @settle_by(method)
-      allowance -= granted - @work_left
+      var share = Allowance(granted)
+      fits = @settle_by(method, edit share)
+      work.spend(granted - share.left)
     }
 
-    work *= 2
+    per_try *= 2
   }
 
   if fits == true { return true }
@@ -126,16 +123,16 @@ table Method | weight: Int {
 }
 
 // Returns true once the trees fit, false if no trees could, and none if the work runs out.
-fn Planner.settle_by(edit self, method: Method) -> Bool? {
+fn Planner.settle_by(edit self, method: Method, edit work: Allowance) -> Bool? {
   match method {
-    :untangling => (@untangle() catch _ { return none }) is :fits(_)
+    :untangling => (@untangle(edit work) catch _ { return none }) is :fits(_)
     :tolls => {
-      @raise_tolls(:whole_trees) catch failure {
+      @raise_tolls(:whole_trees, edit work) catch failure {
         return if failure is :unreachable { false } else { none }
       }
 
       true
     }
-    :prices => if @is_priced_out() { false } else { none }
+    :prices => if @is_priced_out(edit work) { false } else { none }
   }
 }

@@ -4,7 +4,6 @@
 // That usually finds a plan quickly if there is one, but it can never show that there's none.
 part of planner
 
-const branch_tolls_percent = 25
 const turns_per_new_tree = 100
 
 // What a source moves when it's on an overbooked trunk.
@@ -17,19 +16,19 @@ type Moving = whole_trees | branches
 
 // Fails if the work runs out while a trunk is overbooked. Otherwise it returns the bans that keep
 // the plan fitting at the usual costs.
-fn Planner.fit_by_tolls(edit self) -> Bans {
+fn Planner.fit_by_tolls(edit self, work_limit: Int) -> Bans {
   claim never fails NoPlan.overbooked(_)
 
-  @work_left = @work_limit
-  @raise_tolls(:whole_trees) catch :gave_up {
-    @work_left = @work_limit * branch_tolls_percent / 100
-    @raise_tolls(:branches)
+  var on_trees = Stage.tolls_on_trees.allowance(work_limit)
+  @raise_tolls(:whole_trees, edit on_trees) catch :gave_up {
+    var on_branches = Stage.tolls_on_branches.allowance(work_limit)
+    @raise_tolls(:branches, edit on_branches)
   }
 
-  @regrow_all_without_tolls()
+  @regrow_all_without_tolls(Stage.tidying_a_fit.allowance(work_limit))
 }
 
-fn Planner.raise_tolls(edit self, moving: Moving) {
+fn Planner.raise_tolls(edit self, moving: Moving, edit work: Allowance) {
   claim never fails NoPlan.overbooked(_)
 
   var tolls = List.filled(@room.size, 1)
@@ -37,7 +36,7 @@ fn Planner.raise_tolls(edit self, moving: Moving) {
 
   // allow(may-not-terminate): each round spends work, and fails once that has run out.
   while @shortfall > 0 {
-    @work_left -= @room.size + @trees.sum(tree => tree.legs.size)
+    work.spend(@room.size + @trees.sum(tree => tree.legs.size))
     for trunk, load in @loads {
       if load > @room[trunk] { tolls[trunk] += 1 }
       if moving is :whole_trees and load < @room[trunk] and tolls[trunk] > 1 { tolls[trunk] -= 1 }
@@ -45,35 +44,47 @@ fn Planner.raise_tolls(edit self, moving: Moving) {
 
     for demand in 0..@demands.size {
       if not @trees[demand].legs.any(leg => @is_overbooked(leg)) { continue }
-      if @work_left <= 0 { fail NoPlan.gave_up }
+      if work.is_spent() { fail NoPlan.gave_up }
 
       if moving is :whole_trees or rng.below(turns_per_new_tree) == 0 {
-        @regrow_in_any_order(demand, tolls, edit rng)
+        @regrow_in_any_order(demand, tolls, edit rng, edit work)
       } else {
-        @move_branches(demand, tolls, edit rng)
+        @move_branches(demand, tolls, edit rng, edit work)
       }
     }
   }
 }
 
 // One screen's cheapest path may be in the way of another's, so they take turns to go first.
-fn Planner.regrow_in_any_order(edit self, demand: Size, tolls: [Int], edit rng: random.Rng) {
+fn Planner.regrow_in_any_order(
+  edit self,
+  demand: Size,
+  tolls: [Int],
+  edit rng: random.Rng,
+  edit work: Allowance,
+) {
   claim never fails NoPlan.overbooked(_)
 
   var goals = @goals_of(demand)
   rng.shuffle(edit goals)
   @replace_tree(demand, Tree {})
-  @grow_tree_in_order(demand, goals, :tolls(tolls))
+  @grow_tree_in_order(demand, goals, :tolls(tolls), edit work)
 }
 
-fn Planner.move_branches(edit self, demand: Size, tolls: [Int], edit rng: random.Rng) {
+fn Planner.move_branches(
+  edit self,
+  demand: Size,
+  tolls: [Int],
+  edit rng: random.Rng,
+  edit work: Allowance,
+) {
   var in_the_way = @branches_of(demand).filter(it => it.legs.any(leg => @is_overbooked(leg)))
   rng.shuffle(edit in_the_way)
   for Branch { end, .. } in in_the_way {
-    if @work_left <= 0 { return }
-    branch = @branch_to(demand, end) else continue
+    if work.is_spent() { return }
+    branch = @branch_to(demand, end, edit work) else continue
     @cut(branch)
-    way = @cheapest_way_for(branch, :tolls(tolls))
+    way = @cheapest_way_for(branch, :tolls(tolls), edit work)
     @graft(branch, way else panic("the way that it had is still allowed"))
   }
 }

@@ -5,20 +5,17 @@ type Planner {
   network: read Network,
   room: List<Size>,
   demands: List<Demand>,
-  work_limit: Int,  // for each stage of the search
   trees: List<Tree>,
   loads: List<Int>,    // how many of each trunk's links the trees take
   shortfall: Int = 0,  // by how many links the loads exceed the room, over all trunks
-  work_left: Int = 0,
   search: graph.Search,
 }
 
-fn Planner.new(network: Network, room: [Size], demands: [Demand], work_limit: Int) -> Planner {
+fn Planner.new(network: Network, room: [Size], demands: [Demand]) -> Planner {
   Planner {
     network,
     room,
     demands,
-    work_limit,
     trees: List.filled(demands.size, Tree {}),
     loads: List.filled(room.size, 0),
     search: graph.Search(network.legs_from.size),
@@ -64,16 +61,27 @@ fn Planner.depths_of(self, demand: Size) -> Map<Spot, Int> {
 }
 
 // Gives a demand a new tree, by adding the cheapest way to each of its goals in turn.
-fn Planner.grow_tree(edit self, demand: Size, costs: Costs) {
-  @grow_tree_in_order(demand, @goals_of(demand), costs)
+fn Planner.grow_tree(edit self, demand: Size, costs: Costs, edit work: Allowance) {
+  @grow_tree_in_order(demand, @goals_of(demand), costs, edit work)
 }
 
-fn Planner.grow_tree_in_order(edit self, demand: Size, goals: [Size], costs: Costs) {
+fn Planner.grow_tree_in_order(
+  edit self,
+  demand: Size,
+  goals: [Size],
+  costs: Costs,
+  edit work: Allowance,
+) {
   @trees[demand].ends = List.filled(goals.size, Spot(0))
   var reached = Set.of(@demands[demand].starts.keys())
   for goal in goals {
-    Way { legs, end } = @cheapest_way(demand, @demands[demand].goals[goal], reached, costs)
-      else fail NoPlan.unreachable
+    Way { legs, end } = @cheapest_way(
+      demand,
+      @demands[demand].goals[goal],
+      reached,
+      costs,
+      edit work,
+    ) else fail NoPlan.unreachable
     for leg in legs {
       reached.add(@network.legs[leg].to)
       @add_load(leg, 1)

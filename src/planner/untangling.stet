@@ -5,10 +5,6 @@
 // there. That misses no plan, and never disturbs a source that isn't in anyone's way.
 part of planner
 
-// Fitting many sources at once can take exponential time, and other panels wait meanwhile. Work is
-// counted in legs looked at, and not in time, so that a request always gets the same answer. Each
-// stage of the search has this much.
-pub const max_work = 30_000_000
 const work_per_conflict = 2_000  // This also limits how deep the search recurses.
 
 // No plan exists while the `causes` stay banned or pinned as they are, and the `trunks` have no
@@ -26,29 +22,29 @@ type Untangled =
   | too_few(List<TrunkId>)  // No plan fits, and the trees are as they were.
 
 // Fails if the work runs out first. Each source still has a whole tree then.
-fn Planner.untangle(edit self) -> Untangled {
+fn Planner.untangle(edit self, edit work: Allowance) -> Untangled {
   claim if succeeds { Planner.untangle_from never failed NoPlan.gave_up }
   claim if fails { fails NoPlan.gave_up }
 
   var trail = Trail {}
-  dead_end = @untangle_from(edit trail) else return :fits(trail.banned)
+  dead_end = @untangle_from(edit trail, edit work) else return :fits(trail.banned)
   :too_few(dead_end.trunks.keys())
 }
 
 // Returns none once no trunk is overbooked. At a dead end, it leaves the trees as it found them.
-fn Planner.untangle_from(edit self, edit trail: Trail) -> DeadEnd? {
+fn Planner.untangle_from(edit self, edit trail: Trail, edit work: Allowance) -> DeadEnd? {
   claim if succeeds { Planner.untangle_from never failed NoPlan.gave_up }
   claim if fails { fails NoPlan.gave_up }
 
   trunk = try @overbooked_trunk()
-  @work_left -= work_per_conflict
+  work.spend(work_per_conflict)
 
   pinned_here = trail.pinned.filter(booking => @network.legs[booking.leg].trunk == trunk)
-  movable = @movable_bookings(trunk, edit trail)
+  movable = @movable_bookings(trunk, edit trail, edit work)
   var dead_end = DeadEnd { causes: pinned_here, trunks: Set.of([trunk]) }, tried = Set<Booking>()
   for booking in movable[..@room[trunk] + 1 - pinned_here.size] {
     // allow(may-not-terminate): each level spends work, and `ban` fails once that has run out.
-    deeper = try @untangle_without(booking, edit trail)
+    deeper = try @untangle_without(booking, edit trail, edit work)
     is_elsewhere = not deeper.causes.has(booking)
     if is_elsewhere and not deeper.causes.has_any(tried) { dead_end = DeadEnd { causes: Set() } }
     dead_end.causes.add_all(deeper.causes)
@@ -67,13 +63,18 @@ fn Planner.untangle_from(edit self, edit trail: Trail) -> DeadEnd? {
   dead_end
 }
 
-fn Planner.untangle_without(edit self, booking: Booking, edit trail: Trail) -> DeadEnd? {
+fn Planner.untangle_without(
+  edit self,
+  booking: Booking,
+  edit trail: Trail,
+  edit work: Allowance,
+) -> DeadEnd? {
   claim if succeeds { Planner.untangle_from never failed NoPlan.gave_up }
   claim if fails { fails NoPlan.gave_up }
 
   previous = copy @trees[booking.demand]
-  dead_end = if @ban(booking, edit trail.banned) {
-    try @untangle_from(edit trail)
+  dead_end = if @ban(booking, edit trail.banned, edit work) {
+    try @untangle_from(edit trail, edit work)
   } else {
     DeadEnd { causes: trail.banned.filter(ban => ban.demand == booking.demand) }
   }
@@ -91,7 +92,12 @@ fn Planner.overbooked_trunk(self) -> TrunkId? {
 }
 
 // The trunk's bookings that aren't pinned, starting with those whose move would help most.
-fn Planner.movable_bookings(edit self, trunk: TrunkId, edit trail: Trail) -> List<Booking> {
+fn Planner.movable_bookings(
+  edit self,
+  trunk: TrunkId,
+  edit trail: Trail,
+  edit work: Allowance,
+) -> List<Booking> {
   var bookings = List<Booking>()
   for demand, tree in @trees {
     for leg in tree.legs {
@@ -104,16 +110,21 @@ fn Planner.movable_bookings(edit self, trunk: TrunkId, edit trail: Trail) -> Lis
 
   var ranked = List<(Booking, (Int, Int))>()
   for booking in bookings {
-    ranked.push((booking, @price_of_moving(booking, edit trail.banned)))
+    ranked.push((booking, @price_of_moving(booking, edit trail.banned, edit work)))
   }
 
   ranked.sorted_by(((_, price)) => price).map(((booking, _)) => booking)
 }
 
 // How many links the plan would be short of after this move, and how many the move would add.
-fn Planner.price_of_moving(edit self, booking: Booking, edit banned: Bans) -> (Int, Int) {
+fn Planner.price_of_moving(
+  edit self,
+  booking: Booking,
+  edit banned: Bans,
+  edit work: Allowance,
+) -> (Int, Int) {
   previous = copy @trees[booking.demand]
-  price = if @ban(booking, edit banned) {
+  price = if @ban(booking, edit banned, edit work) {
     (@shortfall, @trees[booking.demand].legs.size - previous.legs.size)
   } else {
     (-1, 0)  // One that can't move goes first, since pinning it narrows the rest of the search.
@@ -124,12 +135,12 @@ fn Planner.price_of_moving(edit self, booking: Booking, edit banned: Bans) -> (I
 }
 
 // Gives the booking's source a tree without it, and returns false if there's none.
-fn Planner.ban(edit self, booking: Booking, edit banned: Bans) -> Bool {
-  if @work_left <= 0 { fail NoPlan.gave_up }
+fn Planner.ban(edit self, booking: Booking, edit banned: Bans, edit work: Allowance) -> Bool {
+  if work.is_spent() { fail NoPlan.gave_up }
 
   banned.add(booking)
   @replace_tree(booking.demand, Tree {})
-  @grow_tree(booking.demand, :usual_except(banned)) catch _ { return false }
+  @grow_tree(booking.demand, :usual_except(banned), edit work) catch _ { return false }
   true
 }
 

@@ -46,8 +46,9 @@ fn Planner.cheapest_way(
   targets: [Spot],
   reached: Set<Spot>,
   costs: Costs,
+  edit work: Allowance,
 ) -> Way? {
-  @work_left -= work_per_search + reached.size
+  work.spend(work_per_search + reached.size)
   reached_frames = Set.of(reached.map(spot => @network.frame_number(spot)))
 
   // allow(slow-guard): starting the search visits each of these spots anyway.
@@ -58,7 +59,7 @@ fn Planner.cheapest_way(
       return Way { legs: path.edges.map(leg => LegId(leg)), end: spot }
     }
 
-    @work_left -= @network.legs_from[spot].size
+    work.spend(@network.legs_from[spot].size)
     for leg in @network.legs_from[spot] {
       cost = @cost_by(costs, Booking { demand, leg }, reached_frames) else continue
       _ = @search.relax(graph.Step { to: @network.legs[leg].to, cost: u32(cost), edge: u32(leg) })
