@@ -143,6 +143,10 @@ fn Job.new(plant: Plant, network: Network, matrix: Matrix, group: Group) -> Job 
   Job { network, routes, taken, room, feeds, demands, members, incumbents }
 }
 
+fn Job.plan_trees(self, work_limit: Int) -> List<Tree> {
+  planner.plan_group(@network, @room, @demands, @members, @incumbents, work_limit)
+}
+
 fn Job.into_routes(take self, trees: [Tree]) -> Map<Text, Route> {
   // Links that can go on as they are get set aside first, so that no other source is given them.
   for at, tree in trees {
@@ -225,23 +229,6 @@ fn Feed.route_into(self, network: Network, spot: Spot, output: Str) -> Route {
   input = arrival.last()?.output else @source
   (frame, format) = (network.frame_at(spot), network.format_at(spot))
   arrival + [Frozen.of(Crosspoint { frame, output, input, source: @source, format })]
-}
-
-fn Job.plan_trees(self, work_limit: Int) -> List<Tree> {
-  claim if fails planner.NoPlan.overbooked(_) { planner.plan never failed planner.NoPlan.gave_up }
-  claim if fails {
-    planner.plan failed _ and planner.plan_singly never returned some(_)
-  }
-
-  // A group is only given up on if its members don't fit one at a time either.
-  claim if fails planner.NoPlan.gave_up { last planner.plan_singly returned none }
-
-  trees = planner.plan(@network, @room, @demands, work_limit) catch :gave_up {
-    planner.plan_singly(@network, @room, @demands, @members, work_limit)
-      else fail planner.NoPlan.gave_up
-  }
-
-  planner.finish(@network, @room, @demands, trees, @incumbents, work_limit)
 }
 
 // Links that are too few, and that some member could use. Counting goes by frames alone, so the

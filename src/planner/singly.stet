@@ -4,7 +4,7 @@ part of planner
 
 // Each member has to get the very path that it would get alone, or a later one might not fit. So
 // it's planned by the same steps, and with the whole allowance. Returns none if one is refused.
-pub fn plan_singly(
+fn plan_singly(
   network: Network,
   room: [Size],
   demands: [Demand],

@@ -8,34 +8,19 @@ const first_try_work = 10_000
 const shares_per_allowance = 3  // One hard screen mustn't use up what the later ones need.
 
 // Lets each incumbent, in order, keep its legs if it can while the earlier ones that stay keep
-// theirs. One that isn't settled in time may be moved. Returns the legs that each demand has set
-// aside.
-fn Planner.keep_in_place(edit self, incumbents: [Incumbent], work_limit: Int) -> List<List<LegId>> {
-  var kept = List.filled(@demands.size, List<LegId>()), work = Stage.staying.allowance(work_limit)
-  if incumbents.is_empty() { return kept }
-
-  for incumbent in incumbents { @keep(incumbent, edit kept, edit work) }
-
-  // The screens that move may now have shorter paths, such as by branching off those that stay.
-  tidying = Stage.tidying_the_moved.allowance(work_limit)
-  banned = @regrow_all_without_tolls(tidying)
-  @drop_detours(banned, tidying)
-
-  // One that wasn't settled may be back on its legs by now, and mustn't be moved to shorten a
-  // route.
-  work = Allowance(0)
-  for incumbent in incumbents { @keep(incumbent, edit kept, edit work) }
-  kept
-}
-
-fn Planner.keep(
+// theirs. One that isn't settled in time may be moved. The legs that are set aside leave the trees
+// and the room, and are added to `kept`, by demand.
+fn Planner.keep_in_place(
   edit self,
-  incumbent: Incumbent,
+  incumbents: [Incumbent],
   edit kept: List<List<LegId>>,
-  edit work: Allowance,
+  allowance: Allowance,
 ) {
-  legs = @legs_to_keep(incumbent)
-  if @try_to_keep(incumbent, legs, edit work) { kept[incumbent.demand].extend(legs) }
+  var work = allowance
+  for incumbent in incumbents {
+    legs = @legs_to_keep(incumbent)
+    if @try_to_keep(incumbent, legs, edit work) { kept[incumbent.demand].extend(legs) }
+  }
 }
 
 // The part of an incumbent's path that isn't set aside yet, in order.

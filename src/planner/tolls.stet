@@ -14,20 +14,6 @@ const turns_per_new_tree = 100
 //   a new tree now and then, since moving a branch can't change the format at a fork.
 type Moving = whole_trees | branches
 
-// Fails if the work runs out while a trunk is overbooked. Otherwise it returns the bans that keep
-// the plan fitting at the usual costs.
-fn Planner.fit_by_tolls(edit self, work_limit: Int) -> Bans {
-  claim never fails NoPlan.overbooked(_)
-
-  var on_trees = Stage.tolls_on_trees.allowance(work_limit)
-  @raise_tolls(:whole_trees, edit on_trees) catch :gave_up {
-    var on_branches = Stage.tolls_on_branches.allowance(work_limit)
-    @raise_tolls(:branches, edit on_branches)
-  }
-
-  @regrow_all_without_tolls(Stage.tidying_a_fit.allowance(work_limit))
-}
-
 fn Planner.raise_tolls(edit self, moving: Moving, edit work: Allowance) {
   claim never fails NoPlan.overbooked(_)
 
