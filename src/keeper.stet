@@ -4,7 +4,7 @@ import io
 import semaphore
 import shared_state
 import ./plant { Plant }
-import ./routing { Refusal }
+import ./refusal { Refusal }
 import ./state { Change, Report, Shared, State, Update }
 import ./storage { Folder }
 import ./switcher { Switcher }

@@ -1,7 +1,8 @@
 // The text that panels send and receive. README.md describes it.
 import ./matrix { Changes, Crosspoint }
 import ./plant { Name, Plant }
-import ./routing { Group, Refusal }
+import ./refusal { Refusal }
+import ./routing { Group }
 import ./scenes { Choices }
 import ./state { Change, Report }
 

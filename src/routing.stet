@@ -4,22 +4,10 @@ import ./matrix { Crosspoint, Matrix, Route }
 import ./network { LegId, Network, Spot, TrunkId }
 import ./planner { Demand, Incumbent, Member, Tree }
 import ./plant { Plant }
+import ./refusal { Refusal }
 
 // The source that each destination is to show, or none to make it dark.
 pub type Group = Map<Text, Text?>
-
-pub type Refusal =
-  | unknown_destination(Text)
-  | unknown_source(Text)
-  | no_path(destination: Text)     // not even if every link were free
-  | busy(destination: Text)        // unnamed screens hold links that it needs
-  | overbooked(links: List<Text>)  // the members can't all fit, since these links are too few
-  | too_complex                    // the search gave up, so a way may or may not exist
-  | unknown_scene(Text)
-  | too_many_scenes
-  | unknown_link(Text)
-  | in_use(link: Text)
-  | not_saved
 
 // Returns the route to each destination that has a picture once the group is made.
 pub fn propose(

@@ -1,5 +1,5 @@
 // A scene is a named group, in order. It holds sources, not cables, and reserves nothing.
-import ./routing { Group, Refusal }
+import ./routing { Group }
 import ./switcher { Switcher }
 
 pub const max_scenes = 256

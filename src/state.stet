@@ -4,7 +4,8 @@ import shared_state { Queue, SharedState, Tx, Visitor }
 import tasks
 import ./matrix { Changes }
 import ./plant { Plant }
-import ./routing { Group, Refusal }
+import ./refusal { Refusal }
+import ./routing { Group }
 import ./scenes { Choices, Scene, max_scenes }
 import ./switcher { Switcher, changes_only, delivers, leaves_others_alone }
 

@@ -6,7 +6,8 @@ import ./matrix { Changes, Crosspoint, Matrix, Route, joins }
 import ./network { Network }
 import ./pictures { Picture, is_described, picture_on, shows }
 import ./plant { Plant }
-import ./routing { Group, Refusal }
+import ./refusal { Refusal }
+import ./routing { Group }
 
 pub type Switcher {
   pub readonly plant: Frozen<Plant>,

@@ -1,6 +1,6 @@
 import sim
 import tasks
-import ./routing { Refusal }
+import ./refusal { Refusal }
 import ./samples
 
 fn conference() -> Switcher { Switcher(Plant(samples.conference())) }

@@ -6,7 +6,7 @@ import server/listener { Connection }
 import ./keeper { InDoubt }
 import ./plant
 import ./protocol { Command }
-import ./routing { Refusal }
+import ./refusal { Refusal }
 import ./state { Shared, State, revision_added }
 import ./storage { Folder }
 import ./switcher { Switcher }
