@@ -52,8 +52,8 @@ fn Demand.start_after(edit self, leg: Leg) { @starts[leg.to] = @starts[leg.from]
 // One screen of a group, as one of a demand's goals.
 pub data Member { demand: Size, goal: Size }
 
-// A goal that its demand's recent legs, or its starts, already bring to the spot `end`.
-pub data Incumbent { demand: Size, goal: Size, end: Spot }
+// A member that its demand's recent legs, or its starts, already bring to the spot `end`.
+pub data Incumbent { member: Member, end: Spot }
 
 // How one Demand is met. Each leg leads on from a start or from an earlier leg, and `ends` has the
 // spot that was reached for each goal.

@@ -50,27 +50,7 @@ pub fn check_names(plant: Plant, group: Group) {
   }
 }
 
-// One source that a group asks for.
-type Feed {
-  source: Text,
-  origin: Spot,
-  destinations: List<Text> = [],
-  arrivals: Map<Spot, Route>,              // how its picture gets to each spot that it has reached
-  recent_links: Map<LegId, Text> = Map(),  // the links that carried it only for the group's screens
-}
-
-// A group in the planner's terms.
-type Job {
-  network: read Network,
-  routes: Map<Text, Route>,  // of the screens that aren't in the group
-  taken: Set<Text>,          // the outputs on those routes
-  room: List<Size>,
-  feeds: Map<Text, Feed>,
-  demands: List<Demand>,  // one for each feed
-  members: List<Member>,
-  incumbents: List<Incumbent>,
-}
-
+// Plans every member of the group anew, and gives the reason if that can't be done.
 fn reroute(
   plant: Plant,
   network: Network,
@@ -88,7 +68,7 @@ fn reroute(
 
   job = Job(plant, network, matrix, group)
   trees = job.plan_trees(work_limit) catch failure {
-    check_each_member(network, job.feeds, job.room, job.demands, work_limit)
+    job.check_each_member(work_limit)
     fail match failure {
       :overbooked(trunks) => Refusal.overbooked(job.links_to_blame(trunks, work_limit))
       :gave_up => Refusal.too_complex
@@ -97,6 +77,28 @@ fn reroute(
   }
 
   job.into_routes(trees)
+}
+
+// ## A group in the planner's terms
+
+type Job {
+  network: read Network,
+  routes: Map<Text, Route>,  // of the screens that aren't in the group
+  taken: Set<Text>,          // the outputs on those routes
+  room: List<Size>,
+  feeds: Map<Text, Feed>,
+  demands: List<Demand>,  // one for each feed
+  members: List<Member>,
+  incumbents: List<Incumbent>,
+}
+
+// One source that a group asks for.
+type Feed {
+  source: Text,
+  origin: Spot,
+  destinations: List<Text> = [],
+  arrivals: Map<Spot, Route>,              // how its picture gets to each spot that it has reached
+  recent_links: Map<LegId, Text> = Map(),  // the links that carried it only for the group's screens
 }
 
 fn Job.new(plant: Plant, network: Network, matrix: Matrix, group: Group) -> Job {
@@ -131,9 +133,62 @@ fn Job.new(plant: Plant, network: Network, matrix: Matrix, group: Group) -> Job 
   Job { network, routes, taken, room, feeds, demands, members, incumbents }
 }
 
+fn feeds_for(plant: Plant, network: Network, group: Group) -> Map<Text, Feed> {
+  var feeds = Map<Text, Feed>()
+  for destination, wanted in group {
+    source = plant.sources[wanted else continue]
+    origin = network.spot(source.frame, source.format)
+    feed = Feed { source: source.name, origin, arrivals: Map.of_pairs([(origin, Route())]) }
+    feeds.get_or_insert(source.name, feed).destinations.push(destination)
+  }
+
+  feeds
+}
+
+// Notes what one of this source's present routes offers. `taken` has the outputs that stay in use.
+fn Feed.survey(edit self, network: Network, route: Route, taken: Set<Text>) {
+  for at, step in route {
+    leg = network.leg_into(network.spot(step.frame, step.format), step.output) else continue
+    if taken.has(step.output) {
+      _ = @arrivals.get_or_insert_by(network.legs[leg].to, () => copy route[..at + 1])
+    } else {
+      @recent_links[leg] = step.output
+    }
+  }
+}
+
+// The members that are to get a picture, in the order that the group names them.
+fn members_of(group: Group, feeds: Map<Text, Feed>) -> List<Member> {
+  var by_screen = Map<Text, Member>()
+  for demand in 0..feeds.size {
+    for goal, screen in feeds.value_at(demand).destinations {
+      by_screen[screen] = Member { demand, goal }
+    }
+  }
+
+  group.filter_map((screen, _) => by_screen.get(screen))
+}
+
+// The members that have their sources already.
+fn incumbents_of(
+  network: Network,
+  matrix: Matrix,
+  members: [Member],
+  feeds: Map<Text, Feed>,
+) -> List<Incumbent> {
+  members.filter_map(member => {
+    feed = feeds.value_at(member.demand)
+    last = try matrix.crosspoints.get(feed.destinations[member.goal])
+    if last.source != feed.source { return none }
+    Incumbent { member, end: network.spot(last.frame, last.format) }
+  })
+}
+
 fn Job.plan_trees(self, work_limit: Int) -> List<Tree> {
   planner.plan_group(@network, @room, @demands, @members, @incumbents, work_limit)
 }
+
+// ## From a plan to routes
 
 fn Job.into_routes(take self, trees: [Tree]) -> Map<Text, Route> {
   // Links that can go on as they are get set aside first, so that no other source is given them.
@@ -159,58 +214,6 @@ fn Job.into_routes(take self, trees: [Tree]) -> Map<Text, Route> {
   @routes
 }
 
-fn feeds_for(plant: Plant, network: Network, group: Group) -> Map<Text, Feed> {
-  var feeds = Map<Text, Feed>()
-  for destination, wanted in group {
-    source = plant.sources[wanted else continue]
-    origin = network.spot(source.frame, source.format)
-    feed = Feed { source: source.name, origin, arrivals: Map.of_pairs([(origin, Route())]) }
-    feeds.get_or_insert(source.name, feed).destinations.push(destination)
-  }
-
-  feeds
-}
-
-// The members that are to get a picture, in the order that the group names them.
-fn members_of(group: Group, feeds: Map<Text, Feed>) -> List<Member> {
-  var by_screen = Map<Text, Member>()
-  for demand in 0..feeds.size {
-    for goal, screen in feeds.value_at(demand).destinations {
-      by_screen[screen] = Member { demand, goal }
-    }
-  }
-
-  group.filter_map((screen, _) => by_screen.get(screen))
-}
-
-// The members that have their sources already.
-fn incumbents_of(
-  network: Network,
-  matrix: Matrix,
-  members: [Member],
-  feeds: Map<Text, Feed>,
-) -> List<Incumbent> {
-  members.filter_map(member => {
-    Member { demand, goal } = member
-    feed = feeds.value_at(demand)
-    last = try matrix.crosspoints.get(feed.destinations[goal])
-    if last.source != feed.source { return none }
-    Incumbent { demand, goal, end: network.spot(last.frame, last.format) }
-  })
-}
-
-// Notes what one of this source's present routes offers. `taken` has the outputs that stay in use.
-fn Feed.survey(edit self, network: Network, route: Route, taken: Set<Text>) {
-  for at, step in route {
-    leg = network.leg_into(network.spot(step.frame, step.format), step.output) else continue
-    if taken.has(step.output) {
-      _ = @arrivals.get_or_insert_by(network.legs[leg].to, () => copy route[..at + 1])
-    } else {
-      @recent_links[leg] = step.output
-    }
-  }
-}
-
 // The route that brings the picture to a spot, and from there into an output.
 fn Feed.route_into(self, network: Network, spot: Spot, output: Str) -> Route {
   arrival = @arrivals[spot]
@@ -219,42 +222,30 @@ fn Feed.route_into(self, network: Network, spot: Spot, output: Str) -> Route {
   arrival + [Frozen.of(Crosspoint { frame, output, input, source: @source, format })]
 }
 
-// Links that are too few, and that some member could use. Counting goes by frames alone, so the
-// `suspects` may include lines that are for other formats, or that lead nowhere useful.
-fn Job.links_to_blame(self, suspects: [TrunkId], work_limit: Int) -> List<Text> {
-  var goals_by_origin = Map<Spot, List<Spot>>()
-  for at, demand in @demands {
-    edit goals = goals_by_origin.get_or_insert(@feeds.value_at(at).origin, [])
-    for goal in demand.goals { goals.extend(goal) }
-  }
-
-  is_usable = @network.usable_trunks(goals_by_origin)
-  room = List.filled_by(@room.size, trunk => Size(if is_usable[trunk] { @room[trunk] } else { 0 }))
-  trunks = planner.narrow_blame(@network, room, @demands, suspects, work_limit)
-  trunks.flat_map(trunk => @network.trunks[trunk].links)
+fn take_free_link(network: Network, leg: LegId, edit taken: Set<Text>) -> Text {
+  links = network.trunks[network.legs[leg].trunk].links
+  link = links.first_where(link => not taken.has(link)) else panic("a plan overbooks no trunk")
+  taken.add(link)
+  link
 }
 
+// ## Why there is no plan
+
 // Refuses a member that wouldn't fit even alone. One that could never work comes first.
-fn check_each_member(
-  network: Network,
-  feeds: Map<Text, Feed>,
-  room: [Size],
-  demands: [Demand],
-  work_limit: Int,
-) {
-  idle_room = network.trunks.map(trunk => Size(trunk.links.size))
-  share = work_limit / (2 * demands.sum(demand => demand.goals.size))
+fn Job.check_each_member(self, work_limit: Int) {
+  idle_room = @network.trunks.map(trunk => Size(trunk.links.size))
+  share = work_limit / (2 * @members.size)
 
   var first_busy: Text? = none
-  for at, demand in demands {
-    feed = feeds.value_at(at)
+  for at, demand in @demands {
+    feed = @feeds.value_at(at)
     var alone = Demand { starts: demand.starts, goals: [] }
     for goal, destination in feed.destinations {
       alone.goals = [demand.goals[goal]]
-      if has_plan(network, room, alone, share) { continue }
+      if has_plan(@network, @room, alone, share) { continue }
 
       afresh = Demand { starts: Map.of_pairs([(feed.origin, 0)]), goals: [demand.goals[goal]] }
-      if not has_plan(network, idle_room, afresh, share) { fail Refusal.no_path(destination) }
+      if not has_plan(@network, idle_room, afresh, share) { fail Refusal.no_path(destination) }
 
       if first_busy is none { first_busy = destination }
     }
@@ -272,9 +263,17 @@ fn has_plan(network: Network, room: [Size], demand: Demand, work_limit: Int) -> 
   true
 }
 
-fn take_free_link(network: Network, leg: LegId, edit taken: Set<Text>) -> Text {
-  links = network.trunks[network.legs[leg].trunk].links
-  link = links.first_where(link => not taken.has(link)) else panic("a plan overbooks no trunk")
-  taken.add(link)
-  link
+// Links that are too few, and that some member could use. Counting goes by frames alone, so the
+// `suspects` may include lines that are for other formats, or that lead nowhere useful.
+fn Job.links_to_blame(self, suspects: [TrunkId], work_limit: Int) -> List<Text> {
+  var goals_by_origin = Map<Spot, List<Spot>>()
+  for at, demand in @demands {
+    edit goals = goals_by_origin.get_or_insert(@feeds.value_at(at).origin, [])
+    for goal in demand.goals { goals.extend(goal) }
+  }
+
+  is_usable = @network.usable_trunks(goals_by_origin)
+  room = List.filled_by(@room.size, trunk => Size(if is_usable[trunk] { @room[trunk] } else { 0 }))
+  trunks = planner.narrow_blame(@network, room, @demands, suspects, work_limit)
+  trunks.flat_map(trunk => @network.trunks[trunk].links)
 }

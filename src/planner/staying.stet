@@ -19,13 +19,13 @@ fn Planner.keep_in_place(
   var work = allowance
   for incumbent in incumbents {
     legs = @legs_to_keep(incumbent)
-    if @try_to_keep(incumbent, legs, edit work) { kept[incumbent.demand].extend(legs) }
+    if @try_to_keep(incumbent, legs, edit work) { kept[incumbent.member.demand].extend(legs) }
   }
 }
 
 // The part of an incumbent's path that isn't set aside yet, in order.
 fn Planner.legs_to_keep(self, incumbent: Incumbent) -> List<LegId> {
-  demand = @demands[incumbent.demand]
+  demand = @demands[incumbent.member.demand]
   if demand.starts.has(incumbent.end) { return [] }
 
   leg_to = Map.of(demand.recent_legs.keys(), leg => (@network.legs[leg].to, leg))
@@ -47,7 +47,7 @@ fn Planner.try_to_keep(
   legs: [LegId],
   edit work: Allowance,
 ) -> Bool {
-  Incumbent { demand, goal, end } = incumbent
+  Incumbent { member: Member { demand, goal }, end } = incumbent
   previous_tree = copy @trees[demand]
   previous_goal = replace(edit @demands[demand].goals[goal], [end])
   @trees[demand].ends[goal] = end
