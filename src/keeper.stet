@@ -19,7 +19,7 @@ pub fn restore(take plant: Plant, data: Folder?) -> State {
   folder = data else return State(Switcher(plant))
   saved = folder.load() else {
     idle = Switcher(plant)
-    folder.write(:routes(idle, 0))
+    folder.write(:switcher(idle, 0))
     return State(idle)
   }
 
@@ -27,7 +27,7 @@ pub fn restore(take plant: Plant, data: Folder?) -> State {
   dropped = saved.matrix.routes.keys().filter(screen => not switcher.matrix.routes.has(screen))
   revision = if dropped.is_empty() { saved.revision } else { saved.revision + 1 }
   if revision != saved.revision or switcher.disabled.value != saved.disabled {
-    folder.write(:routes(switcher, revision))
+    folder.write(:switcher(switcher, revision))
   }
 
   for screen in dropped { io.print_error("dropped {screen}") }

@@ -23,9 +23,9 @@ pub fn parse(line: [u8]) -> Command {
   words = text.words().list()
   match words {
     ["TAKE", _, ..] => :change(:switch(parse_group(words[1..])))
-    ["SAVE", name, ..] => :change(:save(parse_name(name), parse_choices(words[2..])))
-    ["RECALL", name] => :change(:recall(parse_name(name)))
-    ["FORGET", name] => :change(:forget(parse_name(name)))
+    ["SAVE", name, ..] => :change(:store_scene(parse_name(name), parse_choices(words[2..])))
+    ["RECALL", name] => :change(:recall_scene(parse_name(name)))
+    ["FORGET", name] => :change(:forget_scene(parse_name(name)))
     ["SCENES"] => :scenes
     ["SCENE", name] => :scene(parse_name(name))
     ["DISABLE", link] => :change(:disable(parse_name(link)))

@@ -19,18 +19,18 @@ pub shared port Shared = SharedState<State>
 // What one group changed, and the revision after that.
 pub data Report { changes: Changes, revision: Int }
 
-// What a panel may ask to change.
+// What a panel may ask to change. SAVE is `store_scene`, since in the code, to save is to write any
+// change to the data folder.
 pub type Change =
   | switch(Group)
-  | recall(name: Text)
-  | save(name: Text, choices: Choices)
-  | forget(name: Text)
+  | recall_scene(name: Text)
+  | store_scene(name: Text, choices: Choices)
+  | forget_scene(name: Text)
   | disable(link: Text)
   | enable(link: Text)
 
-// A change that has been worked out, as the new value of one part of the state. The links that are
-// out of service go with the routes.
-pub type Update = routes(switcher: Switcher, revision: Int) | scene(name: Text, members: Scene?)
+// A change that has been worked out, as the new value of one part of the state.
+pub type Update = switcher(switcher: Switcher, revision: Int) | scene(name: Text, members: Scene?)
 
 pub type State {
   pub readonly switcher: Switcher,
@@ -85,15 +85,15 @@ pub fn State.prepare(self, change: Change) -> Update {
   }
 
   // SAVE and FORGET update only the scene that they name.
-  claim if succeeds and change is :save(name, _) | :forget(name) {
+  claim if succeeds and change is :store_scene(name, _) | :forget_scene(name) {
     result is :scene(updated, members)
       and updated == name
-      and (members is none) == (change is :forget(_))
+      and (members is none) == (change is :forget_scene(_))
   }
 
   // DISABLE and ENABLE update only the link that they name.
   claim if succeeds and change is :disable(link) | :enable(link) {
-    result is :routes(after, revision)
+    result is :switcher(after, revision)
       and revision == @revision
       and after.disabled.has(link) == (change is :disable(_))
       and changes_only(link, @switcher, after)
@@ -101,25 +101,25 @@ pub fn State.prepare(self, change: Change) -> Update {
 
   match change {
     :switch(group) => @prepare_switch(group)
-    :recall(name) => @prepare_switch(@scene(name))
-    :save(name, choices) => {
+    :recall_scene(name) => @prepare_switch(@scene(name))
+    :store_scene(name, choices) => {
       scene = scenes.capture(@switcher, choices)
       if @scenes.size >= max_scenes and not @scenes.has(name) { fail Refusal.too_many_scenes }
       :scene(name, scene)
     }
-    :forget(name) => {
+    :forget_scene(name) => {
       if not @scenes.has(name) { fail Refusal.unknown_scene(name) }
       :scene(name, none)
     }
     :disable(link) => {
       var after = @switcher
       after.disable(link)
-      :routes(after, @revision)
+      :switcher(after, @revision)
     }
     :enable(link) => {
       var after = @switcher
       after.enable(link)
-      :routes(after, @revision)
+      :switcher(after, @revision)
     }
   }
 }
@@ -127,14 +127,14 @@ pub fn State.prepare(self, change: Change) -> Update {
 spec fn members_asked(state: State, change: Change) -> Group? {
   match change {
     :switch(group) => group
-    :recall(name) => (try state.scenes.get(name)).value
-    :save(_, _) | :forget(_) | :disable(_) | :enable(_) => none
+    :recall_scene(name) => (try state.scenes.get(name)).value
+    :store_scene(_, _) | :forget_scene(_) | :disable(_) | :enable(_) => none
   }
 }
 
 fn State.prepare_switch(self, group: Group) -> Update {
   claim if succeeds {
-    result is :routes(after, revision)
+    result is :switcher(after, revision)
       and revision == @revision + (if has_same_connections(after, @switcher) { 0 } else { 1 })
       and delivers(@switcher.plant, after.matrix, group)
       and leaves_others_alone(@switcher.matrix, after.matrix, group)
@@ -143,21 +143,21 @@ fn State.prepare_switch(self, group: Group) -> Update {
 
   var after = @switcher
   changes = after.switch(group)
-  :routes(after, if changes.is_empty() { @revision } else { @revision + 1 })
+  :switcher(after, if changes.is_empty() { @revision } else { @revision + 1 })
 }
 
 pub fn State.needs_saving(self, update: Update) -> Bool {
   claim if not result {
-    update is :routes(kept, same) and same == @revision and kept.disabled == @switcher.disabled
+    update is :switcher(kept, same) and same == @revision and kept.disabled == @switcher.disabled
   }
 
-  :routes(after, revision) = update else return true
+  :switcher(after, revision) = update else return true
   revision != @revision or after.disabled != @switcher.disabled
 }
 
 pub fn State.begin_saving(edit self, update: Update) {
   @undo = match update {
-    :routes(_, _) => Update.routes(@switcher, @revision)
+    :switcher(_, _) => Update.switcher(@switcher, @revision)
     :scene(name, _) => Update.scene(name, @scenes.get(name))
   }
 }
@@ -166,7 +166,7 @@ pub fn State.end_saving(edit self) { @undo = none }
 
 // The update has to have been prepared from the state as it is now.
 pub fn State.apply(edit self, edit tx: Tx, update: Update) -> Frozen<Report> {
-  claim if update is :routes(after, _) {
+  claim if update is :switcher(after, _) {
     identical(@switcher, after) and identical(@scenes, old @scenes)
   }
 
@@ -189,7 +189,7 @@ pub fn State.apply(edit self, edit tx: Tx, update: Update) -> Frozen<Report> {
   @end_saving()
   before = @switcher.matrix
   match update {
-    :routes(after, _) => @switcher = after
+    :switcher(after, _) => @switcher = after
     :scene(name, some(scene)) => @scenes.edit_value(all => { all[name] = scene })
     :scene(name, none) => @scenes.edit_value(all => { _ = all.swap_remove(name) })
   }

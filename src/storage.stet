@@ -11,7 +11,8 @@ import ./plant { Name }
 import ./scenes { Scene }
 import ./state { Update }
 
-const routes_file = "switcher.routes"
+// It has more than routes, but folders already use the name.
+const switcher_file = "switcher.routes"
 const draft_file = "switcher.draft"  // This is never read.
 
 // The name is in hex because some disks ignore case.
@@ -24,7 +25,7 @@ fn scene_in(file: Str) -> Name? {
 }
 
 // Routes share most of their connections, so each is saved once, and the routes are traced again.
-data SavedRoutes {
+data SavedSwitcher {
   revision: Int,
   screens: List<Text>,
   connections: List<Crosspoint>,
@@ -33,7 +34,7 @@ data SavedRoutes {
 
 data SavedScene { members: List<(Text, Text?)> }
 
-SavedRoutes is Bytes { is_saved = true }
+SavedSwitcher is Bytes { is_saved = true }
 SavedScene is Bytes { is_saved = true }
 
 pub data Contents { matrix: Matrix, disabled: Set<Text>, revision: Int, scenes: Map<Text, Scene> }
@@ -79,12 +80,12 @@ pub fn Folder.load(self) -> Contents? {
     scenes[name] = Frozen.of(Map.of_pairs(@read<SavedScene>(scene_file(name)).members))
   }
 
-  if scenes.is_empty() and not files.has(routes_file) { return none }
+  if scenes.is_empty() and not files.has(switcher_file) { return none }
 
-  saved = @read<SavedRoutes>(routes_file)
-  matrix = saved.trace() else fail @damaged(routes_file)
+  saved = @read<SavedSwitcher>(switcher_file)
+  matrix = saved.trace() else fail @damaged(switcher_file)
   disabled = Set.of(saved.disabled)
-  if not matrix.leaves_free(disabled) { fail @damaged(routes_file) }
+  if not matrix.leaves_free(disabled) { fail @damaged(switcher_file) }
   Contents { matrix, disabled, revision: saved.revision, scenes }
 }
 
@@ -98,7 +99,7 @@ fn Folder.read<T: Bytes<bytes.Anywhere> + Owned>(self, file: Str) -> T {
 fn Folder.damaged(self, file: Str) -> error.Error { error.other("{file} in {@path} is damaged") }
 
 // Follows the connections back from each screen to its source.
-fn SavedRoutes.trace(self) -> Matrix? {
+fn SavedSwitcher.trace(self) -> Matrix? {
   by_output = Map.of(@connections, point => (point.output, Frozen.of(point)))
   var routes = Map<Text, Route>()
   for screen in @screens {
@@ -137,7 +138,7 @@ pub fn Folder.check(self, except: Str? = none) {
   @check_lock()
   known = KnownFiles.all()
   for file in io.list_names(@path) {
-    is_loaded = file == routes_file or scene_in(file) is not none
+    is_loaded = file == switcher_file or scene_in(file) is not none
     if is_loaded and file != except and not known.has(file) {
       fail @changed("it has {file}, which this server didn't put there")
     }
@@ -172,10 +173,15 @@ fn Folder.changed(self, how: Str) -> io.Error {
 // restart may or may not find the update, and otherwise it won't.
 pub fn Folder.write(self, update: Update) {
   match update {
-    :routes(switcher, revision) => {
+    :switcher(switcher, revision) => {
       (screens, connections) = (switcher.matrix.routes.keys(), switcher.matrix.crosspoints.values())
       disabled = switcher.disabled.keys()
-      @replace(routes_file, bytes.encode(SavedRoutes { revision, screens, connections, disabled }))
+      @replace(switcher_file, bytes.encode(SavedSwitcher {
+        revision,
+        screens,
+        connections,
+        disabled,
+      }))
     }
     :scene(name, some(scene)) => {
       members = scene.map((destination, source) => (destination, source))
