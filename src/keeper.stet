@@ -75,24 +75,26 @@ fn save(data: Folder?, update: Update) {
   claim if succeeds and data is not none { Folder.check returned _ }
 
   folder = data else return
-  if not shared_state.read(Shared, state => state.needs_saving(update)) {
-    // Its OK would still say that the next start will have what was asked for.
-    return folder.check() catch e {
-      Log.line("couldn't save a change: {e}")
-      fail Refusal.not_saved
-    }
+  write_if_needed(folder, update) catch e {
+    Log.line("couldn't save a change: {e}")
+    if not settle(data) { fail InDoubt {} }
+    fail Refusal.not_saved
   }
+}
+
+// If this fails and the update may be in the folder anyway, the state is left with its `undo`.
+fn write_if_needed(folder: Folder, update: Update) {
+  // With nothing to write, an OK would still say that the next start will have what was asked for.
+  if not shared_state.read(Shared, state => state.needs_saving(update)) { return folder.check() }
 
   // This comes first, so that the next request takes the update back if this one is stopped.
   shared_state.change(Shared, (state, _) => state.begin_saving(update))
   folder.write(update) catch e {
-    Log.line("couldn't save a change: {e}")
     if not e.may_be_partly_done {
       shared_state.change(Shared, (state, _) => state.end_saving())
     }
 
-    if not settle(data) { fail InDoubt {} }
-    fail Refusal.not_saved
+    fail e
   }
 }
 
