@@ -11,12 +11,35 @@ import ./switcher { Switcher }
 
 pub shared port Turns = semaphore.Semaphore
 
+// The server's data folder, if it has one. A port can't wait for the disk, so the request whose
+// turn it is works on a copy, and puts that back once it has written to the folder.
+pub shared port Data = FolderSlot { has_folder, get, put }
+
+// The lock can't be copied, so it stays here for as long as the server runs.
+pub data FolderSlot { folder: Folder? = none, lock: io.Lock? = none }
+
+pub fn FolderSlot.open(path: Path) -> FolderSlot {
+  (folder, lock) = Folder.open(path)
+  FolderSlot { folder, lock }
+}
+
+pub fn FolderSlot.has_folder(self) -> Bool { @folder is not none }
+
+fn FolderSlot.get(self) -> Folder? {
+  // The claims of `save` take none to mean that there's no folder.
+  claim (result is none) == (@folder is none)
+
+  @folder
+}
+
+fn FolderSlot.put(edit self, take folder: Folder) { @folder = folder }
+
 // The folder may hold a change that the state doesn't, so a restart could contradict any answer.
 pub data InDoubt {}
 
 // The state to start from. All of it is in the folder by the time this returns.
-pub fn restore(take plant: Plant, data: Folder?) -> State {
-  folder = data else return State(Switcher(plant))
+pub fn restore(take plant: Plant, edit data: Folder?) -> State {
+  edit folder = data else return State(Switcher(plant))
   saved = folder.load() else {
     idle = Switcher(plant)
     folder.write(:switcher(idle, 0))
@@ -35,12 +58,10 @@ pub fn restore(take plant: Plant, data: Folder?) -> State {
   State(switcher, revision, saved.scenes)
 }
 
-pub fn make(data: Folder?, change: Change) -> Frozen<Report> {
+pub fn make(change: Change) -> Frozen<Report> {
   // **Saved before it's told.**
   claim before State.apply(_, _, applied) {
-    any save(folder, saved) returned _ {
-      identical(saved, applied) and (folder is none) == (data is none)
-    }
+    any save(saved) returned _ { identical(saved, applied) }
   }
 
   // What's applied is what was worked out for this change.
@@ -51,45 +72,45 @@ pub fn make(data: Folder?, change: Change) -> Frozen<Report> {
   }
 
   semaphore.with_permit(Turns, () => {
-    if not settle(data) { fail Refusal.not_saved }
+    if not settle() { fail Refusal.not_saved }
     update = shared_state.read(Shared, state => state.prepare(change))
-    save(data, update)
+    save(update)
     shared_state.change(Shared, (state, tx) => state.apply(edit tx, update))
   })
 }
 
-pub fn look<R: Owned>(data: Folder?, describe: pure fn(State) -> R fails Refusal) -> R {
+pub fn look<R: Owned>(describe: pure fn(State) -> R fails Refusal) -> R {
   semaphore.with_permit(Turns, () => {
-    if not settle(data) { fail InDoubt {} }
+    if not settle() { fail InDoubt {} }
     shared_state.read(Shared, describe)
   })
 }
 
-fn save(data: Folder?, update: Update) {
-  claim if succeeds and data is not none {
+fn save(update: Update) {
+  claim if succeeds and Data.get never returned none {
     (any State.needs_saving(_, asked) returned false { identical(asked, update) })
       or any Folder.write(_, written) returned _ { identical(written, update) }
   }
 
   // **The right folder.** Even a change with nothing to save has to pass the check.
-  claim if succeeds and data is not none { Folder.check returned _ }
+  claim if succeeds and Data.get never returned none { Folder.check returned _ }
 
-  folder = data else return
+  folder = Data.get() else return
   write_if_needed(folder, update) catch e {
     Log.line("couldn't save a change: {e}")
-    if not settle(data) { fail InDoubt {} }
+    if not settle() { fail InDoubt {} }
     fail Refusal.not_saved
   }
 }
 
 // If this fails and the update may be in the folder anyway, the state is left with its `undo`.
-fn write_if_needed(folder: Folder, update: Update) {
+fn write_if_needed(take folder: Folder, update: Update) {
   // With nothing to write, an OK would still say that the next start will have what was asked for.
   if not shared_state.read(Shared, state => state.needs_saving(update)) { return folder.check() }
 
   // This comes first, so that the next request takes the update back if this one is stopped.
   shared_state.change(Shared, (state, _) => state.begin_saving(update))
-  folder.write(update) catch e {
+  write(folder, update) catch e {
     if not e.may_be_partly_done {
       shared_state.change(Shared, (state, _) => state.end_saving())
     }
@@ -98,11 +119,16 @@ fn write_if_needed(folder: Folder, update: Update) {
   }
 }
 
+fn write(take folder: Folder, update: Update) {
+  folder.write(update)
+  Data.put(folder)
+}
+
 // Takes back any update that may be in the folder but was never applied. Returns false if it can't.
-fn settle(data: Folder?) -> Bool {
-  folder = data else return true
+fn settle() -> Bool {
   undo = shared_state.read(Shared, state => state.undo) else return true
-  folder.write(undo) catch e {
+  folder = Data.get() else panic("only saving leaves something to take back")
+  write(folder, undo) catch e {
     Log.line("couldn't take back a change that may have been saved: {e}")
     return false
   }

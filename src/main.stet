@@ -7,10 +7,9 @@ import semaphore
 import settings
 import tasks
 import server/listener
-import ./keeper { Turns }
+import ./keeper { Data, FolderSlot, Turns }
 import ./plant { Description, Plant }
 import ./state { Shared }
-import ./storage { FileList, Folder, KnownFiles }
 import ./talk
 
 data Options is cli.Cli {
@@ -25,17 +24,16 @@ fn main() {
   description = settings.json_file<Description>(file.path())
   plant = Plant(description) catch mistake { fail settings.invalid("--plant", "{mistake}") }
 
-  folder: Folder? = if data is some(name) { Folder.open(name.path()) } else { none }
+  var slot = if data is some(name) { FolderSlot.open(name.path()) } else { FolderSlot {} }
+  restored = keeper.restore(plant, edit slot.folder)
 
-  with KnownFiles = FileList(),
-      Shared = state.share(keeper.restore(plant, folder)),
-      Turns = semaphore.Semaphore.new(1) {
+  with Data = slot, Shared = state.share(restored), Turns = semaphore.Semaphore.new(1) {
     has_listened = listener.serve(
       address.host,
       address.port,
       talk.options,
       port => Console.line("listening on {address.line_with_port(port)}"),
-      connection => talk.handle_connection(edit connection, folder),
+      talk.handle_connection,
       talk.send_goodbye,
     )
     if not has_listened { tasks.quit(1) }

@@ -6,6 +6,7 @@ import crc
 import error
 import file_details
 import io
+import unix
 import ./matrix { Crosspoint, Matrix, Route }
 import ./plant { Name }
 import ./scenes { Scene }
@@ -40,26 +41,18 @@ SavedScene is Bytes { is_saved = true }
 pub data Contents { matrix: Matrix, disabled: Set<Text>, revision: Int, scenes: Map<Text, Scene> }
 
 // Tells one version of a file from another, without reading all of it.
-pub data Fingerprint { size: Int, checksum: u32? }
+data Fingerprint { size: Int, checksum: u32? }
 
-// The files that the folder should have, as this server last read or wrote them.
-pub type FileList { fingerprints: Map<Text, Fingerprint> = Map() }
-
-pub shared port KnownFiles = FileList { all, set }
-
-pub fn FileList.new() -> FileList { FileList {} }
-
-fn FileList.all(self) -> Map<Text, Fingerprint> { @fingerprints }
-
-fn FileList.set(edit self, file: Str, fingerprint: Fingerprint?) {
-  if fingerprint is some(it) { @fingerprints[file] = it } else { @fingerprints.swap_remove(file) }
+// All that the server knows of its data folder.
+pub type Folder {
+  path: Path,
+  locked: unix.Metadata,  // tells the folder that was locked from another at this path
+  files: Map<Text, Fingerprint> = Map(),  // the ones that it should hold, as last loaded or written
 }
 
-// No other server can open the folder while this value lasts. But the lock stays with the folder if
+// No other server can open the folder while the lock lasts. But the lock stays with the folder if
 // that's moved, and keeps nobody from changing its files.
-pub type Folder { path: Path, lock: io.Lock }
-
-pub fn Folder.open(path: Path) -> Folder {
+pub fn Folder.open(path: Path) -> (Folder, io.Lock) {
   io.make_folders(path)
   lock = io.lock("{path}/", 0s) catch io.Error { reason: :busy, .. } {
     fail error.other("another server is using {path}")
@@ -67,31 +60,33 @@ pub fn Folder.open(path: Path) -> Folder {
 
   // The last run may have been killed between a rename and its sync.
   io.sync(path)
-  Folder { path, lock }
+  (Folder { path, locked: file_details.metadata_of(lock.file) }, lock)
 }
 
 // ## Reading
 
-// Returns none if nothing has ever been saved here.
-pub fn Folder.load(self) -> Contents? {
-  files = io.list_names(@path)
+// Returns none if nothing has ever been saved here. The files that it reads become the ones that
+// `check` expects.
+pub fn Folder.load(edit self) -> Contents? {
+  listed = io.list_names(@path)
   var scenes = Map<Text, Scene>()
-  for name in files.filter_map(scene_in) {
-    scenes[name] = Frozen.of(Map.of_pairs(@read<SavedScene>(scene_file(name)).members))
+  for name in listed.filter_map(scene_in) {
+    scenes[name] = Frozen.of(Map.of_pairs(@load_file<SavedScene>(scene_file(name)).members))
   }
 
-  if scenes.is_empty() and not files.has(switcher_file) { return none }
+  if scenes.is_empty() and not listed.has(switcher_file) { return none }
 
-  saved = @read<SavedSwitcher>(switcher_file)
+  saved = @load_file<SavedSwitcher>(switcher_file)
   matrix = saved.trace() else fail @damaged(switcher_file)
   disabled = Set.of(saved.disabled)
   if not matrix.leaves_free(disabled) { fail @damaged(switcher_file) }
   Contents { matrix, disabled, revision: saved.revision, scenes }
 }
 
-fn Folder.read<T: Bytes<bytes.Anywhere> + Owned>(self, file: Str) -> T {
+// Reads a file, and adds it to those that the folder should hold.
+fn Folder.load_file<T: Bytes<bytes.Anywhere> + Owned>(edit self, file: Str) -> T {
   sealed = io.read("{@path}/{file}")
-  KnownFiles.set(file, fingerprint_of(sealed))
+  @files[file] = fingerprint_of(sealed)
   body = unseal(sealed) else fail @damaged(file)
   bytes.try_decode<T>(body) else fail @damaged(file)
 }
@@ -136,15 +131,14 @@ fn fingerprint_of(sealed: [u8]) -> Fingerprint {
 // replaced or removed doesn't matter, and may be in doubt from an earlier try.
 pub fn Folder.check(self, except: Str? = none) {
   @check_lock()
-  known = KnownFiles.all()
   for file in io.list_names(@path) {
     is_loaded = file == switcher_file or scene_in(file) is not none
-    if is_loaded and file != except and not known.has(file) {
+    if is_loaded and file != except and not @files.has(file) {
       fail @changed("it has {file}, which this server didn't put there")
     }
   }
 
-  for file, expected in known {
+  for file, expected in @files {
     if file == except { continue }
     opened = io.open("{@path}/{file}")
     found = Fingerprint { size: opened.size(), checksum: opened.read_exact(0, 4)?.be32(0) }
@@ -155,8 +149,7 @@ pub fn Folder.check(self, except: Str? = none) {
 }
 
 fn Folder.check_lock(self) {
-  locked = file_details.metadata_of(@lock.file)
-  if file_details.metadata(@path, follow: true) is some(there) and there.is_same_file(locked) {
+  if file_details.metadata(@path, follow: true) is some(there) and there.is_same_file(@locked) {
     return
   }
 
@@ -170,8 +163,9 @@ fn Folder.changed(self, how: Str) -> io.Error {
 // ## Writing
 
 // When this returns, the update would survive a power cut. If it fails with `may_be_partly_done`, a
-// restart may or may not find the update, and otherwise it won't.
-pub fn Folder.write(self, update: Update) {
+// restart may or may not find the update, and otherwise it won't. Any failure leaves `files` as it
+// was.
+pub fn Folder.write(edit self, update: Update) {
   match update {
     :switcher(switcher, revision) => {
       (screens, connections) = (switcher.matrix.routes.keys(), switcher.matrix.crosspoints.values())
@@ -192,15 +186,15 @@ pub fn Folder.write(self, update: Update) {
 }
 
 // The file may be missing, if a save that never got that far is being undone. The folder may not.
-fn Folder.remove(self, file: Str) {
+fn Folder.remove(edit self, file: Str) {
   @check(except: file)
   io.sync(@path)  // This also finds a failing disk while the file can still be left as it was.
   if io.list_names(@path).has(file) { @rename(file, draft_file) }
-  KnownFiles.set(file, none)
+  @files.swap_remove(file)
 }
 
 // io.save does much the same, but can't say whether a sync failed before or after its rename.
-fn Folder.replace(self, file: Str, body: [u8]) {
+fn Folder.replace(edit self, file: Str, body: [u8]) {
   @check(except: file)
   sealed = seal(body)
   io.remove("{@path}/{draft_file}", durable: false)
@@ -209,7 +203,7 @@ fn Folder.replace(self, file: Str, body: [u8]) {
   draft.sync()
   draft.close()
   @rename(draft_file, file)
-  KnownFiles.set(file, fingerprint_of(sealed))
+  @files[file] = fingerprint_of(sealed)
 }
 
 fn Folder.rename(self, from: Str, to: Str) {

@@ -3,12 +3,11 @@ import net
 import shared_state
 import tasks
 import server/listener { Connection }
-import ./keeper { InDoubt }
+import ./keeper { Data, InDoubt }
 import ./plant
 import ./protocol { Command }
 import ./refusal { Refusal }
 import ./state { Shared, State, revision_added }
-import ./storage { Folder }
 import ./switcher { Switcher }
 
 // One group can name every destination of the largest plant.
@@ -30,9 +29,9 @@ type Panel { reported: Int? = none }
 
 data FellBehind {}
 
-pub fn handle_connection(edit connection: Connection, data: Folder?) {
+pub fn handle_connection(edit connection: Connection) {
   var panel = Panel {}
-  panel.serve(edit connection, data) catch failure {
+  panel.serve(edit connection) catch failure {
     match failure {
       FellBehind(_) => connection.send("BYE fell-behind\n")
       InDoubt(_) => {}  // No reply would be sure to be true.
@@ -42,7 +41,7 @@ pub fn handle_connection(edit connection: Connection, data: Folder?) {
   }
 }
 
-fn Panel.serve(edit self, edit connection: Connection, data: Folder?) {
+fn Panel.serve(edit self, edit connection: Connection) {
   loop {
     line = @next_line(edit connection)
     if line.trim().is_empty() { continue }
@@ -56,8 +55,8 @@ fn Panel.serve(edit self, edit connection: Connection, data: Folder?) {
     }
 
     // Earlier replies shouldn't wait for the disk.
-    if data is not none and command is :change(_) { connection.flush() }
-    reply = run(data, command) catch Refusal(refusal) {
+    if Data.has_folder() and command is :change(_) { connection.flush() }
+    reply = run(command) catch Refusal(refusal) {
       connection.send(protocol.refusal_line(refusal))
       continue
     }
@@ -117,23 +116,23 @@ fn latest_revision() -> Int { shared_state.read(Shared, state => state.revision)
 
 // ## Commands
 
-fn run(data: Folder?, command: Command) -> Reply {
+fn run(command: Command) -> Reply {
   match command {
     :change(change) => {
-      report = keeper.make(data, change)
+      report = keeper.make(change)
       Reply { lines: protocol.change_lines(report.changes), revision: report.revision }
     }
-    :status | :watch => answer(data, state => status_lines(state.switcher))
-    :path(destination) => answer(data, state => path_lines(state.switcher, destination))
-    :list => answer(data, state => protocol.plant_lines(state.switcher.plant))
-    :scenes => answer(data, state => protocol.scene_lines(state.scenes.keys()))
-    :scene(name) => answer(data, state => protocol.member_lines(state.scene(name)))
-    :disabled => answer(data, state => protocol.disabled_lines(state.switcher.disabled.keys()))
+    :status | :watch => answer(state => status_lines(state.switcher))
+    :path(destination) => answer(state => path_lines(state.switcher, destination))
+    :list => answer(state => protocol.plant_lines(state.switcher.plant))
+    :scenes => answer(state => protocol.scene_lines(state.scenes.keys()))
+    :scene(name) => answer(state => protocol.member_lines(state.scene(name)))
+    :disabled => answer(state => protocol.disabled_lines(state.switcher.disabled.keys()))
   }
 }
 
-fn answer(data: Folder?, describe: pure fn(State) -> Text fails Refusal uses nothing) -> Reply {
-  keeper.look(data, state => Reply { lines: describe(state), revision: state.revision })
+fn answer(describe: pure fn(State) -> Text fails Refusal uses nothing) -> Reply {
+  keeper.look(state => Reply { lines: describe(state), revision: state.revision })
 }
 
 fn status_lines(switcher: Switcher) -> Text {
