@@ -3,7 +3,7 @@ import ./matrix { Changes, Crosspoint }
 import ./plant { Name, Plant }
 import ./refusal { Refusal }
 import ./routing { Group }
-import ./scenes { Choices }
+import ./scenes { Choice }
 import ./state { Change, Report }
 
 pub type Command =
@@ -21,55 +21,67 @@ pub type BadLine = unknown_command | bad_arguments | named_twice(destination: Te
 pub fn parse(line: [u8]) -> Command {
   text = line.utf8_lossy()
   words = text.words().list()
-  match words {
-    ["TAKE", _, ..] => :change(:switch(parse_group(words[1..])))
-    ["SAVE", name, ..] => :change(:store_scene(parse_name(name), parse_choices(words[2..])))
-    ["RECALL", name] => :change(:recall_scene(parse_name(name)))
-    ["FORGET", name] => :change(:forget_scene(parse_name(name)))
-    ["SCENES"] => :scenes
-    ["SCENE", name] => :scene(parse_name(name))
-    ["DISABLE", link] => :change(:disable(parse_name(link)))
-    ["ENABLE", link] => :change(:enable(parse_name(link)))
-    ["DISABLED"] => :disabled
-    ["STATUS"] => :status
-    ["WATCH"] => :watch
-    ["PATH", destination] => :path(parse_name(destination))
-    ["LIST"] => :list
-    ["TAKE" | "STATUS" | "WATCH" | "PATH" | "LIST", ..] => fail BadLine.bad_arguments
-    ["SAVE" | "RECALL" | "FORGET" | "SCENES" | "SCENE", ..] => fail BadLine.bad_arguments
-    ["DISABLE" | "ENABLE" | "DISABLED", ..] => fail BadLine.bad_arguments
+  verb = words.first() else fail BadLine.unknown_command
+  arguments = words[1..]
+  match verb {
+    "TAKE" => :change(parse_take(arguments))
+    "SAVE" => :change(parse_save(arguments))
+    "RECALL" => :change(:recall_scene(one_name(arguments)))
+    "FORGET" => :change(:forget_scene(one_name(arguments)))
+    "SCENES" => no_arguments(arguments, :scenes)
+    "SCENE" => :scene(one_name(arguments))
+    "DISABLE" => :change(:disable(one_name(arguments)))
+    "ENABLE" => :change(:enable(one_name(arguments)))
+    "DISABLED" => no_arguments(arguments, :disabled)
+    "STATUS" => no_arguments(arguments, :status)
+    "WATCH" => no_arguments(arguments, :watch)
+    "PATH" => :path(one_name(arguments))
+    "LIST" => no_arguments(arguments, :list)
     else => fail BadLine.unknown_command
   }
 }
 
-fn parse_group(members: [Str]) -> Group {
-  var group = Group()
-  for member in members {
-    (left, right) = member.cut('=')
-    destination = parse_name(left)
-    source = right else fail BadLine.bad_arguments
-    if group.has(destination) { fail BadLine.named_twice(destination) }
-    group[destination] = parse_source(source)
-  }
-
-  group
+fn no_arguments(arguments: [Str], take command: Command) -> Command {
+  if not arguments.is_empty() { fail BadLine.bad_arguments }
+  command
 }
 
-// A SAVE's members are like a TAKE's, but may be bare.
-fn parse_choices(members: [Str]) -> Choices {
-  var choices = Choices()
+fn one_name(arguments: [Str]) -> Text {
+  [name] = arguments else fail BadLine.bad_arguments
+  parse_name(name)
+}
+
+fn parse_take(arguments: [Str]) -> Change {
+  if arguments.is_empty() { fail BadLine.bad_arguments }
+  :switch(parse_members<Text?>(arguments, if_bare: none, source => source))
+}
+
+fn parse_save(arguments: [Str]) -> Change {
+  name = parse_name(arguments.first() else fail BadLine.bad_arguments)
+  choices = parse_members<Choice>(arguments[1..], if_bare: :as_now, source => :given(source))
+  :store_scene(name, choices)
+}
+
+// Reads a TAKE's or a SAVE's members, and fails at the first mistake from the left. A destination
+// with no `=source` asks for `if_bare`, and is a mistake if that's none.
+fn parse_members<T: Copy + Owned>(
+  members: [Str],
+  if_bare: T?,
+  if_given: fn(take Text?) -> T,
+) -> Map<Text, T> {
+  var asked = Map<Text, T>()
   for member in members {
     (left, right) = member.cut('=')
     destination = parse_name(left)
-    if choices.has(destination) { fail BadLine.named_twice(destination) }
-    choices[destination] = if right is some(source) {
-      :given(parse_source(source))
-    } else {
-      :as_now
+    match (right, if_bare) {
+      (none, none) => fail BadLine.bad_arguments
+      _ if asked.has(destination) => fail BadLine.named_twice(destination)
+      (some(source), _) => asked[destination] = if_given(parse_source(source))
+      (none, some(bare)) => asked[destination] = bare
     }
   }
 
-  choices
+  asked
 }
 
 fn parse_source(word: Str) -> Text? {
