@@ -209,8 +209,7 @@ test "a projector's picture doesn't go to another frame and back" {
 }
 
 fn with_hall_and_core(devices: [Str], scenario: fn()) {
-  plant = Description { ..samples.sketch(devices), frames: ["hall", "core"] }
-  with_plant(json.encode(plant), scenario)
+  with_plant(json.encode(samples.sketch(devices, frames: ["hall", "core"])), scenario)
 }
 
 test "a camera leaves the only HDMI line to the laptop, which then needs no converter" {
@@ -318,7 +317,7 @@ test "a group that's too hard to settle is told so, and changes nothing" {
     devices.push("TIE f{n} back{n} sdi a")
   }
 
-  plant = Description { ..samples.sketch(devices.map(device => device[..])), frames }
+  plant = samples.sketch(devices, frames)
   members = List.filled_by(16, n => "d{n}=s{n}")
   with_plant(json.encode(plant), () => {
     expect send("a", "TAKE {members.join(" ")}\nSTATUS\n") == "ERR too-complex\nOK 0\n"
@@ -519,7 +518,7 @@ test "a panel that reads nothing for a minute is dropped, and what it got has no
 
 test "a panel that falls too far behind is told so, and is never left with a gap" {
   devices = List.filled_by(500, n => "DESTINATION a d{n} sdi") + ["SOURCE a cam sdi"]
-  with_plant(json.encode(samples.sketch(devices.map(device => device[..]))), () => {
+  with_plant(json.encode(samples.sketch(devices)), () => {
     expect send("stalled", "WATCH\n") == "OK 0\n"
     for round in 1..=120 {
       source = if round % 2 == 1 { "cam" } else { "-" }

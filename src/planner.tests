@@ -1,5 +1,5 @@
 import random
-import ./plant { Description, Name, Plant, TieLine }
+import ./plant { Name, Plant }
 import ./samples
 
 // Plans on an idle plant, for one source that's at the spots in `starts`, written as "a sdi".
@@ -97,9 +97,7 @@ test "the shorter of two long paths is taken, even if the other carried the sour
   }
 
   links.push("CONVERTER new0 shortcut v0 v2")
-  formats = List.filled_by(16, n => Name("v{n}"))
-  network =
-    Network(Plant(Description { ..samples.sketch(links.map(it => it[..])), frames, formats }))
+  network = Network(Plant(samples.sketch(links, frames, formats: samples.numbered("v", 16))))
   old_legs = List
     .filled_by(network.legs.size, leg => LegId(leg))
     .filter(leg => network.trunks[network.legs[leg].trunk].links[0].starts_with("old"))
@@ -157,7 +155,7 @@ test "too many sources for the lines into or out of a frame are refused without 
     }
   }
 
-  network = Network(Plant(samples.sketch(links.map(link => link[..]))))
+  network = Network(Plant(samples.sketch(links)))
   (a, others) = (network.spot("a", "sdi"), ["b", "c", "d"].map(frame => network.spot(frame, "sdi")))
   is_inward = each(true, false)
   demands = List.filled_by(13, n => {
@@ -179,13 +177,8 @@ test "too many sources for the lines into or out of a frame are refused without 
 
 test "counting tells apart the first and last frames of the largest plant" {
   last = "f{plant.max_frames - 1}"
-  var description = samples.sketch([
-    "TIE f0 out sdi {last}",
-    "TIE {last} back-1 sdi f0",
-    "TIE {last} back-2 sdi f0",
-  ])
-  description.frames = List.filled_by(plant.max_frames, n => Name("f{n}"))
-  network = Network(Plant(description))
+  links = ["TIE f0 out sdi {last}", "TIE {last} back-1 sdi f0", "TIE {last} back-2 sdi f0"]
+  network = Network(Plant(samples.sketch(links, frames: samples.numbered("f", plant.max_frames))))
   (near, far) = (network.spot("f0", "sdi"), network.spot(last, "sdi"))
   outward = Demand { starts: origins([near]), goals: [[far]] }
   back = Demand { starts: origins([far]), goals: [[near]] }
@@ -219,18 +212,12 @@ test "counting by bits agrees with counting by lists, wherever the frames are am
     rng.shuffle(edit all)
     frames = all[..7]
 
-    var lines = List<Flow>(), description = samples.sketch([])
-    description.frames = List.filled_by(64, n => Name("f{n}"))
+    var lines = List<Flow>(), links = List<Text>()
     for from in frames {
       for to in frames {
         if from == to or rng.below(2) == 0 { continue }
         lines.push(Flow { from: [from], to: [to], count: rng.below(3) })
-        description.tie_lines.push(TieLine {
-          name: "t{lines.size}",
-          from: "f{from}",
-          to: "f{to}",
-          accepts: ["sdi"],
-        })
+        links.push("TIE f{from} t{lines.size} sdi f{to}")
       }
     }
 
@@ -239,7 +226,7 @@ test "counting by bits agrees with counting by lists, wherever the frames are am
       to: List.filled_by(1 + rng.below(2), _ => frames[rng.below(7)]),
     })
 
-    network = Network(Plant(description))
+    network = Network(Plant(samples.sketch(links, frames: samples.numbered("f", 64))))
     demands = needs.map(need => Demand {
       starts: origins(need.from.map(frame => network.spot("f{frame}", "sdi"))),
       goals: need.to.map(frame => [network.spot("f{frame}", "sdi")]),
@@ -261,8 +248,7 @@ fn random_network(edit rng: random.Rng) -> Network {
     "TIE f{from} t{n} {accepts[rng.below(3)]} f{(from + 1 + rng.below(4)) % 5}"
   })
 
-  frames = List.filled_by(5, n => Name("f{n}"))
-  Network(Plant(Description { ..samples.sketch(links.map(link => link[..])), frames }))
+  Network(Plant(samples.sketch(links, frames: samples.numbered("f", 5))))
 }
 
 // The work that it takes to untangle these demands, or none if they needn't or can't be.

@@ -32,7 +32,7 @@ fn random_plant(edit rng: random.Rng) -> Description {
     lines.push("CONVERTER {pick(edit rng, frames)} c{n} {pick(edit rng, accepts)} {produces}")
   }
 
-  samples.sketch(lines.map(line => line[..]))
+  samples.sketch(lines)
 }
 
 // A ring of 5 to 9 frames with a few more lines across it, so that most screens can be reached and
@@ -54,10 +54,9 @@ fn random_ring(edit rng: random.Rng) -> Description {
 
   for n in 0..rng.below(3) { lines.push("CONVERTER f{rng.below(size)} c{n} hdmi sdi") }
 
-  var description = samples.sketch(lines.map(line => line[..]))
-  description.frames = List.filled_by(if rng.below(10) == 0 { 64 } else { size }, n => Name("f{n}"))
-  rng.shuffle(edit description.frames)
-  description
+  var frames = samples.numbered("f", if rng.below(10) == 0 { 64 } else { size })
+  rng.shuffle(edit frames)
+  samples.sketch(lines, frames)
 }
 
 fn random_group(edit rng: random.Rng) -> Group {
@@ -291,7 +290,7 @@ fn plant_of_many_formats(edit rng: random.Rng) -> Description {
     lines.push("CONVERTER {pick(edit rng, frames)} c{n} {pick(edit rng, accepts)} {produces}")
   }
 
-  samples.sketch(lines.map(line => line[..]))
+  samples.sketch(lines)
 }
 
 test "a new route passes no link that it could skip, however little allowance there is" {
@@ -343,7 +342,7 @@ fn plant_with_choices(edit rng: random.Rng) -> Description {
     lines.push("CONVERTER {pick(edit rng, frames)} c{n} {pick(edit rng, accepts)} {produces}")
   }
 
-  samples.sketch(lines.map(line => line[..]))
+  samples.sketch(lines)
 }
 
 test "no member goes a long way that it needn't if another took a path that's just as short" {
@@ -483,7 +482,7 @@ fn crowded_plant(edit rng: random.Rng) -> Description {
     lines.push("CONVERTER {pick(edit rng, frames)} c{n} hdmi sdi")
   }
 
-  samples.sketch(lines.map(line => line[..]))
+  samples.sketch(lines)
 }
 
 // Names every screen, in any order. A few get a random source, and the rest what they have.
@@ -649,8 +648,7 @@ fn plant_that_just_fits(edit rng: random.Rng, source_count: Int) -> Description 
     lines.push("DESTINATION {frame} d{n} {format}")
   }
 
-  names = frames.words().map(frame => Name(frame))
-  Description { ..samples.sketch(lines.map(line => line[..])), frames: names }
+  samples.sketch(lines, frames: frames.words().map(frame => Name(frame)))
 }
 
 test "a large group that's known to fit is made" {
@@ -711,8 +709,7 @@ fn venue(edit rng: random.Rng, layout: Layout, room_count: Int, width: Int) -> D
     }
   }
 
-  frames = List.filled_by(room_count, n => Name("f{n}"))
-  Description { ..samples.sketch(lines.map(line => line[..])), frames }
+  samples.sketch(lines, frames: samples.numbered("f", room_count))
 }
 
 // Asks for a source on each screen in turn, and returns those that were made, in another order.
@@ -765,8 +762,7 @@ fn ring_of_six(size: Int) -> Description {
     }
   }
 
-  frames = List.filled_by(size, n => Name("f{n}"))
-  Description { ..samples.sketch(lines.map(line => line[..])), frames }
+  samples.sketch(lines, frames: samples.numbered("f", size))
 }
 
 // Tries up to three random sources on each of these screens in turn, and returns those that were

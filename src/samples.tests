@@ -10,7 +10,7 @@ pub fn conference() -> Description {
 
 // A hall with two ways to its annex, three lines to its foyer, and a VGA line that nothing can use.
 pub fn hall_and_foyer() -> Description {
-  devices = sketch([
+  devices = [
     "SOURCE hall cam1 sdi",
     "SOURCE hall cam2 sdi",
     "SOURCE hall cam3 sdi",
@@ -30,21 +30,25 @@ pub fn hall_and_foyer() -> Description {
     "TIE hall plain sdi foyer",
     "TIE hall dual1 sdi,hdmi foyer",
     "TIE hall dual2 sdi,hdmi foyer",
-  ])
-  Description { ..devices, frames: ["hall", "core", "annex", "foyer"] }
+  ]
+  sketch(devices, frames: ["hall", "core", "annex", "foyer"])
 }
 
-// Builds a plant with the frames a to d from lines like those that LIST sends.
-pub fn sketch(lines: [Str]) -> Description {
-  var plant = Description {
-    frames: ["a", "b", "c", "d"],
-    formats: ["sdi", "hdmi", "vga"],
-    sources: [],
-    destinations: [],
-  }
+// The names `f0`, `f1` and so on, for the prefix "f".
+pub fn numbered(prefix: Str, count: Int) -> List<Name> {
+  List.filled_by(count, n => Name("{prefix}{n}"))
+}
 
+// Builds a plant from lines like those that LIST sends, each a Str or a Text.
+pub fn sketch<Line: Shown>(
+  lines: [Line],
+  frames: [Name] = ["a", "b", "c", "d"],
+  formats: [Name] = ["sdi", "hdmi", "vga"],
+) -> Description {
+  var plant = Description { frames, formats, sources: [], destinations: [] }
   for line in lines {
-    words = line.words().list()
+    text = "{line}"
+    words = text.words().list()
     (frame, name, accepts) = (words[1], words[2], words[3].split(',').map(format => Name(format)))
     match words[0] {
       "SOURCE" => plant.sources.push(Source { name, frame, format: accepts[0] })

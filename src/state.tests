@@ -29,7 +29,7 @@ fn group_for(count: Int, source: Text?) -> Group {
 
 fn plant_with_screens(count: Int) -> Plant {
   devices = List.filled_by(count, n => "DESTINATION a d{n} sdi") + ["SOURCE a cam sdi"]
-  Plant(samples.sketch(devices.map(device => device[..])))
+  Plant(samples.sketch(devices))
 }
 
 type ScreenCount = Int where 1 <= it <= 5

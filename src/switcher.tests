@@ -166,7 +166,7 @@ test "a proposal is rejected if it lacks a route, has the wrong source or takes 
 }
 
 test "a screen doesn't go the long way round a line that the group leaves free in the end" {
-  var description = samples.sketch([
+  devices = [
     "SOURCE a s0 sdi",
     "SOURCE a s1 sdi",
     "SOURCE b s2 sdi",
@@ -185,9 +185,8 @@ test "a screen doesn't go the long way round a line that the group leaves free i
     "DESTINATION e e1 vga",
     "CONVERTER a down sdi vga",
     "CONVERTER e back vga sdi",
-  ])
-  description.frames.push("e")
-  var switcher = Switcher(Plant(description))
+  ]
+  var switcher = Switcher(Plant(samples.sketch(devices, frames: ["a", "b", "c", "d", "e"])))
 
   // At first d0 takes `ab` and `bd`, so d1 goes by way of c. Then d0 has to give `bd` to d2.
   // With e0 and e1, d1's source also has a detour that it has to keep.
@@ -227,8 +226,7 @@ fn rooms_with_one_hdmi_line(count: Int) -> Switcher {
     ])
   }
 
-  frames = List.filled_by(count + 1, n => plant.Name("f{n}"))
-  Switcher(Plant(plant.Description { ..samples.sketch(devices.map(it => it[..])), frames }))
+  Switcher(Plant(samples.sketch(devices, frames: samples.numbered("f", count + 1))))
 }
 
 test "in each of 63 rooms at once, the recorder makes way for the TV" {
