@@ -287,17 +287,18 @@ pub fn next_scene(
   Map.of_pairs(members)
 }
 
-// Tries up to three random sources on each of these screens in turn, and returns those that were
+// Tries up to `tries` random sources on each of these screens in turn, and returns those that were
 // made.
 pub fn light_singly(
   edit rng: random.Rng,
   description: Description,
   screens: [Text],
   edit switcher: Switcher,
+  tries: Int = 3,
 ) -> Group {
   var made = Group()
   for screen in screens {
-    for _ in 0..3 {
+    for _ in 0..tries {
       source = description.sources[rng.below(description.sources.size)]
       member: (Text, Text?) = (screen, source.name)
       _ = switcher.switch(Map.of_pairs([member])) catch _ { continue }
@@ -309,16 +310,13 @@ pub fn light_singly(
   made
 }
 
-// Asks for a source on each screen in turn, and returns those that were made, in another order.
+// Tries one source on each screen of a dark plant, and returns those that were made, in another
+// order.
 pub fn scene_set_by_hand(edit rng: random.Rng, description: Description) -> Group {
-  var switcher = Switcher(Plant(description)), made = List<(Text, Text?)>()
-  for screen in rng.sample(description.destinations, description.destinations.size) {
-    source = description.sources[rng.below(description.sources.size)]
-    member: (Text, Text?) = (screen.name, source.name)
-    _ = switcher.switch(Map.of_pairs([member])) catch _ { continue }
-    made.push(member)
-  }
-
-  rng.shuffle(edit made)
-  Map.of_pairs(made)
+  var switcher = Switcher(Plant(description))
+  screens = rng.sample(switcher.plant.destinations.keys(), description.destinations.size)
+  made = light_singly(edit rng, description, screens, edit switcher, tries: 1)
+  var members = made.map((screen, source) => (screen, source))
+  rng.shuffle(edit members)
+  Map.of_pairs(members)
 }

@@ -11,6 +11,7 @@ import ./plant { Description }
 import ./samples
 import ./switcher { Switcher }
 
+// The connections once the router has made a group. It fails if the group is refused.
 fn made_by(
   plant: Plant,
   network: Network,
@@ -80,8 +81,7 @@ test "a new route passes no link that it could skip, however little allowance th
       }
 
       work_limit = if rng.below(2) == 0 { rng.below(100) } else { planner.max_work }
-      routes = propose(plant, network, before, group, work_limit) catch _ { continue }
-      after = Matrix.of(routes) else panic("two sources were given one link")
+      after = made_by(plant, network, before, group, work_limit) catch _ { continue }
       Trial { description, before, group }.judge_routes(after)
       before = after
       made += 1
@@ -198,18 +198,12 @@ test "a change of scene moves only the screens that must make room, and spares t
       with_moves += 1
 
       // With too little allowance to settle who stays, the routes still have to work.
-      routes = propose(
-        switcher.plant,
-        network,
-        trial.before,
-        group,
-        work_limit: 300,
-      ) catch refusal {
+      hurried = made_by(switcher.plant, network, trial.before, group, 300) catch refusal {
         expect refusal is :too_complex
         continue
       }
 
-      trial.judge_routes(Matrix.of(routes) else panic("two sources were given one link"))
+      trial.judge_routes(hurried)
     }
   }
 
@@ -228,7 +222,7 @@ test "a search that runs out of work says so, and gives no reason that isn't tru
     for round in 0..40 {
       trial = Trial { description, before: Matrix(), group: random_group(edit rng) }
       work_limit = rng.below(if round < 20 { 3_000 } else { 100 })  // Tolls need very little.
-      routes = propose(plant, network, trial.before, trial.group, work_limit) catch refusal {
+      after = made_by(plant, network, trial.before, trial.group, work_limit) catch refusal {
         if refusal is :too_complex {
           given_up.increment(trial.model().can_grant(trial.wishes()))
         } else {
@@ -238,7 +232,7 @@ test "a search that runs out of work says so, and gives no reason that isn't tru
         continue
       }
 
-      trial.judge_routes(Matrix.of(routes) else panic("two sources were given one link"))
+      trial.judge_routes(after)
     }
   }
 
@@ -425,8 +419,7 @@ test "in a scene of 40 screens on ten frames, no screen that's moved could have 
         continue
       }
 
-      routes = propose(plant, network, before, trial.group, planner.max_work / 10)
-      after = Matrix.of(routes) else panic("two sources were given one link")
+      after = made_by(plant, network, before, trial.group, planner.max_work / 10)
       moved = trial.moved(after)
       var open = copy trial.group
       for screen, wanted in trial.group {
