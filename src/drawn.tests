@@ -6,34 +6,80 @@ import ./routing { Group }
 import ./samples
 import ./switcher { Switcher }
 
+// One of these words. Repeat a word to make it likelier.
 fn pick(edit rng: random.Rng, words: Str) -> Text {
+  if not words.has(' ') { return words }
   choices = words.words().list()
   choices[rng.below(choices.size)]
 }
 
 // ## Plants that are small enough for the model
 
-pub fn random_plant(edit rng: random.Rng) -> Description {
-  (frames, formats, accepts) = ("a b c d", "sdi sdi hdmi", "sdi sdi,hdmi sdi,hdmi hdmi,vga")
+// How to draw the devices of one kind: from `least` to `most` of them, each with a frame and
+// formats that are picked from these words.
+data Devices { least: Int, most: Int, frames: Str, formats: Str }
+
+data Recipe {
+  frames: Str,
+  sources: Devices,
+  screens: Devices,
+  tie_lines: Devices,  // Each leads to any other frame.
+  converters: Devices,
+  produced: Str,  // by the converters
+  // Sources and screens are drawn in turn, which a seed's plant depends on.
+  is_paired: Bool = false,
+}
+
+fn Devices.new(least: Int, most: Int, frames: Str, formats: Str) -> Devices {
+  Devices { least, most, frames, formats }
+}
+
+fn Devices.count(self, edit rng: random.Rng) -> Int {
+  if @least == @most { @least } else { @least + rng.below(@most - @least + 1) }
+}
+
+// The start of a line for `samples.sketch`.
+fn Devices.draw(self, edit rng: random.Rng, kind: Str, name: Str) -> Text {
+  "{kind} {pick(edit rng, @frames)} {name} {pick(edit rng, @formats)}"
+}
+
+fn Recipe.draw(self, edit rng: random.Rng) -> Description {
   var lines = List<Text>()
-  for n in 0..5 {
-    lines.push("SOURCE {pick(edit rng, frames)} s{n} {pick(edit rng, formats)}")
-    lines.push("DESTINATION {pick(edit rng, frames)} d{n} {pick(edit rng, accepts)}")
+  source_count = @sources.count(edit rng)
+  paired_count = if @is_paired { source_count } else { 0 }
+  for n in 0..source_count {
+    lines.push(@sources.draw(edit rng, "SOURCE", "s{n}"))
+    if n < paired_count { lines.push(@screens.draw(edit rng, "DESTINATION", "d{n}")) }
   }
 
-  for n in 0..6 + rng.below(9) {
-    from = pick(edit rng, frames)
-    lines.push(
-      "TIE {from} t{n} {pick(edit rng, accepts)} {pick(edit rng, frames.replace(from, ""))}"
-    )
+  for n in paired_count..@screens.count(edit rng) {
+    lines.push(@screens.draw(edit rng, "DESTINATION", "d{n}"))
   }
 
-  for n in 0..rng.below(6) {
-    produces = pick(edit rng, "sdi hdmi vga")
-    lines.push("CONVERTER {pick(edit rng, frames)} c{n} {pick(edit rng, accepts)} {produces}")
+  for n in 0..@tie_lines.count(edit rng) {
+    (from, accepts) = (pick(edit rng, @tie_lines.frames), pick(edit rng, @tie_lines.formats))
+    lines.push("TIE {from} t{n} {accepts} {pick(edit rng, @frames.replace(from, ""))}")
+  }
+
+  for n in 0..@converters.count(edit rng) {
+    produces = pick(edit rng, @produced)
+    lines.push("{@converters.draw(edit rng, "CONVERTER", "c{n}")} {produces}")
   }
 
   samples.sketch(lines)
+}
+
+pub fn random_plant(edit rng: random.Rng) -> Description {
+  (frames, accepts) = ("a b c d", "sdi sdi,hdmi sdi,hdmi hdmi,vga")
+  Recipe {
+    frames,
+    sources: Devices(5, 5, frames, "sdi sdi hdmi"),
+    screens: Devices(5, 5, frames, accepts),
+    tie_lines: Devices(6, 14, frames, accepts),
+    converters: Devices(0, 5, frames, accepts),
+    produced: "sdi hdmi vga",
+    is_paired: true,
+  }.draw(edit rng)
 }
 
 // Three frames with many converters, and lines and screens that mostly take several formats. So a
@@ -41,80 +87,42 @@ pub fn random_plant(edit rng: random.Rng) -> Description {
 pub fn plant_of_many_formats(edit rng: random.Rng) -> Description {
   (frames, formats) = ("a b c", "sdi hdmi vga")
   accepts = "sdi hdmi vga sdi,hdmi hdmi,vga vga,sdi sdi,hdmi,vga"
-  var lines = List<Text>()
-  for n in 0..3 {
-    lines.push("SOURCE {pick(edit rng, frames)} s{n} {pick(edit rng, formats)}")
-  }
-
-  for n in 0..7 {
-    lines.push("DESTINATION {pick(edit rng, frames)} d{n} {pick(edit rng, accepts)}")
-  }
-
-  for n in 0..6 + rng.below(4) {
-    from = pick(edit rng, frames)
-    lines.push(
-      "TIE {from} t{n} {pick(edit rng, accepts)} {pick(edit rng, frames.replace(from, ""))}"
-    )
-  }
-
-  for n in 0..3 + rng.below(4) {
-    produces = pick(edit rng, formats)
-    lines.push("CONVERTER {pick(edit rng, frames)} c{n} {pick(edit rng, accepts)} {produces}")
-  }
-
-  samples.sketch(lines)
+  Recipe {
+    frames,
+    sources: Devices(3, 3, frames, formats),
+    screens: Devices(7, 7, frames, accepts),
+    tie_lines: Devices(6, 9, frames, accepts),
+    converters: Devices(3, 6, frames, accepts),
+    produced: formats,
+  }.draw(edit rng)
 }
 
 // Two to four frames with lines of every kind, and converters enough that most groups fit somehow.
 pub fn plant_with_choices(edit rng: random.Rng) -> Description {
   frames = pick(edit rng, "a,b a,b,c a,b,c,d").replace(",", " ")
   (formats, accepts) = ("sdi hdmi vga", "sdi hdmi sdi,hdmi hdmi,vga vga,sdi sdi,hdmi,vga")
-  var lines = List<Text>()
-  for n in 0..3 { lines.push("SOURCE a s{n} {pick(edit rng, formats)}") }
-  for n in 0..5 {
-    frame = pick(edit rng, frames.replace("a", ""))
-    lines.push("DESTINATION {frame} d{n} {pick(edit rng, "{formats} sdi,hdmi")}")
-  }
-
-  for n in 0..5 + rng.below(5) {
-    from = pick(edit rng, "a a {frames}")
-    lines.push(
-      "TIE {from} t{n} {pick(edit rng, accepts)} {pick(edit rng, frames.replace(from, ""))}"
-    )
-  }
-
-  for n in 0..4 + rng.below(4) {
-    produces = pick(edit rng, formats)
-    lines.push("CONVERTER {pick(edit rng, frames)} c{n} {pick(edit rng, accepts)} {produces}")
-  }
-
-  samples.sketch(lines)
+  Recipe {
+    frames,
+    sources: Devices(3, 3, "a", formats),
+    screens: Devices(5, 5, frames.replace("a", ""), "{formats} sdi,hdmi"),
+    tie_lines: Devices(5, 9, "a a {frames}", accepts),
+    converters: Devices(4, 7, frames, accepts),
+    produced: formats,
+  }.draw(edit rng)
 }
 
 // Three frames with many lines between them, so that screens have several paths and compete for
 // them.
 pub fn crowded_plant(edit rng: random.Rng) -> Description {
-  (frames, accepts) = ("a b c", "sdi sdi,hdmi")
-  var lines = List<Text>()
-  for n in 0..7 {
-    lines.push("SOURCE {pick(edit rng, "a a b")} s{n} {pick(edit rng, "sdi sdi hdmi")}")
-    lines.push(
-      "DESTINATION {pick(edit rng, "b c c")} d{n} {pick(edit rng, "sdi,hdmi sdi,hdmi sdi")}"
-    )
-  }
-
-  for n in 0..7 + rng.below(3) {
-    from = pick(edit rng, "a a b b c")
-    lines.push(
-      "TIE {from} t{n} {pick(edit rng, accepts)} {pick(edit rng, frames.replace(from, ""))}"
-    )
-  }
-
-  for n in 0..rng.below(3) {
-    lines.push("CONVERTER {pick(edit rng, frames)} c{n} hdmi sdi")
-  }
-
-  samples.sketch(lines)
+  Recipe {
+    frames: "a b c",
+    sources: Devices(7, 7, "a a b", "sdi sdi hdmi"),
+    screens: Devices(7, 7, "b c c", "sdi,hdmi sdi,hdmi sdi"),
+    tie_lines: Devices(7, 9, "a a b b c", "sdi sdi,hdmi"),
+    converters: Devices(0, 2, "a b c", "hdmi"),
+    produced: "sdi",
+    is_paired: true,
+  }.draw(edit rng)
 }
 
 // A ring of 5 to 9 frames with a few more lines across it, so that most screens can be reached and
