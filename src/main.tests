@@ -13,15 +13,19 @@ import ./samples
 
 with scenarios
 
-fn with_server(scenario: fn()) { with_plant(samples.conference_json, scenario) }
+const data_folder: Path = "show/data"
+const options = "--listen 127.0.0.1:8090 --plant plant.json"
+const options_with_data = "{options} --data {data_folder}"
 
-fn with_plant(plant: Str, scenario: fn()) {
-  scenarios.run(
-    main,
-    settings: ["--listen", "127.0.0.1:8090", "--plant", "plant.json"],
-    files: [("plant.json", plant)],
-    scenario,
-  )
+fn with_server(scenario: fn()) { with_plant(samples.conference_json, scenario) }
+fn with_plant(plant: Str, scenario: fn()) { with_options(options, plant, scenario) }
+
+fn with_data(plant: Str = samples.conference_json, scenario: fn()) {
+  with_options(options_with_data, plant, scenario)
+}
+
+fn with_options(line: Str, plant: Str, scenario: fn()) {
+  scenarios.run(main, settings: line.words().list(), files: [("plant.json", plant)], scenario)
 }
 
 // Sends text on the named connection, which stays open, and returns what arrives within a second.
@@ -125,7 +129,8 @@ fn expect_next_scene(members: Str, changes: [Str]) {
     _ = send("watcher", "WATCH\n")
     reply = send("desk", "TAKE {members}\n")
     lines = reply.lines()
-    expect lines[..lines.size - 1].sorted() == changes.sorted() and lines.last() == "OK 5"
+    expect in_any_order(reply) == in_any_order("{changes.join("\n")}\nOK 5")
+      and lines.last() == "OK 5"
     expect receive("watcher")
       == lines[..changes.size].map(line => "* {line}\n").join("") + "* REVISION 5\n"
   })
@@ -177,7 +182,8 @@ test "a projector isn't put behind the converter that the recorder needs" {
     separator = if revision == 1 { " " } else { "\nTAKE " }
     reply = send("a", "TAKE recorder=lectern{separator}projector=lectern\n")
     expect reply.ends_with("OK {revision}\n")
-    expect reply.lines().filter(line => not line.starts_with("OK")).sorted().join("\n") == """
+    connections = reply.lines().filter(line => not line.starts_with("OK")).join("\n")
+    expect in_any_order(connections) == """
       CONNECTED core recorder hall-core-1 lectern sdi
       CONNECTED hall hall-core-1 hall-to-sdi lectern sdi
       CONNECTED hall hall-to-sdi lectern lectern hdmi
@@ -381,7 +387,7 @@ test "a second WATCH doubles no report, and a new picture on the same input is r
 }
 
 // Follows all that a watching panel received, and returns the STATUS that it implies, sorted.
-fn implied_status(received: Str) -> List<Text> {
+fn implied_status(received: Str) -> Text {
   var connections = Map<Text, Text>(), revision: Int? = none
   for line in received.lines() {
     match (revision, line.words().list()) {
@@ -402,7 +408,8 @@ fn implied_status(received: Str) -> List<Text> {
     }
   }
 
-  (connections.values() + ["OK {revision else panic("WATCH wasn't answered")}"]).sorted()
+  last_line = "OK {revision else panic("WATCH wasn't answered")}"
+  in_any_order((connections.values() + [last_line]).join("\n"))
 }
 
 // Sends a script's lines one at a time, and returns all that arrived after its WATCH.
@@ -427,8 +434,7 @@ test "panels that switch and watch at once each hear of every change, once and i
 
     status = send("late", "STATUS\n")
     for at, script in scripts {
-      expect implied_status(received[at] + receive("panel-{at}")).join("\n")
-        == status.lines().sorted().join("\n")
+      expect implied_status(received[at] + receive("panel-{at}")) == in_any_order(status)
     }
   })
 }
@@ -438,13 +444,16 @@ type Camera = Size where it < 6  // The last one stands for none.
 type Request = switch(Screen, Camera) | status | watch | mistake
 type Burst = List<Request> where 1 <= it.size <= 4
 
-fn Request.line(self) -> Text {
+// A member of a group on the conference plant, as TAKE and SAVE spell it.
+fn member_text(screen: Screen, camera: Camera) -> Text {
   conference = samples.conference()
+  source = if conference.sources.get(camera) is some(source) { source.name[..] } else { "-" }
+  "{conference.destinations[screen].name}={source}"
+}
+
+fn Request.line(self) -> Text {
   match self {
-    :switch(screen, camera) => {
-      source = if conference.sources.get(camera) is some(source) { source.name[..] } else { "-" }
-      "TAKE {conference.destinations[screen].name}={source}\n"
-    }
+    :switch(screen, camera) => "TAKE {member_text(screen, camera)}\n"
     :status => "STATUS\n"
     :watch => "WATCH\n"
     :mistake => "TAKE nothing\n"
@@ -462,9 +471,9 @@ test "whatever watching panels send at once, each gets every reply and the same 
 
     received = List.filled_by(3, at => early[at] + receive("panel-{at}"))
     reports = received.map(text => text.lines().filter(line => line.starts_with("* ")).join("\n"))
-    status = send("late", "STATUS\n").lines().sorted().join("\n")
+    status = in_any_order(send("late", "STATUS\n"))
     for at, text in received {
-      expect implied_status("OK 0\n" + text).join("\n") == status
+      expect implied_status("OK 0\n" + text) == status
       expect reports[at] == reports[0]
       expect text.lines().count(line => line.starts_with("OK ") or line.starts_with("ERR "))
         == bursts[at].size
@@ -496,8 +505,7 @@ test "a panel that stops reading holds nobody up, and then catches up" {
 
     status = send("desk", "STATUS\n")
     expect status.ends_with("OK 599\n")
-    expect implied_status("OK 0\n" + receive("stalled")).join("\n")
-      == status.lines().sorted().join("\n")
+    expect implied_status("OK 0\n" + receive("stalled")) == in_any_order(status)
   })
 }
 
@@ -574,7 +582,7 @@ test "a shutdown doesn't wait for an idle panel" {
 test "the server doesn't start with a mistake in its plant, and says what it is" {
   plant = samples.conference_json.replace(`"to": "hall"`, `"to": "hal"`)
   scenarios.run(main, autostart: false, files: [("plant.json", plant)], () => {
-    outcome = run_command("--listen 127.0.0.1:8090 --plant plant.json")
+    outcome = run_command(options)
     expect outcome.exit_code == 2
     expect outcome.stderr == "error: --plant: the device core-hall-1 names an unknown frame, hal\n"
   })
@@ -600,8 +608,7 @@ fn rehearse() {
     == "OK 0\n"
   expect send("a", "STATUS\n") == "OK 0\n" and receive("watcher") == ""
   expect in_any_order(send("a", "RECALL keynote\n")) == in_any_order("{keynote_lines}\nOK 1")
-  expect implied_status("OK 0\n" + receive("watcher")).join("\n")
-    == in_any_order("{keynote_lines}\nOK 1")
+  expect implied_status("OK 0\n" + receive("watcher")) == in_any_order("{keynote_lines}\nOK 1")
   expect send("a", "RECALL keynote\n") == "OK 1\n"
 
   expect send("a", "SAVE annex overflow-left lobby-tv overflow-right=signage\n") == "OK 1\n"
@@ -689,15 +696,7 @@ type Members = List<(Screen, Camera)> where 1 <= it.size <= 6
 test "recalling scenes gets the same replies and reports as taking their members" (
   drawn: [Members; 5],
 ) {
-  conference = samples.conference()
-  groups = drawn.map(
-    members => Map.of_pairs(members)
-      .map((screen, camera) => {
-        source = if conference.sources.get(camera) is some(source) { source.name[..] } else { "-" }
-        "{conference.destinations[screen].name}={source}"
-      })
-      .join(" ")
-  )
+  groups = drawn.map(members => Map.of_pairs(members).map(member_text).join(" "))
   expect heard_from(groups, at => "RECALL s{at}\n")
     == heard_from(groups, at => "TAKE {groups[at]}\n")
 }
@@ -781,20 +780,21 @@ test "DISABLE doesn't move a screen, even to a spare line" {
 
 // ## Restarts
 
-fn with_data(plant: Str = samples.conference_json, scenario: fn()) {
-  scenarios.run(
-    main,
-    settings: ["--listen", "127.0.0.1:8090", "--plant", "plant.json", "--data", "show/data"],
-    files: [("plant.json", plant)],
-    scenario,
-  )
-}
-
 // Sends text on a connection of its own.
 fn ask(text: Str) -> Text {
   reply = send("once", text)
   close("once")
   reply
+}
+
+fn restart_in_each_way() {
+  match each(0..3) {
+    0 => kill()
+    1 => power_loss()
+    else => send_sigterm()
+  }
+
+  start([])
 }
 
 // Cuts the power, starts the server on this plant, and returns the lines that it prints about
@@ -826,13 +826,7 @@ test "after a restart the cables, the scenes and the revision are as they were" 
     rehearse_and_save_all()
     status = ask("STATUS\n")
     members = ask("SCENE all\nSCENE annex\nSCENE keynote\n")
-    match each(0..3) {
-      0 => kill()
-      1 => power_loss()
-      else => send_sigterm()
-    }
-
-    start([])
+    restart_in_each_way()
     expect ask("STATUS\n") == status and status.count("CONNECTED") == 7
     expect ask("PATH overflow-right\n") == "{right_path}\nOK 3\n"
     expect ask("SCENES\n") == "SCENE all\nSCENE annex\nSCENE keynote\nOK 3\n"
@@ -920,7 +914,7 @@ test "a second server can't use the folder, and the first goes on to its limit o
   with_data(scenario: () => {
     rehearse_and_save_all()
     start([])
-    second = run_command("--listen 127.0.0.1:8091 --plant plant.json --data show/data")
+    second = run_command(options_with_data.replace("8090", "8091"))
     expect second.exit_code == 1 and second.stderr.contains("another server is using")
 
     // Each save takes about 17 ms on the simulated disk.
@@ -934,13 +928,7 @@ test "a second server can't use the folder, and the first goes on to its limit o
 test "after a restart the same links are out of service, and groups still do without them" {
   with_data(scenario: () => {
     begin_repairs()
-    match each(0..3) {
-      0 => kill()
-      1 => power_loss()
-      else => send_sigterm()
-    }
-
-    start([])
+    restart_in_each_way()
     expect ask("TAKE overflow-left=crowd-cam\nRECALL lobby\n")
       == "ERR busy overflow-left\nERR no-path lobby-tv\n"
     finish_line_repair()
@@ -1009,19 +997,20 @@ test "without a data folder nothing is written, and nothing outlasts the server"
 
 // ## Failures of the disk
 
-const with_folder = "--listen 127.0.0.1:8090 --plant plant.json --data show/data"
-const routes_file = "show/data/switcher.routes"
-const annex_file = "show/data/616e6e6578.scene"
+const routes_file = "{data_folder}/switcher.routes"
+const annex_file = "{data_folder}/616e6e6578.scene"
 
-const change_requests: List<Text> = [
-  "TAKE recorder=- overflow-right=stage-cam\n",
-  "RECALL annex\n",
-  "SAVE keynote projector=- recorder\n",
-  "SAVE new\n",
-  "DISABLE hall-core-2\n",
-  "ENABLE core-hall-1\n",
-  "FORGET annex\n",
-]
+// A request of each kind that changes something after `rehearse_with_a_line_out`, and whether
+// saving it takes room on the disk.
+table SampleChange | request: Str                                 | takes_room: Bool {
+  switch           | "TAKE recorder=- overflow-right=stage-cam\n" | true
+  recall           | "RECALL annex\n"                             | true
+  replace_scene    | "SAVE keynote projector=- recorder\n"        | true
+  add_scene        | "SAVE new\n"                                 | true
+  disable          | "DISABLE hall-core-2\n"                      | true
+  enable           | "ENABLE core-hall-1\n"                       | true
+  forget           | "FORGET annex\n"                             | false
+}
 
 fn rehearse_with_a_line_out() {
   rehearse()
@@ -1037,7 +1026,10 @@ test "a change that can't be saved is refused, and nobody ever learns of it" {
     rehearse_with_a_line_out()
     before = everything()
     set_disk_fault(each(:full, :error))
-    for change in change_requests[..6] { expect ask(change) == "ERR not-saved\n" }
+    for change in SampleChange.all.filter(change => change.takes_room) {
+      expect ask(change.request) == "ERR not-saved\n"
+    }
+
     expect ask("RECALL keynote\n") == "OK 1\n"
     expect ask("DISABLE core-hall-1\nENABLE hall-core-2\n") == "OK 1\nOK 1\n"
     expect everything() == before and receive("watcher") == ""
@@ -1049,7 +1041,7 @@ test "a change that can't be saved is refused, and nobody ever learns of it" {
     }
 
     expect everything() == before
-    expect ask(change_requests[0]).ends_with("OK 2\n")
+    expect ask(SampleChange.switch.request).ends_with("OK 2\n")
   })
 }
 
@@ -1070,7 +1062,7 @@ test "a change that may have been saved gets no reply, and nobody is told anythi
     rehearse_with_a_line_out()
     before = everything()
     set_disk_fault(:error_after(1))
-    for panel, request in [change_requests[each(0..7)][..], "STATUS\n", "SCENES\n", "DISABLED\n"] {
+    for panel, request in [each(SampleChange.all).request, "STATUS\n", "SCENES\n", "DISABLED\n"] {
       reply = write_bytes("panel-{panel}", request, 1s)
       expect reply.bytes().is_empty() and reply.is_closed()
     }
@@ -1116,7 +1108,7 @@ fn answer_to(connection: Str, text: Str) -> Text {
 }
 
 test "whatever fails, a change happens wholly or not at all, and what panels were told holds" {
-  change = change_requests[each(0..7)]
+  change = each(SampleChange.all).request
   var expected_reply = "", after = ""
   with_server(() => {
     rehearse_with_a_line_out()
@@ -1198,7 +1190,7 @@ test "the server doesn't start if it can't save that a link is forgotten" {
     kill()
     write_file("plant.json", samples.conference_json.replace("hall-core-1", "hall-core-3"))
     set_disk_fault(:full)
-    expect run_command(with_folder).exit_code == 1
+    expect run_command(options_with_data).exit_code == 1
 
     // With nothing to forget, there's nothing to write.
     write_file("plant.json", samples.conference_json)
@@ -1230,8 +1222,8 @@ test "the server doesn't start on a damaged folder, and says which file is at fa
     altered[whole.size - 2] ^= 1
     for damaged in [altered[..], whole[..whole.size / 2], whole[..0]] {
       write_file(file, damaged)
-      outcome = run_command(with_folder)
-      expect outcome.exit_code == 1 and outcome.stderr.contains(file.trim_prefix("show/data/"))
+      outcome = run_command(options_with_data)
+      expect outcome.exit_code == 1 and outcome.stderr.contains(file.trim_prefix("{data_folder}/"))
     }
 
     write_file(file, whole)
@@ -1247,7 +1239,7 @@ test "the server doesn't start on a folder that has a link both in use and out o
     whole = read_file_bytes(routes_file) else panic("it was saved")
     body = whole[4..].replace("hall-core-1", "hall-core-2")
     write_file(routes_file, concat([crc.crc32(0, body).be_bytes(), body]))
-    outcome = run_command(with_folder)
+    outcome = run_command(options_with_data)
     expect outcome.exit_code == 1 and outcome.stderr.contains("is damaged")
   })
 }
@@ -1257,8 +1249,9 @@ test "the server doesn't start if the routes have gone missing, or the folder is
     rehearse()
     kill()
     remove_file(routes_file)
-    expect run_command(with_folder).exit_code == 1
-    expect run_command(with_folder.replace("show/data", "plant.json")).exit_code == 1
+    expect run_command(options_with_data).exit_code == 1
+    expect run_command(options_with_data.replace(data_folder.display(), "plant.json")).exit_code
+      == 1
   })
 }
 
@@ -1268,11 +1261,11 @@ test "a plant with a mistake, or a drop that can't be saved, leaves the folder a
     before = everything()
     kill()
     write_file("plant.json", samples.conference_json.replace("core-annex-1", "core-annex-2"))
-    expect run_command(with_folder).exit_code == 2
+    expect run_command(options_with_data).exit_code == 2
 
     write_file("plant.json", samples.conference_json.replace("core-annex-1", "core-annex-3"))
     set_disk_fault(:full)
-    outcome = run_command(with_folder)
+    outcome = run_command(options_with_data)
     expect outcome.exit_code == 1 and not outcome.stderr.contains("dropped")
 
     set_disk_fault(:ok)
@@ -1287,7 +1280,7 @@ type Files = Map<Text, List<u8>>
 
 fn back_up() -> Files {
   scenarios.main_host().run_function(() => {
-    Map.of(io.list_names("show/data"), name => (name, io.read("show/data/{name}"))) catch _ {
+    Map.of(io.list_names(data_folder), name => (name, io.read("{data_folder}/{name}"))) catch _ {
       panic("the folder can't be read")
     }
   })
@@ -1297,17 +1290,17 @@ type Swap = new_folder | emptied_first | copied_over
 
 fn put_in_place(files: Files, swap: Swap) {
   for name, _ in back_up() {
-    if swap is :emptied_first { remove_file("show/data/{name}") }
+    if swap is :emptied_first { remove_file("{data_folder}/{name}") }
   }
 
   if swap is :new_folder {
-    move_folder("show/data", "show/old")
+    move_folder(data_folder, "show/old")
     scenarios.main_host().run_function(() => {
-      io.make_folders("show/data") catch _ { panic("the folder can't be made") }
+      io.make_folders(data_folder) catch _ { panic("the folder can't be made") }
     })
   }
 
-  for name, contents in files { write_file("show/data/{name}", contents) }
+  for name, contents in files { write_file("{data_folder}/{name}", contents) }
 }
 
 fn move_folder(from: Path, to: Path) {
@@ -1321,7 +1314,7 @@ test "once a copy is in the folder's place, only a server that started on the co
     projector = "CONNECTED hall projector stage-cam stage-cam sdi\n"
     expect ask("TAKE projector=stage-cam\n") == "{projector}OK 1\n"
     put_in_place(back_up(), :new_folder)
-    second = scenarios.start_command(with_folder.replace("8090", "9000"))
+    second = scenarios.start_command(options_with_data.replace("8090", "9000"))
     wait(1s)
 
     since = checkpoint()
@@ -1341,7 +1334,7 @@ test "once a copy is in the folder's place, only a server that started on the co
 test "a file that the server would never write stops neither a change nor a start" {
   with_data(scenario: () => {
     write_file(
-      "show/data/{each("4A.scene", "4a.SCENE", "2e.scene", ".scene", "notes.txt")}",
+      "{data_folder}/{each("4A.scene", "4a.SCENE", "2e.scene", ".scene", "notes.txt")}",
       "hello",
     )
     expect ask("SAVE new\n") == "OK 0\n"
@@ -1405,9 +1398,9 @@ fn with_status_sorted(replies: Str) -> Text {
 test "whatever is put in the folder's place, and however, a change gets OK only if a start has it all" {
   set_time_limit(120s)
 
-  // The last two may have nothing to save.
-  requests = change_requests + ["DISABLE core-hall-1\n", "RECALL keynote\n"]
-  (since_backup, request) = (requests[each(0..8)], requests[each(0..9)])
+  // This DISABLE and this RECALL may have nothing to save.
+  requests = SampleChange.all.map(change => change.request) + ["DISABLE core-hall-1\n"]
+  (since_backup, request) = (each(requests), each(requests + ["RECALL keynote\n"]))
   var usual_reply = ""
   with_server(() => {
     rehearse_with_a_line_out()
@@ -1432,7 +1425,8 @@ test "whatever is put in the folder's place, and however, a change gets OK only 
     reply = ask(request)
     told = everything()
     if reply == "ERR not-saved\n" {
-      expect since.was_logged("couldn't save a change: ") and since.was_logged("show/data")
+      expect since.was_logged("couldn't save a change: ")
+        and since.was_logged(data_folder.display())
       expect told == before and back_up() == swapped
       return
     }
@@ -1453,9 +1447,9 @@ test "a swap during a slow save is noticed, and saving goes on once the folder i
     put_in_place(back_up(), :new_folder)
     expect receive("a") == "ERR not-saved\n"
 
-    move_folder("show/data", "show/copy")
+    move_folder(data_folder, "show/copy")
     expect ask("SAVE new\nSTATUS\n") == "ERR not-saved\nOK 0\n"
-    move_folder("show/old", "show/data")
+    move_folder("show/old", data_folder)
     expect ask("SAVE new\n") == "OK 0\n"
     start([])
     expect ask("STATUS\nSCENES\n") == "OK 0\nSCENE new\nOK 0\n"
