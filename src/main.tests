@@ -5,35 +5,36 @@ import io
 import json
 import tasks
 import server/scenarios {
-  checkpoint, close, kill, read_file_bytes, remove_file, set_disk_fault, power_loss, start,
-  write_file, run_command, send_sigterm, wait, write_bytes,
+  checkpoint, close, kill, power_loss, read_file_bytes, remove_file, run_command, send_sigterm,
+  set_disk_fault, start, wait, write_bytes, write_file,
 }
 import ./plant { Name, Source }
 import ./samples
+import ./server_tests/panels {
+  Camera, Screen, ask, implied_status, in_any_order, member_text, receive, send,
+}
+import ./server_tests/rehearsals {
+  SampleChange, begin_repairs, everything, finish_line_repair, keynote_lines, opening_takes,
+  rehearse, rehearse_with_a_line_out, restart_on, under_repair,
+}
 
 with scenarios
 
-const data_folder: Path = "show/data"
+pub const data_folder: Path = "show/data"
+pub const routes_file = "{data_folder}/switcher.routes"
 const options = "--listen 127.0.0.1:8090 --plant plant.json"
-const options_with_data = "{options} --data {data_folder}"
+pub const options_with_data = "{options} --data {data_folder}"
 
-fn with_server(scenario: fn()) { with_plant(samples.conference_json, scenario) }
-fn with_plant(plant: Str, scenario: fn()) { with_options(options, plant, scenario) }
+pub fn with_server(scenario: fn()) { with_plant(samples.conference_json, scenario) }
+pub fn with_plant(plant: Str, scenario: fn()) { with_options(options, plant, scenario) }
 
-fn with_data(plant: Str = samples.conference_json, scenario: fn()) {
+pub fn with_data(plant: Str = samples.conference_json, scenario: fn()) {
   with_options(options_with_data, plant, scenario)
 }
 
 fn with_options(line: Str, plant: Str, scenario: fn()) {
   scenarios.run(main, settings: line.words().list(), files: [("plant.json", plant)], scenario)
 }
-
-// Sends text on the named connection, which stays open, and returns what arrives within a second.
-fn send(connection: Str, text: Str) -> Text {
-  write_bytes(connection, text, 1s).bytes().utf8_lossy()
-}
-
-fn receive(connection: Str) -> Text { send(connection, "") }
 
 test "LIST describes the plant" {
   with_server(() => {
@@ -106,15 +107,6 @@ test "of several mistakes, the first in the wording is told, and then the first 
     expect send("a", "SCENES\n") == "OK 0\n"
   })
 }
-
-// Leaves `recorder` on `up` and `down`, `left` on `dual1` and `middle` on `dual2`, at revision 4.
-// `direct` and `plain` are free.
-const opening_takes = """
-  TAKE monitor=cam3 right=cam3
-  TAKE recorder=cam1 left=cam1
-  TAKE middle=cam2
-  TAKE monitor=- right=-\n
-  """
 
 fn between_talks(scenario: fn()) {
   with_plant(json.encode(samples.hall_and_foyer()), () => {
@@ -386,32 +378,6 @@ test "a second WATCH doubles no report, and a new picture on the same input is r
   })
 }
 
-// Follows all that a watching panel received, and returns the STATUS that it implies, sorted.
-fn implied_status(received: Str) -> Text {
-  var connections = Map<Text, Text>(), revision: Int? = none
-  for line in received.lines() {
-    match (revision, line.words().list()) {
-      (none, ["CONNECTED", _, output, ..]) => connections[output] = line
-      (none, ["OK", number]) => revision = number.to_int()
-      (_, ["*", "CONNECTED", _, output, ..]) => {
-        expect connections.put(output, line[2..]) != line[2..]
-      }
-      (_, ["*", "DISCONNECTED", _, output]) => {
-        expect connections.swap_remove(output) is not none
-      }
-      (some(last), ["*", "REVISION", number]) => {
-        revision = number.to_int()
-        expect revision == last + 1
-      }
-      (_, ["OK", number]) => { expect number.to_int() == revision }
-      else => {}
-    }
-  }
-
-  last_line = "OK {revision else panic("WATCH wasn't answered")}"
-  in_any_order((connections.values() + [last_line]).join("\n"))
-}
-
 // Sends a script's lines one at a time, and returns all that arrived after its WATCH.
 fn play(panel: Str, script: Str) -> Text {
   var received = ""
@@ -439,17 +405,8 @@ test "panels that switch and watch at once each hear of every change, once and i
   })
 }
 
-type Screen = Size where it < 6
-type Camera = Size where it < 6  // The last one stands for none.
 type Request = switch(Screen, Camera) | status | watch | mistake
 type Burst = List<Request> where 1 <= it.size <= 4
-
-// A member of a group on the conference plant, as TAKE and SAVE spell it.
-fn member_text(screen: Screen, camera: Camera) -> Text {
-  conference = samples.conference()
-  source = if conference.sources.get(camera) is some(source) { source.name[..] } else { "-" }
-  "{conference.destinations[screen].name}={source}"
-}
 
 fn Request.line(self) -> Text {
   match self {
@@ -588,40 +545,6 @@ test "the server doesn't start with a mistake in its plant, and says what it is"
   })
 }
 
-// ## Scenes
-
-const keynote_lines = """
-  CONNECTED hall hall-to-sdi lectern lectern hdmi
-  CONNECTED hall hall-core-1 hall-to-sdi lectern sdi
-  CONNECTED core recorder hall-core-1 lectern sdi
-  CONNECTED hall projector stage-cam stage-cam sdi
-  CONNECTED core core-annex-1 hall-core-1 lectern sdi
-  CONNECTED annex overflow-left core-annex-1 lectern sdi
-  """
-
-fn in_any_order(reply: Str) -> Text { reply.lines().sorted().join("\n") }
-
-// Leaves the scenes `keynote` and `annex`, with `keynote` on the screens at revision 1.
-fn rehearse() {
-  expect send("watcher", "WATCH\n") == "OK 0\n"
-  expect send("a", "SAVE keynote recorder=lectern projector=stage-cam overflow-left=lectern\n")
-    == "OK 0\n"
-  expect send("a", "STATUS\n") == "OK 0\n" and receive("watcher") == ""
-  expect in_any_order(send("a", "RECALL keynote\n")) == in_any_order("{keynote_lines}\nOK 1")
-  expect implied_status("OK 0\n" + receive("watcher")) == in_any_order("{keynote_lines}\nOK 1")
-  expect send("a", "RECALL keynote\n") == "OK 1\n"
-
-  expect send("a", "SAVE annex overflow-left lobby-tv overflow-right=signage\n") == "OK 1\n"
-  expect send("b", "SCENE annex\n") == """
-    MEMBER overflow-left lectern
-    MEMBER lobby-tv -
-    MEMBER overflow-right signage
-    OK 1\n
-    """
-  expect send("b", "SCENES\n") == "SCENE annex\nSCENE keynote\nOK 1\n"
-  expect receive("watcher") == ""
-}
-
 test "scenes are shared by all panels, and only RECALL switches anything" { with_server(rehearse) }
 
 test "a scene needn't fit, and is unknown once it's forgotten" {
@@ -701,46 +624,6 @@ test "recalling scenes gets the same replies and reports as taking their members
     == heard_from(groups, at => "TAKE {groups[at]}\n")
 }
 
-// ## Links out of service
-
-// Leaves `hall-core-1` and `annex-to-hdmi` out of service, `recorder` on `hall-core-2`, and the
-// scene `lobby`, at revision 1.
-fn begin_repairs() {
-  expect send("watcher", "WATCH\n") == "OK 0\n"
-  plant = send("b", "LIST\n")
-  expect send("a", "DISABLED\nDISABLE hall-core-1\nDISABLE hall-core-1\nENABLE hall-core-2\n")
-    == "OK 0\n".repeat(4)
-  expect receive("watcher") == ""
-  expect send("b", "DISABLED\n") == "DISABLED hall-core-1\nOK 0\n"
-  expect send("b", "LIST\n") == plant and plant.contains("TIE hall hall-core-1 sdi core\n")
-
-  expect send("a", "TAKE recorder=stage-cam overflow-left=crowd-cam\n")
-    == "ERR overbooked hall-core-2\n"
-  expect send("a", "TAKE recorder=stage-cam\n") == """
-    CONNECTED hall hall-core-2 stage-cam stage-cam sdi
-    CONNECTED core recorder hall-core-2 stage-cam sdi
-    OK 1\n
-    """
-  expect send("a", "TAKE overflow-left=crowd-cam\n") == "ERR busy overflow-left\n"
-
-  expect send("a", "DISABLE annex-to-hdmi\nSAVE lobby lobby-tv=signage\n") == "OK 1\nOK 1\n"
-  expect send("a", "RECALL lobby\n") == "ERR no-path lobby-tv\n"
-}
-
-const under_repair = "DISABLED annex-to-hdmi\nDISABLED hall-core-1\nOK 1\n"
-
-// Goes on from `begin_repairs`, to leave `overflow-left` on `hall-core-1` at revision 2.
-fn finish_line_repair() {
-  expect send("c", "DISABLED\n") == under_repair
-  expect send("c", "ENABLE hall-core-1\n") == "OK 1\n"
-  expect send("c", "TAKE overflow-left=crowd-cam\n") == """
-    CONNECTED hall hall-core-1 crowd-cam crowd-cam sdi
-    CONNECTED core core-annex-1 hall-core-1 crowd-cam sdi
-    CONNECTED annex overflow-left core-annex-1 crowd-cam sdi
-    OK 2\n
-    """
-}
-
 test "groups do without a link from DISABLE until ENABLE" {
   with_server(() => {
     begin_repairs()
@@ -778,15 +661,6 @@ test "DISABLE doesn't move a screen, even to a spare line" {
   })
 }
 
-// ## Restarts
-
-// Sends text on a connection of its own.
-fn ask(text: Str) -> Text {
-  reply = send("once", text)
-  close("once")
-  reply
-}
-
 fn restart_in_each_way() {
   match each(0..3) {
     0 => kill()
@@ -795,16 +669,6 @@ fn restart_in_each_way() {
   }
 
   start([])
-}
-
-// Cuts the power, starts the server on this plant, and returns the lines that it prints about
-// drops.
-fn restart_on(plant: Description) -> Text {
-  power_loss()
-  write_file("plant.json", json.encode(plant))
-  since = checkpoint()
-  start([])
-  since.log_lines().filter(line => line.contains("dropped")).join("\n")
 }
 
 const right_path = """
@@ -995,31 +859,7 @@ test "without a data folder nothing is written, and nothing outlasts the server"
   })
 }
 
-// ## Failures of the disk
-
-const routes_file = "{data_folder}/switcher.routes"
 const annex_file = "{data_folder}/616e6e6578.scene"
-
-// A request of each kind that changes something after `rehearse_with_a_line_out`, and whether
-// saving it takes room on the disk.
-table SampleChange | request: Str                                 | takes_room: Bool {
-  switch           | "TAKE recorder=- overflow-right=stage-cam\n" | true
-  recall           | "RECALL annex\n"                             | true
-  replace_scene    | "SAVE keynote projector=- recorder\n"        | true
-  add_scene        | "SAVE new\n"                                 | true
-  disable          | "DISABLE hall-core-2\n"                      | true
-  enable           | "ENABLE core-hall-1\n"                       | true
-  forget           | "FORGET annex\n"                             | false
-}
-
-fn rehearse_with_a_line_out() {
-  rehearse()
-  expect ask("DISABLE core-hall-1\n") == "OK 1\n"
-}
-
-fn everything() -> Text {
-  ask("STATUS\nSCENES\nSCENE keynote\nSCENE annex\nSCENE new\nDISABLED\n")
-}
 
 test "a change that can't be saved is refused, and nobody ever learns of it" {
   with_data(scenario: () => {
@@ -1272,8 +1112,6 @@ test "a plant with a mistake, or a drop that can't be saved, leaves the folder a
     expect restart_on(samples.conference()) == "" and everything() == before
   })
 }
-
-// ## A folder that's replaced while the server runs
 
 // By name, the contents of each.
 type Files = Map<Text, List<u8>>
