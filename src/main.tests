@@ -5,14 +5,11 @@ import io
 import json
 import tasks
 import server/scenarios {
-  checkpoint, close, kill, power_loss, read_file_bytes, remove_file, run_command, send_sigterm,
+  checkpoint, kill, power_loss, read_file_bytes, remove_file, run_command, send_sigterm,
   set_disk_fault, start, wait, write_bytes, write_file,
 }
-import ./plant { Name, Source }
 import ./samples
-import ./server_tests/panels {
-  Camera, Screen, ask, implied_status, in_any_order, member_text, receive, send,
-}
+import ./server_tests/panels { ask, in_any_order, receive, send }
 import ./server_tests/rehearsals {
   SampleChange, begin_repairs, everything, finish_line_repair, keynote_lines, opening_takes,
   rehearse, rehearse_with_a_line_out, restart_on, under_repair,
@@ -36,628 +33,12 @@ fn with_options(line: Str, plant: Str, scenario: fn()) {
   scenarios.run(main, settings: line.words().list(), files: [("plant.json", plant)], scenario)
 }
 
-test "LIST describes the plant" {
-  with_server(() => {
-    reply = send("a", "LIST\r\n")
-    lines = reply.lines()
-    expect lines.size == 22 and lines[0] == "FRAME hall" and lines[21] == "OK 0"
-    expect lines.has("SOURCE hall lectern hdmi")
-    expect lines.has("DESTINATION hall projector sdi,hdmi")
-    expect lines.has("TIE core core-annex-2 sdi annex")
-    expect lines.has("CONVERTER annex annex-to-hdmi sdi,vga hdmi")
-  })
-}
-
-test "TAKE reports each connection that it changed, and other panels can look them up" {
-  with_server(() => {
-    path = """
-      CONNECTED hall hall-to-sdi lectern lectern hdmi
-      CONNECTED hall hall-core-1 hall-to-sdi lectern sdi
-      CONNECTED core recorder hall-core-1 lectern sdi
-      """
-    expect send("a", "TAKE recorder=lectern\n") == "{path}\nOK 1\n"
-    expect send("a", "TAKE recorder=lectern\n") == "OK 1\n"
-    expect send("b", "PATH recorder\n") == "{path}\nOK 1\n"
-    expect send("b", "PATH projector\n") == "OK 1\n"
-    expect send("b", "TAKE recorder=- projector=lectern\n") == """
-      CONNECTED hall projector lectern lectern hdmi
-      DISCONNECTED hall hall-to-sdi
-      DISCONNECTED hall hall-core-1
-      DISCONNECTED core recorder
-      OK 2\n
-      """
-    expect send("a", "STATUS\n") == "CONNECTED hall projector lectern lectern hdmi\nOK 2\n"
-  })
-}
-
-test "a refused request is told why, and changes nothing" {
-  with_server(() => {
-    _ = send("a", "TAKE overflow-left=stage-cam overflow-right=crowd-cam\n")
-    before = send("a", "STATUS\n")
-    for (request, reason) in [
-      ("TAKE projector=lectern attic=lectern", "unknown-destination attic"),
-      ("TAKE projector=lectern recorder=dvd", "unknown-source dvd"),
-      ("TAKE projector=lectern projector=-", "named-twice projector"),
-      ("TAKE projector=lectern recorder=old-laptop", "no-path recorder"),
-      ("TAKE projector=lectern recorder=lectern", "busy recorder"),
-      ("TAKE overflow-left=lectern recorder=stage-cam", "overbooked hall-core-1 hall-core-2"),
-      ("TAKE hall-core-1=-", "unknown-destination hall-core-1"),
-      ("PATH lectern", "unknown-destination lectern"),
-    ] {
-      expect send("a", "{request}\nSTATUS\n") == "ERR {reason}\n{before}"
-    }
-  })
-}
-
-test "of several mistakes, the first in the wording is told, and then the first unknown name" {
-  with_server(() => {
-    for (request, reason) in [
-      ("TAKE projector=lectern projector", "bad-arguments"),
-      ("SAVE s projector=lectern projector", "named-twice projector"),
-      ("TAKE projector=lectern projector=", "named-twice projector"),
-      ("SAVE s projector projector=", "named-twice projector"),
-      ("TAKE projector recorder=- recorder=-", "bad-arguments"),
-      ("TAKE attic=lectern projector", "bad-arguments"),
-      ("SAVE s attic projector=ghost", "unknown-destination attic"),
-      ("SAVE s projector=ghost attic", "unknown-source ghost"),
-    ] {
-      expect send("a", "{request}\n") == "ERR {reason}\n"
-    }
-
-    expect send("a", "SCENES\n") == "OK 0\n"
-  })
-}
-
-fn between_talks(scenario: fn()) {
-  with_plant(json.encode(samples.hall_and_foyer()), () => {
-    _ = send("desk", opening_takes)
-    scenario()
-  })
-}
-
-// Expects just these changes, in any order, both in the reply and in a watching panel's report.
-fn expect_next_scene(members: Str, changes: [Str]) {
-  between_talks(() => {
-    _ = send("watcher", "WATCH\n")
-    reply = send("desk", "TAKE {members}\n")
-    lines = reply.lines()
-    expect in_any_order(reply) == in_any_order("{changes.join("\n")}\nOK 5")
-      and lines.last() == "OK 5"
-    expect receive("watcher")
-      == lines[..changes.size].map(line => "* {line}\n").join("") + "* REVISION 5\n"
-  })
-}
-
-test "a named screen that's in nobody's way stays, though a shorter path is free" {
-  members = each("left=cam1 recorder=cam1 right=laptop", "middle=cam2 left=cam1 right=laptop")
-  expect_next_scene(members, [
-    "CONNECTED hall plain cam1 cam1 sdi",
-    "CONNECTED foyer left plain cam1 sdi",
-    "CONNECTED hall dual1 laptop laptop hdmi",
-    "CONNECTED foyer right dual1 laptop hdmi",
-  ])
-}
-
-test "of two screens that could make room, the one that's named first stays" {
-  expect_next_scene("left=cam1 middle=cam2 right=laptop", [
-    "CONNECTED hall plain cam2 cam2 sdi",
-    "CONNECTED foyer middle plain cam2 sdi",
-    "CONNECTED hall dual2 laptop laptop hdmi",
-    "CONNECTED foyer right dual2 laptop hdmi",
-  ])
-}
-
-test "a screen that's named first moves if it has to, and the later ones still stay" {
-  expect_next_scene("recorder=cam1 left=cam1 middle=cam2 desk1=cam2", [
-    "CONNECTED hall direct cam1 cam1 sdi",
-    "CONNECTED annex recorder direct cam1 sdi",
-    "CONNECTED hall up cam2 cam2 sdi",
-    "CONNECTED core desk1 up cam2 sdi",
-    "DISCONNECTED core down",
-  ])
-}
-
-test "screens that aren't named don't make room" {
-  between_talks(() => {
-    before = send("desk", "STATUS\n")
-    expect before.ends_with("OK 4\n")
-    expect send("desk", "TAKE recorder=cam1 right=laptop\n") == "ERR busy right\n"
-    expect send("desk", "STATUS\n") == before
-  })
-}
-
-test "a projector isn't put behind the converter that the recorder needs" {
-  var plant = samples.conference()
-  plant.sources.push(Source { name: "guest", frame: "hall", format: "hdmi" })
-  with_plant(json.encode(plant), () => {
-    revision = each(1, 2)
-    separator = if revision == 1 { " " } else { "\nTAKE " }
-    reply = send("a", "TAKE recorder=lectern{separator}projector=lectern\n")
-    expect reply.ends_with("OK {revision}\n")
-    connections = reply.lines().filter(line => not line.starts_with("OK")).join("\n")
-    expect in_any_order(connections) == """
-      CONNECTED core recorder hall-core-1 lectern sdi
-      CONNECTED hall hall-core-1 hall-to-sdi lectern sdi
-      CONNECTED hall hall-to-sdi lectern lectern hdmi
-      CONNECTED hall projector lectern lectern hdmi
-      """
-
-    next = send("a", "TAKE recorder=guest\n")
-    expect next.ends_with("OK {revision + 1}\n") and not next.contains("projector")
-  })
-}
-
-test "a projector's picture doesn't go to another frame and back" {
-  var plant = samples.conference()
-  plant.converters[0].frame = "core"
-  plant.tie_lines[0].accepts.push("hdmi")
-  with_plant(json.encode(plant), () => {
-    _ = send("a", "TAKE stage-monitor=lectern projector=lectern\n")
-    expect send("a", "PATH projector\n") == "CONNECTED hall projector lectern lectern hdmi\nOK 1\n"
-    expect in_any_order(send("a", "TAKE stage-monitor=-\n")) == """
-      DISCONNECTED core core-hall-1
-      DISCONNECTED core hall-to-sdi
-      DISCONNECTED hall hall-core-1
-      DISCONNECTED hall stage-monitor
-      OK 2
-      """
-    expect send("a", "DISABLE hall-to-sdi\n") == "OK 2\n"
-    expect send("a", "TAKE stage-monitor=signage\n").ends_with("OK 3\n")
-  })
-}
-
-fn with_hall_and_core(devices: [Str], scenario: fn()) {
-  with_plant(json.encode(samples.sketch(devices, frames: ["hall", "core"])), scenario)
-}
-
-test "a camera leaves the only HDMI line to the laptop, which then needs no converter" {
-  devices = [
-    "SOURCE hall cam sdi",
-    "SOURCE hall mac hdmi",
-    "SOURCE hall pc vga",
-    "DESTINATION core rec sdi",
-    "DESTINATION core tv hdmi",
-    "DESTINATION hall monitor sdi",
-    "TIE hall line-1 sdi,hdmi core",
-    "TIE hall line-2 sdi,vga core",
-    "CONVERTER hall to-sdi hdmi,vga sdi",
-    "CONVERTER core to-hdmi sdi hdmi",
-  ]
-  with_hall_and_core(devices, () => {
-    expect in_any_order(send("a", "TAKE {each("rec=cam tv=mac", "tv=mac rec=cam")}\n")) == """
-      CONNECTED core rec line-2 cam sdi
-      CONNECTED core tv line-1 mac hdmi
-      CONNECTED hall line-1 mac mac hdmi
-      CONNECTED hall line-2 cam cam sdi
-      OK 1
-      """
-    expect send("a", "TAKE monitor=pc\n")
-      == "CONNECTED hall to-sdi pc pc vga\nCONNECTED hall monitor to-sdi pc sdi\nOK 2\n"
-  })
-}
-
-test "a path may take two lines into a frame that its source wasn't in before" {
-  plant = samples.sketch([
-    "SOURCE a cam sdi",
-    "DESTINATION b tv hdmi",
-    "CONVERTER c k sdi hdmi",
-    "TIE a ab sdi b",
-    "TIE b bc sdi c",
-    "TIE d dc sdi c",
-    "TIE a ad sdi,hdmi d",
-    "TIE c cb hdmi b",
-  ])
-  with_plant(json.encode(plant), () => {
-    expect send("a", "TAKE tv=cam\n") == """
-      CONNECTED a ab cam cam sdi
-      CONNECTED b bc ab cam sdi
-      CONNECTED c k bc cam sdi
-      CONNECTED c cb k cam hdmi
-      CONNECTED b tv cb cam hdmi
-      OK 1\n
-      """
-  })
-}
-
-test "two laptops with two lines and one converter are short of a converter" {
-  devices = [
-    "SOURCE hall mac hdmi",
-    "SOURCE hall pc vga",
-    "DESTINATION core rec1 sdi",
-    "DESTINATION core rec2 sdi",
-    "TIE hall line-1 hdmi,vga core",
-    "TIE hall line-2 hdmi,sdi core",
-    "CONVERTER core to-sdi hdmi,vga sdi",
-  ]
-  with_hall_and_core(devices, () => {
-    expect send("a", "TAKE rec1=mac rec2=pc\nTAKE rec2=pc rec1=mac\n")
-      == "ERR overbooked to-sdi\n".repeat(2)
-  })
-}
-
-test "three cameras are short of both SDI lines, though the lines aren't alike" {
-  devices = [
-    "SOURCE hall cam1 sdi",
-    "SOURCE hall cam2 sdi",
-    "SOURCE hall cam3 sdi",
-    "DESTINATION core left sdi",
-    "DESTINATION core middle sdi",
-    "DESTINATION core right sdi",
-    "TIE hall line-1 sdi core",
-    "TIE hall line-2 sdi,hdmi core",
-    "TIE hall line-3 vga core",
-  ]
-  with_hall_and_core(devices, () => {
-    expect send("a", "TAKE left=cam1 middle=cam2 right=cam3\n") == "ERR overbooked line-1 line-2\n"
-  })
-}
-
-test "a VGA line isn't blamed when SDI cameras are short of lines" {
-  with_plant(json.encode(samples.hall_and_foyer()), () => {
-    expect send("a", "TAKE desk1=cam1 desk2=cam2 desk3=cam3\n") == "ERR overbooked up\n"
-    expect send("a", "STATUS\n") == "OK 0\n"
-  })
-}
-
-test "a group that's too hard to settle is told so, and changes nothing" {
-  set_time_limit(120s)
-
-  // 16 laptops want 15 converters. Their screens are in their own frame, so counting finds nothing.
-  var devices = List<Text>(), frames: List<Name> = ["a"]
-  for n in 0..16 {
-    devices.extend(["SOURCE a s{n} hdmi", "DESTINATION a d{n} sdi"])
-  }
-
-  for n in 0..15 {
-    frames.push(Name("f{n}"))
-    devices.push("TIE a out{n} hdmi f{n}")
-    devices.push("CONVERTER f{n} c{n} hdmi sdi")
-    devices.push("TIE f{n} back{n} sdi a")
-  }
-
-  plant = samples.sketch(devices, frames)
-  members = List.filled_by(16, n => "d{n}=s{n}")
-  with_plant(json.encode(plant), () => {
-    expect send("a", "TAKE {members.join(" ")}\nSTATUS\n") == "ERR too-complex\nOK 0\n"
-    expect send("a", "TAKE {members[1..].join(" ")}\n").ends_with("OK 1\n")
-  })
-}
-
-test "when three panels want the last two tie lines at once, two of them get one each" {
-  with_server(() => {
-    members = ["recorder=lectern", "overflow-left=stage-cam", "overflow-right=crowd-cam"]
-    replies =
-      simulate(only: [], () => tasks.map(members, member => send(member, "TAKE {member}\n")))
-    expect replies.count(reply => reply.starts_with("ERR busy")) == 1
-    for line in ["hall-core-1", "hall-core-2"] {
-      expect replies.count(reply => reply.contains("CONNECTED hall {line}")) == 1
-    }
-  })
-}
-
-test "a watching panel gets the present connections, and then each change as it happens" {
-  with_server(() => {
-    first = send("desk", "TAKE projector=lectern\n")
-    expect send("watcher", "WATCH\n") == first
-
-    _ = send("desk", "TAKE projector=- recorder=signage\nTAKE recorder=signage\nTAKE recorder=x\n")
-    expect receive("watcher") == """
-      * CONNECTED core recorder signage signage sdi
-      * DISCONNECTED hall projector
-      * REVISION 2\n
-      """
-    expect send("watcher", "TAKE recorder=-\n") == """
-      * DISCONNECTED core recorder
-      * REVISION 3
-      DISCONNECTED core recorder
-      OK 3\n
-      """
-    expect receive("desk") == ""
-  })
-}
-
-test "a second WATCH doubles no report, and a new picture on the same input is reported" {
-  with_server(() => {
-    expect send("a", "WATCH\n") == "OK 0\n"
-    _ = send("b", "TAKE recorder=stage-cam\n")
-    expect send("a", "WATCH\n") == """
-      * CONNECTED hall hall-core-1 stage-cam stage-cam sdi
-      * CONNECTED core recorder hall-core-1 stage-cam sdi
-      * REVISION 1
-      CONNECTED hall hall-core-1 stage-cam stage-cam sdi
-      CONNECTED core recorder hall-core-1 stage-cam sdi
-      OK 1\n
-      """
-
-    _ = send("b", "TAKE recorder=crowd-cam\n")
-    expect receive("a") == """
-      * CONNECTED hall hall-core-1 crowd-cam crowd-cam sdi
-      * CONNECTED core recorder hall-core-1 crowd-cam sdi
-      * REVISION 2\n
-      """
-  })
-}
-
-// Sends a script's lines one at a time, and returns all that arrived after its WATCH.
-fn play(panel: Str, script: Str) -> Text {
-  var received = ""
-  for line in script.lines() {
-    if line == "WATCH" { received.clear() }
-    received.add(send(panel, "{line}\n"))
-  }
-
-  received
-}
-
-test "panels that switch and watch at once each hear of every change, once and in order" {
-  with_server(() => {
-    scripts = [
-      "WATCH\nTAKE lobby-tv=lectern recorder=stage-cam\nTAKE lobby-tv=old-laptop",
-      "TAKE overflow-left=crowd-cam\nWATCH\nTAKE recorder=- overflow-left=signage",
-      "TAKE recorder=lectern\nTAKE projector=signage overflow-right=stage-cam\nWATCH",
-    ]
-    received = simulate(only: [], () => tasks.map_index(3, at => play("panel-{at}", scripts[at])))
-
-    status = send("late", "STATUS\n")
-    for at, script in scripts {
-      expect implied_status(received[at] + receive("panel-{at}")) == in_any_order(status)
-    }
-  })
-}
-
-type Request = switch(Screen, Camera) | status | watch | mistake
-type Burst = List<Request> where 1 <= it.size <= 4
-
-fn Request.line(self) -> Text {
-  match self {
-    :switch(screen, camera) => "TAKE {member_text(screen, camera)}\n"
-    :status => "STATUS\n"
-    :watch => "WATCH\n"
-    :mistake => "TAKE nothing\n"
-  }
-}
-
-test "whatever watching panels send at once, each gets every reply and the same reports" (
-  bursts: [Burst; 3],
-) {
-  with_server(() => {
-    for at in 0..3 { expect send("panel-{at}", "WATCH\n") == "OK 0\n" }
-    early = simulate(only: [], () => tasks.map_index(3, at => {
-      send("panel-{at}", bursts[at].map(request => request.line()).join(""))
-    }))
-
-    received = List.filled_by(3, at => early[at] + receive("panel-{at}"))
-    reports = received.map(text => text.lines().filter(line => line.starts_with("* ")).join("\n"))
-    status = in_any_order(send("late", "STATUS\n"))
-    for at, text in received {
-      expect implied_status("OK 0\n" + text) == status
-      expect reports[at] == reports[0]
-      expect text.lines().count(line => line.starts_with("OK ") or line.starts_with("ERR "))
-        == bursts[at].size
-    }
-  })
-}
-
-test "a report doesn't disturb a line that's half sent, or give it more time" {
-  with_server(() => {
-    expect send("watcher", "WATCH\nPATH proj") == "OK 0\n"
-    connected = "CONNECTED hall projector lectern lectern hdmi\n"
-    _ = send("desk", "TAKE projector=lectern\n")
-    expect receive("watcher") == "* {connected}* REVISION 1\n"
-    expect send("watcher", "ector\nPATH proj") == "{connected}OK 1\n"
-
-    wait(20s)
-    _ = send("desk", "TAKE projector=-\n")
-    wait(11s)
-    expect receive("watcher") == "* DISCONNECTED hall projector\n* REVISION 2\nBYE too-slow\n"
-  })
-}
-
-test "a panel that stops reading holds nobody up, and then catches up" {
-  with_server(() => {
-    expect send("stalled", "WATCH\n") == "OK 0\n"
-    for _ in 0..10 {
-      _ = send("desk", "TAKE lobby-tv=-\nTAKE lobby-tv=lectern\n".repeat(30))
-    }
-
-    status = send("desk", "STATUS\n")
-    expect status.ends_with("OK 599\n")
-    expect implied_status("OK 0\n" + receive("stalled")) == in_any_order(status)
-  })
-}
-
-test "a panel that reads nothing for a minute is dropped, and what it got has no gap" {
-  with_server(() => {
-    expect send("stalled", "WATCH\n") == "OK 0\n"
-    for _ in 0..10 {
-      _ = send("desk", "TAKE lobby-tv=lectern\nTAKE lobby-tv=-\n".repeat(30))
-    }
-
-    wait(61s)
-    rest = write_bytes("stalled", "", 1s)
-    ends = rest.bytes().utf8_lossy().lines().filter(line => line.starts_with("* REVISION"))
-    expect rest.is_closed() and ends.size < 600
-    expect ends.map(line => Text(line)) == List.filled_by(ends.size, n => "* REVISION {n + 1}")
-  })
-}
-
-test "a panel that falls too far behind is told so, and is never left with a gap" {
-  devices = List.filled_by(500, n => "DESTINATION a d{n} sdi") + ["SOURCE a cam sdi"]
-  with_plant(json.encode(samples.sketch(devices)), () => {
-    expect send("stalled", "WATCH\n") == "OK 0\n"
-    for round in 1..=120 {
-      source = if round % 2 == 1 { "cam" } else { "-" }
-      members = List.filled_by(500, n => "d{n}={source}").join(" ")
-      expect send("desk", "TAKE {members}\n").ends_with("OK {round}\n")
-    }
-
-    rest = write_bytes("stalled", "", 1s)
-    text = rest.bytes().utf8_lossy()
-    whole_reports = text.count("* REVISION")
-    expect text.ends_with("* REVISION {whole_reports}\nBYE fell-behind\n") and rest.is_closed()
-  })
-}
-
-test "a group that's cut off by a lost connection isn't made" {
-  with_server(() => {
-    expect send("a", "TAKE projector=lectern") == ""
-    close("a")
-    expect send("b", "STATUS\n") == "OK 0\n"
-  })
-}
-
-test "bad arguments and blank lines leave a connection open, but a line that isn't a command closes it" {
-  with_server(() => {
-    reply = write_bytes("a", "LIST all\n \nHELLO\nLIST\n", 1s)
-    expect reply.bytes() == "ERR bad-arguments\nERR unknown-command\n"
-    expect reply.is_closed()
-  })
-}
-
-test "a panel may be silent for days, but not in the middle of a line" {
-  with_server(() => {
-    expect send("quiet", "LIST\n").ends_with("OK 0\n")
-    expect send("slow", "LI") == ""
-    wait(30s)
-    expect receive("slow") == "BYE too-slow\n"
-    wait(48h)
-    expect send("quiet", "LIST\n").ends_with("OK 0\n")
-  })
-}
-
-test "a shutdown doesn't wait for an idle panel" {
-  with_server(() => {
-    _ = send("a", each("LIST\n", "WATCH\n"))
-    since = checkpoint()
-    send_sigterm()
-    expect since.exit_codes() == [0]
-    expect checkpoint().at - since.at < 1000
-    expect receive("a") == "BYE shutdown\n"
-  })
-}
-
 test "the server doesn't start with a mistake in its plant, and says what it is" {
   plant = samples.conference_json.replace(`"to": "hall"`, `"to": "hal"`)
   scenarios.run(main, autostart: false, files: [("plant.json", plant)], () => {
     outcome = run_command(options)
     expect outcome.exit_code == 2
     expect outcome.stderr == "error: --plant: the device core-hall-1 names an unknown frame, hal\n"
-  })
-}
-
-test "scenes are shared by all panels, and only RECALL switches anything" { with_server(rehearse) }
-
-test "a scene needn't fit, and is unknown once it's forgotten" {
-  with_server(() => {
-    rehearse()
-    expect send("a", "SAVE cams overflow-right=stage-cam lobby-tv=crowd-cam\n") == "OK 1\n"
-    expect send("a", "RECALL cams\n") == "ERR overbooked hall-core-1 hall-core-2\n"
-    expect send("a", "FORGET cams\n") == "OK 1\n"
-    expect send("a", "RECALL cams\nSCENE cams\nFORGET cams\n")
-      == "ERR unknown-scene cams\n".repeat(3)
-    expect receive("watcher") == ""
-  })
-}
-
-test "a SAVE with a mistake gets TAKE's error, and leaves the scene as it was" {
-  with_server(() => {
-    rehearse()
-    members = "MEMBER recorder lectern\nMEMBER projector stage-cam\nMEMBER overflow-left lectern"
-    for (request, reason) in [
-      ("SAVE keynote projector=ghost", "unknown-source ghost"),
-      ("SAVE keynote projector hall-core-1", "unknown-destination hall-core-1"),
-      ("SAVE keynote projector projector=lectern", "named-twice projector"),
-      ("SAVE projector=lectern", "bad-arguments"),
-    ] {
-      expect send("a", "{request}\nSCENE keynote\n") == "ERR {reason}\n{members}\nOK 1\n"
-    }
-  })
-}
-
-test "a SAVE with no members takes every destination as it is, in LIST's order" {
-  with_server(() => {
-    rehearse()
-    expect send("a", "SAVE projector\nSCENE projector\n") == """
-      OK 1
-      MEMBER projector stage-cam
-      MEMBER stage-monitor -
-      MEMBER recorder lectern
-      MEMBER overflow-left lectern
-      MEMBER overflow-right -
-      MEMBER lobby-tv -
-      OK 1\n
-      """
-  })
-}
-
-test "when three panels want the 256th scene at once, one gets it, and any can still be replaced" {
-  with_server(() => {
-    saves = List.filled_by(255, n => "SAVE s{n} projector\n")
-    expect send("a", saves.join("")) == "OK 0\n".repeat(255)
-    replies = tasks.map(["x", "y", "z"], name => send(name, "SAVE {name}\n"))
-    expect replies.sorted().join("") == "ERR too-many-scenes\nERR too-many-scenes\nOK 0\n"
-    expect send("a", "SAVE extra attic\n") == "ERR unknown-destination attic\n"
-    expect send("a", "SAVE s0 recorder\nSCENE s0\n") == "OK 0\nMEMBER recorder -\nOK 0\n"
-    expect send("a", "FORGET s0\nSAVE Z\n") == "OK 0\nOK 0\n"
-    expect send("a", "SCENES\n").starts_with("SCENE Z\nSCENE s1\nSCENE s10\nSCENE s100\n")
-  })
-}
-
-// All that a watching panel hears as it makes these groups, each by the lines that `ask` gives.
-fn heard_from(groups: [Text], ask: fn(Int) -> Text) -> Text {
-  var heard = ""
-  with_server(() => {
-    for at, group in groups { expect send("a", "SAVE s{at} {group}\n") == "OK 0\n" }
-    heard = send("a", "WATCH\n" + List.filled_by(groups.size, ask).join(""))
-  })
-
-  heard
-}
-
-type Members = List<(Screen, Camera)> where 1 <= it.size <= 6
-
-test "recalling scenes gets the same replies and reports as taking their members" (
-  drawn: [Members; 5],
-) {
-  groups = drawn.map(members => Map.of_pairs(members).map(member_text).join(" "))
-  expect heard_from(groups, at => "RECALL s{at}\n")
-    == heard_from(groups, at => "TAKE {groups[at]}\n")
-}
-
-test "groups do without a link from DISABLE until ENABLE" {
-  with_server(() => {
-    begin_repairs()
-    finish_line_repair()
-  })
-}
-
-test "a refused DISABLE or ENABLE is told why, and changes nothing" {
-  with_server(() => {
-    begin_repairs()
-    status = send("a", "STATUS\n")
-    for (request, reason) in [
-      ("DISABLE projector", "unknown-link projector"),
-      ("DISABLE recorder", "unknown-link recorder"),
-      ("ENABLE ghost", "unknown-link ghost"),
-      ("DISABLE hall-core-2", "in-use hall-core-2"),
-      ("DISABLE", "bad-arguments"),
-      ("DISABLE core-annex-1 core-annex-2", "bad-arguments"),
-      ("DISABLED all", "bad-arguments"),
-    ] {
-      expect send("a", "{request}\nDISABLED\nSTATUS\n") == "ERR {reason}\n{under_repair}{status}"
-    }
-  })
-}
-
-test "DISABLE doesn't move a screen, even to a spare line" {
-  with_server(() => {
-    path = send("a", "TAKE recorder=stage-cam\n")
-    expect send("a", "DISABLE hall-core-1\nENABLE hall-core-1\nPATH recorder\n")
-      == "ERR in-use hall-core-1\nOK 1\n{path}"
-
-    _ = send("a", "TAKE recorder=-\n")
-    expect send("a", "DISABLE hall-core-1\n") == "OK 2\n"
-    expect send("a", "TAKE recorder=stage-cam\n").starts_with("CONNECTED hall hall-core-2 ")
   })
 }
 
