@@ -78,8 +78,14 @@ fn Planner.cost_by(self, costs: Costs, booking: Booking, reached_frames: Set<Fra
   }
 }
 
-// The usual cost of a leg, or none if its trunk has no room at all.
-fn Planner.cost(self, demand: Size, leg_id: LegId, reached_frames: Set<FrameNumber>) -> Int? {
+// The usual cost of a leg, or none if its trunk has no room at all. It's inline because a call
+// for each leg makes a large group about 7% slower.
+inline fn Planner.cost(
+  self,
+  demand: Size,
+  leg_id: LegId,
+  reached_frames: Set<FrameNumber>,
+) -> Int? {
   claim if result is some(cost) {
     cost <= u32.max_value()
       and link_cost <= cost % overbooking_cost <= link_cost + max_preference_cost
