@@ -7,7 +7,8 @@ part of planner
 pub const max_work = 30_000_000
 
 // Each run of a stage gets this much of the work limit, whatever the earlier stages have used.
-// Staying, with the tidying after it, takes up to about half a second.
+// Tidying is either pass of detours.stet. Staying, with the tidying after it, takes up to about
+// half a second.
 table Stage         | percent: Int {
   untangling        | 100
   tolls_on_trees    | 100
